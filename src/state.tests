@@ -1,0 +1,50 @@
+// These tests break each rule in `State.rules` on purpose. The routes never do, so nothing else
+// would notice if a rule were weakened or removed.
+import ./debut { Segment }
+
+fn sample_debut() -> Debut {
+  Debut {
+    host: "tita",
+    celebrant: "maria",
+    celebrant_name: "Maria",
+    closes_at: Moment.epoch() + 24h,
+    starts_at: Moment.epoch() + 48h,
+    segments: [Segment { name: "Roses", kind: :dance }, Segment { name: "Candles", kind: :speech }],
+  }
+}
+
+fn sample_state() -> State {
+  var state = State {}
+  state.debuts.put("d", sample_debut())
+  state
+}
+
+// Returns whether the rules let `user_id` make this edit.
+fn is_allowed(before: State, user_id: Str, make_edit: fn(edit State)) -> Bool {
+  var after = copy before, tx = saved_state.fake_tx(user_id, Moment.epoch())
+  make_edit(edit after)
+  saved_state.run_rules(before, after, edit tx)
+  tx.broken_rule is none
+}
+
+test "only its host can change a debut" {
+  user = each("tita", "maria", "")
+  renamed = Debut { ..sample_debut(), celebrant_name: "Clara" }
+  expect is_allowed(sample_state(), user, state => state.debuts.put("d", renamed))
+    == (user == "tita")
+  expect is_allowed(sample_state(), user, state => state.debuts.put("e", renamed))
+    == (user == "tita")
+  expect is_allowed(sample_state(), user, state => state.debuts.remove("d")) == (user == "tita")
+}
+
+test "a debut's celebrant never changes" {
+  changed = Debut { ..sample_debut(), celebrant: "ana" }
+  expect not is_allowed(sample_state(), "tita", state => state.debuts.put("d", changed))
+}
+
+test "a host has at most 50 debuts" {
+  count = each(50, 51)
+  expect is_allowed(State {}, "tita", state => {
+    for i in 0..count { state.debuts.put("{i}", sample_debut()) }
+  }) == (count == 50)
+}
