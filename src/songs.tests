@@ -1,0 +1,71 @@
+fn titled(titles: [Str]) -> List<Song> { titles.map(title => Song { title }) }
+fn key_of(title: Str) -> Text { Song { title }.key() }
+
+fn titles_given(dancers: [Choices], spares: [Str]) -> List<Text> {
+  assign(dancers, titled(spares)).map(song => song.title)
+}
+
+test "a song is the same however it's typed, and whoever sings it" {
+  expect key_of("Can't Help Falling in Love") == key_of(" CANT HELP  falling in love! ")
+  expect key_of("Can’t Help Falling in Love") == key_of("Can't Help Falling in Love (Live) [2019]")
+  expect key_of("Señorita") == key_of("Sen\u{303}orita")
+    and key_of("Señorita") == key_of("senorita")
+  expect key_of("Beauty & the Beast") == key_of("Beauty and the Beast")
+  expect key_of("(I've Had) The Time of My Life") == key_of("I've Had the Time of My Life")
+  expect count_different([Song { title: "Ikaw", artist: "Yeng" }, Song { title: "Ikaw" }]) == 1
+}
+
+test "different titles are different songs" {
+  titles = [
+    "Ikaw", "Ikaw Lang", "22", "18", "봄날", "작은 것들", "?", "♥", "(Intro)", "(Outro)", ":)",
+  ]
+  expect count_different(titled(titles)) == titles.size
+}
+
+test "a dancer gives up a favorite that's another's only choice" {
+  dancers: List<Choices> = [titled(["Perfect", "Tadhana"]), titled(["perfect"])]
+  expect titles_given(dancers, ["Waltz 1", "Waltz 2"]) == ["Tadhana", "perfect"]
+}
+
+test "a spare that a dancer chose isn't also given as a spare" {
+  dancers: List<Choices> = [[], titled(["PERFECT"])]
+  expect titles_given(dancers, ["Perfect", "Waltz"]) == ["Waltz", "PERFECT"]
+}
+
+expect assign([], []).is_empty()
+
+test "200 dancers who all want the same ten songs each get their own" {
+  wanted: Choices = List.filled_by(10, i => Song { title: "Hit {i}" })
+  given = assign(List.filled(200, wanted), List.filled_by(200, i => Song { title: "Waltz {i}" }))
+  expect Set.of(given.map(song => song.title)).size == 200
+  expect given.count(song => song.title.starts_with("Hit")) == 10
+}
+
+type Tune = Int where 0 <= it < 5
+type Ranking = List<Tune> where it.size <= 4
+type Rankings = List<Ranking> where it.size <= 5
+
+// Tries every way to serve the dancers, and returns the fewest spares, and then the lowest ranks.
+fn best_outcome(dancers: [Ranking], taken: List<Int>) -> (Int, Int) {
+  first = dancers.first() else return (0, 0)
+  with_spare = best_outcome(dancers[1..], taken)
+  var best = (with_spare.0 + 1, with_spare.1)
+  for rank, tune in first {
+    if taken.has(tune) { continue }
+    (spares, ranks) = best_outcome(dancers[1..], taken + [tune])
+    if (spares, ranks + rank) < best { best = (spares, ranks + rank) }
+  }
+
+  best
+}
+
+test "no other assignment serves the dancers better" (rankings: Rankings) {
+  dancers: List<Choices> = rankings.map(tunes => tunes.map(tune => Song { title: "{tune}" }))
+  given = assign(dancers, List.filled_by(dancers.size, i => Song { title: "{i + 3}" }))
+  var outcome = (0, 0)
+  for i, song in given {
+    if dancers[i].find(song) is some(rank) { outcome.1 += rank } else { outcome.0 += 1 }
+  }
+
+  expect outcome == best_outcome(rankings, [])
+}
