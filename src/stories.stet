@@ -1,0 +1,110 @@
+// Finds the speeches that share a distinctive phrase, and so probably tell the same story.
+//
+// A *telling* word is one that isn't common and isn't part of the celebrant's name. A *phrase* is
+// three telling words with only common ones between them, or four words in a row of which at least
+// two are telling. The first kind survives a retelling, and the second catches a short story.
+import text_search
+import unicode
+import ./common_words { common_words }
+
+// What a writer is told. It has no text, so it can't quote anyone. `sentences` are those of their
+// own speech that have a shared phrase, counted from 1.
+pub data Notice { similar_speeches: Int, sentences: List<Int> }
+
+// What one speech shares. `similar` has the positions of the other speeches, in order.
+pub data Overlap { similar: List<Int>, sentences: List<Int> }
+
+pub fn Overlap.notice(self) -> Notice {
+  Notice { similar_speeches: @similar.size, sentences: @sentences }
+}
+
+// Returns an Overlap for each speech.
+pub fn find_overlaps(speeches: [Text], celebrant_name: Str) -> List<Overlap> {
+  claim result.size == speeches.size
+
+  name = Set.of(words_of(celebrant_name).flat_map(word => [word.text, word.text + "s"]))
+  phrase_lists = speeches.map(speech => phrases_of(words_of(speech), name))
+  var writers = Map<Text, List<Int>>()
+  for writer, phrases in phrase_lists {
+    for phrase in phrases {
+      edit known = writers.get_or_insert(phrase.text, [])
+      if known.last() != some(writer) { known.push(writer) }
+    }
+  }
+
+  List.filled_by(speeches.size, writer => {
+    var is_similar = List.filled(speeches.size, false), sentences = Set<Int>()
+    for phrase in phrase_lists[writer] {
+      sharers = writers.get(phrase.text) else panic("every phrase was recorded")
+      if sharers.size == 1 or is_stock_phrase(sharers.size, speeches) { continue }
+      for other in sharers { is_similar[other] = other != writer }
+      for sentence in phrase.first_sentence..=phrase.last_sentence { sentences.add(sentence) }
+    }
+
+    similar = List.filled_by(speeches.size, i => i).filter(other => is_similar[other])
+    Overlap { similar, sentences: sentences.keys().sorted() }
+  })
+}
+
+// A phrase that most of a large party uses, such as its theme, isn't distinctive.
+fn is_stock_phrase(writer_count: Int, speeches: [Text]) -> Bool {
+  writer_count >= 6 and writer_count * 2 > speeches.count(speech => not speech.is_empty())
+}
+
+data Word { text: Text, sentence: Int }
+
+// Splits a speech into words, without their case, accents or apostrophes. A sentence ends at the
+// first space after a full stop, a question mark or an exclamation mark.
+fn words_of(speech: Str) -> List<Word> {
+  var words = List<Word>(), sentence = 1
+  for chunk in unicode.words(text_search.fold(speech)) {
+    var text = "", ends_sentence = false
+    for c in (chunk + " ").chars {
+      if unicode.is_letter(c) or unicode.is_digit(c) {
+        text.push_char(c)
+        ends_sentence = false
+      } else if c is not '\'' | '’' {
+        if not text.is_empty() { words.push(Word { text: replace(edit text, ""), sentence }) }
+        if c is '.' | '?' | '!' | '…' { ends_sentence = true }
+      }
+    }
+
+    if ends_sentence and words.last()?.sentence == some(sentence) { sentence += 1 }
+  }
+
+  words
+}
+
+pub fn count_words(speech: Str) -> Size { words_of(speech).size }
+
+data Phrase { text: Text, first_sentence: Int, last_sentence: Int }
+
+fn Phrase.new(words: [Word]) -> Phrase {
+  require words.size > 0
+
+  Phrase {
+    text: words.map(word => word.text).join(" "),
+    first_sentence: words[0].sentence,
+    last_sentence: words[words.size - 1].sentence,
+  }
+}
+
+fn phrases_of(words: [Word], name: Set<Text>) -> List<Phrase> {
+  is_telling = words.map(word => not common_words.has(word.text) and not name.has(word.text))
+  var phrases = List<Phrase>(), telling = List<Word>()
+  for at, word in words {
+    // A run stays inside one sentence, or its common words would mark the sentence next door.
+    if at >= 3
+        and words[at - 3].sentence == word.sentence
+        and is_telling[at - 3..at + 1].count(it => it) >= 2 {
+      phrases.push(Phrase(words[at - 3..at + 1]))
+    }
+
+    if is_telling[at] {
+      telling.push(word)
+      if telling.size >= 3 { phrases.push(Phrase(telling.last_items(3))) }
+    }
+  }
+
+  phrases
+}
