@@ -3,28 +3,49 @@ import error
 import json { Json }
 import server/http { Created, Reply, Request, Response, SignedIn }
 import server/verbs { Verbs }
+import ./access { Role, Viewer }
 import ./debut { Debut, Name, Segments, has_repeated_name }
 import ./state { database }
 
-pub fn add_routes(edit router: http.Router<Text>) { router.write("POST /debuts", create) }
+pub fn add_routes(edit router: http.Router<Text>) {
+  router.write("POST /debuts", create)
+  router.read("GET /debuts", list)
+  router.read("GET /debuts/:id", show)
+  router.write("DELETE /debuts/:id", delete)
+}
 
+// What everyone at a debut may see, including the celebrant.
 data DebutView is Json {
   id: Text,
+  your_roles: List<Role>,
   celebrant_name: Text,
   closes_at: Moment,
   starts_at: Moment,
   segments: Segments,
 }
 
-fn view(id: Str, party: Debut) -> DebutView {
-  Debut { celebrant_name, closes_at, starts_at, segments, .. } = party
-  DebutView { id, celebrant_name, closes_at, starts_at, segments }
+fn view(viewer: Viewer) -> DebutView {
+  Debut { celebrant_name, closes_at, starts_at, segments, .. } = viewer.debut
+  DebutView {
+    id: viewer.debut_id,
+    your_roles: viewer.roles(),
+    celebrant_name,
+    closes_at,
+    starts_at,
+    segments,
+  }
 }
+
+const ten_years = 24h * 3_653
 
 fn check_times(now: Moment, closes_at: Moment, starts_at: Moment) {
   if closes_at <= now { fail error.bad_request("closes_at has to be in the future.") }
   if starts_at < closes_at {
     fail error.bad_request("closes_at can't be after starts_at.")
+  }
+
+  if starts_at > now + ten_years {
+    fail error.bad_request("starts_at has to be within ten years.")
   }
 }
 
@@ -52,6 +73,35 @@ fn create(caller: SignedIn<Text>, request: Request, new: NewDebut) -> Response {
     id = tx.new_id()
     party = Debut { host: tx.user_id, celebrant, celebrant_name, closes_at, starts_at, segments }
     state.debuts.insert(id, party)
-    Created(view(id, party)).respond()
+    Created(view(access.writer_for(state, tx, id))).respond()
+  })
+}
+
+type PageSize = Int where 1 <= it <= 200
+data Wanted is http.Query { from: Text = "", limit: PageSize = 50 }
+
+data DebutPage { debuts: List<DebutView>, next: Text? }
+DebutPage is Json { writes_null = true }
+
+fn list(caller: SignedIn<Text>, request: Request, wanted: Wanted) -> DebutPage {
+  now = Clock.now()
+  database.read(request, state => {
+    page = state.debuts
+      .all_with_key(it => it.member, caller.id)
+      .page(wanted.from, wanted.limit, (id, _) => view(access.viewer_for(state, caller, id, now)))
+    DebutPage { debuts: page.items, next: page.next }
+  })
+}
+
+fn show(caller: SignedIn<Text>, request: Request, id: Str) -> DebutView {
+  now = Clock.now()
+  database.read(request, state => view(access.viewer_for(state, caller, id, now)))
+}
+
+fn delete(caller: SignedIn<Text>, request: Request, id: Str) -> Response {
+  database.write(request, caller, (state, tx) => {
+    access.writer_for(state, tx, id).must_be(:host)
+    state.debuts.remove(id)
+    http.empty(204)
   })
 }

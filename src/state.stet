@@ -5,10 +5,13 @@ import ./debut { Debut }
 
 const max_debuts_per_host = 50
 
-pub data DebutIndexes { host: store.Index<Text> }
+pub data DebutIndexes { host: store.Index<Text>, member: store.Index<Text> }
 
 pub DebutIndexes is store.Indexes<Text, Debut> {
-  fn add_keys(edit self, _id: Text, row: Debut) { @host.add(row.host) }
+  fn add_keys(edit self, _id: Text, row: Debut) {
+    @host.add(row.host)
+    for id in [row.host, row.celebrant] { @member.add(id) }
+  }
 }
 
 pub type State {
