@@ -44,13 +44,14 @@ fn admit(state: State, id: Str, debut_id: Str, now: Moment) -> Viewer {
   viewer
 }
 
-pub type Role = host | celebrant
+pub type Role = host | celebrant | guest
 pub Role is Json
 
 pub fn Viewer.is_a(self, role: Role) -> Bool {
   match role {
     :host => @id == @debut.host
     :celebrant => @id == @debut.celebrant
+    :guest => @debut.guests.has(@id)
   }
 }
 
@@ -59,5 +60,11 @@ pub fn Viewer.roles(self) -> List<Role> { Role.all.filter(role => @is_a(role)) }
 pub fn Viewer.must_be(self, role: Role) {
   if not @is_a(role) {
     fail error.forbidden("That's only for a debut's {role}.", code: "not_{role}")
+  }
+}
+
+pub fn Viewer.must_be_in_time(self) {
+  if not @debut.is_open(@now) {
+    fail error.conflict("This debut has closed.", code: "closed")
   }
 }

@@ -1,6 +1,7 @@
 // A debut, as its host plans it.
 import json { Json }
 import unicode
+import ./songs { Song }
 
 pub type Name = Text
   where not unicode.trim(it).is_empty() and it.char_count() <= 120, "must have 1 to 120 characters"
@@ -15,7 +16,15 @@ pub Segment is Json
 
 pub type Segments = List<Segment> where 1 <= it.size <= 20, "must have 1 to 20 segments"
 
-// `host` and `celebrant` are members' ids.
+pub const max_guests = 200
+
+pub type Spares = List<Song> where it.size <= max_guests, "must have at most 200 songs"
+
+// `segment` is a position in the debut's segments.
+pub data Guest { name: Name, segment: Size }
+
+// `host`, `celebrant` and the keys of `guests` are members' ids. Guests are in the order that they
+// were invited.
 pub data Debut {
   host: Text,
   celebrant: Text,
@@ -23,7 +32,21 @@ pub data Debut {
   closes_at: Moment,
   starts_at: Moment,
   segments: Segments,
-} where host != celebrant and closes_at <= starts_at
+  guests: Map<Text, Guest> = Map(),
+  spare_songs: Spares = [],
+} where host != celebrant and not guests.has(celebrant) and closes_at <= starts_at
+
+pub fn Debut.is_open(self, now: Moment) -> Bool { now < @closes_at }
+
+pub fn Debut.find_segment(self, name: Str) -> Size? {
+  @segments.find_where(segment => unicode.name_key(segment.name) == unicode.name_key(name))
+}
+
+// With a spare for each, every dancer gets a song whatever they all choose.
+pub fn Debut.has_enough_spares(self) -> Bool {
+  dancers = @guests.count((_, guest) => @segments[guest.segment].kind is :dance)
+  dancers <= songs.count_different(@spare_songs)
+}
 
 pub fn has_repeated_name(segments: [Segment]) -> Bool {
   Set.of(segments.map(segment => unicode.name_key(segment.name))).size < segments.size

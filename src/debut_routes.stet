@@ -18,6 +18,7 @@ pub fn add_routes(edit router: http.Router<Text>) {
 data DebutView is Json {
   id: Text,
   your_roles: List<Role>,
+  your_segment: Text?,
   celebrant_name: Text,
   closes_at: Moment,
   starts_at: Moment,
@@ -29,6 +30,7 @@ fn view(viewer: Viewer) -> DebutView {
   DebutView {
     id: viewer.debut_id,
     your_roles: viewer.roles(),
+    your_segment: viewer.debut.guests.get(viewer.id).map(guest => segments[guest.segment].name),
     celebrant_name,
     closes_at,
     starts_at,

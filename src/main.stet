@@ -11,11 +11,13 @@ import server/members
 import server/saved_state
 import ./accounts
 import ./debut_routes
+import ./guest_routes
 import ./state { database }
 
 fn add_routes(edit router: http.Router<Text>) {
   accounts.add_routes(edit router)
   debut_routes.add_routes(edit router)
+  guest_routes.add_routes(edit router)
   router.health("/healthz", () => true)
 }
 
@@ -30,7 +32,7 @@ fn main() {
   port = settings.port("PORT") else 8080
 
   http_config = http.Config {
-    max_body: 65_536,
+    max_body: 1 << 20,  // The longest list of spare songs fits, even with every character escaped.
     logged_params: ["id"],  // The log shows each write's :id, so it mustn't be a secret.
   }
 

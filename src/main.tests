@@ -2,23 +2,32 @@
 import server/access_test { Customer }
 import server/request_search
 import server/scenarios
-import ./scenes { log_in, plan, sign_up, with_server }
+import ./scenes { log_in, new_party, with_server }
 
 // A customer is everyone at one debut.
 fn set_up_customer(name: Str) -> Customer {
-  (host, spare, celebrant) = (sign_up(name), log_in(name), sign_up("{name}-debutante"))
-  expect host.post("/debuts", plan("{name}-debutante")).status() == 201
+  party = new_party(name, "{name}-debutante")
+  (dancer, speaker) =
+    (party.invite("{name}-rose", "Roses"), party.invite("{name}-candle", "Candles"))
+  (spare, dropped) = (log_in(name), party.invite("{name}-dropped", "Candles"))
+  dropped_id = party.host.get("{party.path}/guests").text_at("guests.2.id")
   Customer {
-    people: [host, celebrant],
-    leavers: [(spare, spare.new_request("POST", "/logout", ""))],
+    people: [party.host, dancer, speaker, party.celebrant],
+    leavers: [
+      (spare, spare.new_request("POST", "/logout", "")),
+      (dropped, party.host.new_request("DELETE", "{party.path}/guests/{dropped_id}", "")),
+    ],
   }
 }
 
 test "each route keeps debuts apart" with scenarios {
   set_time_limit(5m)
 
-  // A host may name any account as the celebrant.
-  access_test.run(with_server, set_up_customer, [:shared_input("POST /debuts", "celebrant")])
+  // A host may name any account as the celebrant, or as a guest.
+  access_test.run(with_server, set_up_customer, [
+    :shared_input("POST /debuts", "celebrant"),
+    :shared_input("POST /debuts/:id/guests", "account"),
+  ])
 }
 
 test "no sequence of requests breaks a rule" (seed: request_search.Seed) with scenarios {

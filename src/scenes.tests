@@ -1,7 +1,9 @@
 // Helpers for the tests that run the real server on a simulated network, disk and clock. A scene
 // begins on 2027-03-01, just after 09:00 UTC.
+import json
 import server/scenarios { Reply, TestClient, anonymous, as_user }
 import ./main
+import ./songs { Song }
 
 pub fn with_server(scene: fn()) { scenarios.run(main.main, scene) }
 
@@ -22,4 +24,31 @@ pub fn plan(celebrant: Str) -> Text {
      "segments": [\{"name": "Roses", "kind": "dance", "seconds_each": 90},
                   \{"name": "Candles", "kind": "speech", "seconds_each": 30}]}
     """
+}
+
+pub fn spare_songs(count: Size) -> Text {
+  json.object().put("songs", List.filled_by(count, i => Song { title: "Waltz {i + 1}" })).finish()
+}
+
+pub data Party { host: TestClient, celebrant: TestClient, path: Text }
+
+// Plans a debut that has three spare songs, and no guests yet.
+pub fn new_party(host_name: Str = "tita", celebrant_name: Str = "maria") -> Party {
+  (host, celebrant) = (sign_up(host_name), sign_up(celebrant_name))
+  path = "/debuts/{host.post("/debuts", plan(celebrant_name)).text_at("id")}"
+  expect host.put("{path}/spare-songs", spare_songs(3)).status() == 204
+  Party { host, celebrant, path }
+}
+
+// The guest is announced by their account's name, in capitals.
+pub fn Party.send_invitation(self, account: Str, segment: Str) -> Reply {
+  invitation = json.object().put("account", account).put("name", account.upper_ascii())
+  @host.post("{@path}/guests", invitation.put("segment", segment).finish())
+}
+
+// Signs a guest up, and invites them.
+pub fn Party.invite(self, account: Str, segment: Str) -> TestClient {
+  guest = sign_up(account)
+  expect @send_invitation(account, segment).status() == 201
+  guest
 }

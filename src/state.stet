@@ -11,6 +11,9 @@ pub DebutIndexes is store.Indexes<Text, Debut> {
   fn add_keys(edit self, _id: Text, row: Debut) {
     @host.add(row.host)
     for id in [row.host, row.celebrant] { @member.add(id) }
+    for id, _ in row.guests {
+      if id != row.host { @member.add(id) }
+    }
   }
 }
 
@@ -40,6 +43,10 @@ pub State is saved_state.Stored {
     })
 
     tx.guard_rule("a debut's celebrant never changes", same_celebrant)
+
+    enough_spares =
+      debuts.all_changes(before.debuts, (_, _, now) => now?.has_enough_spares() else true)
+    tx.guard_rule("a debut has a spare song for each dancer", enough_spares)
 
     within_quota = debuts.all_new_values(
       before.debuts,

@@ -1,6 +1,7 @@
 // These tests break each rule in `State.rules` on purpose. The routes never do, so nothing else
 // would notice if a rule were weakened or removed.
-import ./debut { Segment }
+import ./debut { Guest, Segment }
+import ./songs { Song }
 
 fn sample_debut() -> Debut {
   Debut {
@@ -47,4 +48,12 @@ test "a host has at most 50 debuts" {
   expect is_allowed(State {}, "tita", state => {
     for i in 0..count { state.debuts.put("{i}", sample_debut()) }
   }) == (count == 50)
+}
+
+test "a debut has a spare song for each dancer" {
+  var party = sample_debut()
+  party.guests["carlo"] = Guest { name: "Carlo", segment: 0 }
+  expect not is_allowed(sample_state(), "tita", state => state.debuts.put("d", party))
+  party.spare_songs.push(Song { title: "Ikaw" })
+  expect is_allowed(sample_state(), "tita", state => state.debuts.put("d", party))
 }

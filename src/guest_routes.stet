@@ -1,0 +1,102 @@
+// The host's routes for the guest list and the spare songs.
+import error
+import json { Json }
+import server/http { Created, Reply, Request, Response, SignedIn }
+import server/verbs { Verbs }
+import ./access { Viewer }
+import ./debut { Debut, Guest, Name, Spares, max_guests }
+import ./state { database, State }
+
+pub fn add_routes(edit router: http.Router<Text>) {
+  router.read("GET /debuts/:id/guests", list)
+  router.write("POST /debuts/:id/guests", invite)
+  router.write("DELETE /debuts/:id/guests/:guest_id", uninvite)
+  router.read("GET /debuts/:id/spare-songs", show_spares)
+  router.write("PUT /debuts/:id/spare-songs", set_spares)
+}
+
+data GuestView is Json { id: Text, name: Text, segment: Text }
+data GuestList is Json { guests: List<GuestView> }
+
+fn view(party: Debut, id: Str, guest: Guest) -> GuestView {
+  GuestView { id, name: guest.name, segment: party.segments[guest.segment].name }
+}
+
+fn list(caller: SignedIn<Text>, request: Request, id: Str) -> GuestList {
+  now = Clock.now()
+  database.read(request, state => {
+    host = access.viewer_for(state, caller, id, now)
+    host.must_be(:host)
+    GuestList {
+      guests: host.debut.guests.map((guest_id, guest) => view(host.debut, guest_id, guest)),
+    }
+  })
+}
+
+// `account` is the name that the guest logs in with, and `name` is the one that's announced.
+data Invitation is Json { account: Name, name: Name, segment: Name }
+
+fn invite(caller: SignedIn<Text>, request: Request, id: Str, new: Invitation) -> Response {
+  database.write(request, caller, (state, tx) => {
+    var party = debut_to_edit(access.writer_for(state, tx, id))
+    guest_id = error.check_field("account", tx.members.by_name(new.account), "has no account").id
+    segment = error.check_field("segment", party.find_segment(new.segment), "isn't in this debut")
+    if guest_id == party.celebrant { fail error.bad_request("The celebrant can't be a guest.") }
+    if party.guests.has(guest_id) { fail error.conflict(code: "already_invited") }
+    if party.guests.size >= max_guests {
+      fail error.conflict("A debut has at most {max_guests} guests.", code: "too_many_guests")
+    }
+
+    guest = Guest { name: new.name, segment }
+    party.guests[guest_id] = guest
+    check_spares(party)
+    state.debuts.put(id, party)
+    Created(view(party, guest_id, guest)).respond()
+  })
+}
+
+fn uninvite(caller: SignedIn<Text>, request: Request, id: Str, guest_id: Str) -> Response {
+  database.write(request, caller, (state, tx) => {
+    var party = debut_to_edit(access.writer_for(state, tx, id))
+    if not party.guests.has(guest_id) { fail error.not_found() }
+    party.guests.retain((other, _) => other != guest_id)
+    state.debuts.put(id, party)
+    http.empty(204)
+  })
+}
+
+data SpareSongs is Json { songs: Spares }
+
+fn show_spares(caller: SignedIn<Text>, request: Request, id: Str) -> SpareSongs {
+  now = Clock.now()
+  database.read(request, state => {
+    host = access.viewer_for(state, caller, id, now)
+    host.must_be(:host)
+    SpareSongs { songs: host.debut.spare_songs }
+  })
+}
+
+fn set_spares(caller: SignedIn<Text>, request: Request, id: Str, new: SpareSongs) -> Response {
+  database.write(request, caller, (state, tx) => {
+    var party = debut_to_edit(access.writer_for(state, tx, id))
+    party.spare_songs = new.songs
+    check_spares(party)
+    state.debuts.put(id, party)
+    http.empty(204)
+  })
+}
+
+fn debut_to_edit(host: Viewer) -> Debut {
+  host.must_be(:host)
+  host.must_be_in_time()
+  host.debut
+}
+
+fn check_spares(party: Debut) {
+  if not party.has_enough_spares() {
+    fail error.conflict(
+      "List a different spare song for each dancer, in case their own choices are taken.",
+      code: "too_few_spare_songs",
+    )
+  }
+}
