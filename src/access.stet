@@ -3,9 +3,11 @@
 import error
 import json { Json }
 import server/http
+import server/private_rows { Private }
 import server/saved_state { Tx }
 import ./debut { Debut }
 import ./state { State }
+import ./tribute { Tribute }
 
 // A member who has a part in one debut, at one moment. Only this module can make one.
 pub check Viewer {
@@ -44,6 +46,9 @@ fn admit(state: State, id: Str, debut_id: Str, now: Moment) -> Viewer {
   viewer
 }
 
+// The key of the viewer's own rows.
+pub fn Viewer.key(self) -> (Text, Text) { (@debut_id, @id) }
+
 pub type Role = host | celebrant | guest
 pub Role is Json
 
@@ -67,4 +72,11 @@ pub fn Viewer.must_be_in_time(self) {
   if not @debut.is_open(@now) {
     fail error.conflict("This debut has closed.", code: "closed")
   }
+}
+
+// Returns none if the viewer may not see this tribute.
+pub fn read_tribute(viewer: Viewer, stored: Private<Tribute>) -> Tribute? {
+  claim (result is not none) == (viewer.id == stored.owner)
+
+  stored.read(private_rows.read_as(viewer.id))
 }

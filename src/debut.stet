@@ -38,6 +38,16 @@ pub data Debut {
 
 pub fn Debut.is_open(self, now: Moment) -> Bool { now < @closes_at }
 
+// A guest is confirmed once they've submitted a time that passes this test. It keeps a mistyped
+// date from holding up the program for a day.
+pub fn Debut.accepts_arrival(self, arrives_at: Moment) -> Bool {
+  @starts_at - 12h <= arrives_at <= @starts_at + 12h
+}
+
+pub fn Debut.segment_of(self, guest_id: Str) -> Segment? {
+  @guests.get(guest_id).map(guest => @segments[guest.segment])
+}
+
 pub fn Debut.find_segment(self, name: Str) -> Size? {
   @segments.find_where(segment => unicode.name_key(segment.name) == unicode.name_key(name))
 }

@@ -30,7 +30,7 @@ fn view(viewer: Viewer) -> DebutView {
   DebutView {
     id: viewer.debut_id,
     your_roles: viewer.roles(),
-    your_segment: viewer.debut.guests.get(viewer.id).map(guest => segments[guest.segment].name),
+    your_segment: viewer.debut.segment_of(viewer.id)?.name,
     celebrant_name,
     closes_at,
     starts_at,
@@ -103,7 +103,7 @@ fn show(caller: SignedIn<Text>, request: Request, id: Str) -> DebutView {
 fn delete(caller: SignedIn<Text>, request: Request, id: Str) -> Response {
   database.write(request, caller, (state, tx) => {
     access.writer_for(state, tx, id).must_be(:host)
-    state.debuts.remove(id)
+    state.remove_debut(id)
     http.empty(204)
   })
 }

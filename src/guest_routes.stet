@@ -15,11 +15,25 @@ pub fn add_routes(edit router: http.Router<Text>) {
   router.write("PUT /debuts/:id/spare-songs", set_spares)
 }
 
-data GuestView is Json { id: Text, name: Text, segment: Text }
+data GuestView is Json {
+  id: Text,
+  name: Text,
+  segment: Text,
+  is_confirmed: Bool,
+  arrives_at: Moment?,
+}
+
 data GuestList is Json { guests: List<GuestView> }
 
-fn view(party: Debut, id: Str, guest: Guest) -> GuestView {
-  GuestView { id, name: guest.name, segment: party.segments[guest.segment].name }
+fn view(party: Debut, id: Str, guest: Guest, arrives_at: Moment?) -> GuestView {
+  is_confirmed = arrives_at is some(time) and party.accepts_arrival(time)
+  GuestView {
+    id,
+    name: guest.name,
+    segment: party.segments[guest.segment].name,
+    is_confirmed,
+    arrives_at,
+  }
 }
 
 fn list(caller: SignedIn<Text>, request: Request, id: Str) -> GuestList {
@@ -28,7 +42,9 @@ fn list(caller: SignedIn<Text>, request: Request, id: Str) -> GuestList {
     host = access.viewer_for(state, caller, id, now)
     host.must_be(:host)
     GuestList {
-      guests: host.debut.guests.map((guest_id, guest) => view(host.debut, guest_id, guest)),
+      guests: host.debut.guests.map((guest_id, guest) => {
+        view(host.debut, guest_id, guest, state.submissions.get((id, guest_id))?.arrives_at)
+      }),
     }
   })
 }
@@ -51,7 +67,7 @@ fn invite(caller: SignedIn<Text>, request: Request, id: Str, new: Invitation) ->
     party.guests[guest_id] = guest
     check_spares(party)
     state.debuts.put(id, party)
-    Created(view(party, guest_id, guest)).respond()
+    Created(view(party, guest_id, guest, none)).respond()
   })
 }
 
@@ -60,6 +76,7 @@ fn uninvite(caller: SignedIn<Text>, request: Request, id: Str, guest_id: Str) ->
     var party = debut_to_edit(access.writer_for(state, tx, id))
     if not party.guests.has(guest_id) { fail error.not_found() }
     party.guests.retain((other, _) => other != guest_id)
+    state.remove_submission(id, guest_id)
     state.debuts.put(id, party)
     http.empty(204)
   })

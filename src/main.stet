@@ -8,16 +8,23 @@ import server/auth
 import server/config
 import server/http
 import server/members
+import server/private_rows
 import server/saved_state
+import ./access
 import ./accounts
 import ./debut_routes
 import ./guest_routes
 import ./state { database }
+import ./tribute_routes
+
+// These are the only ways to look inside a stored tribute.
+claim never uses private_rows.read_as except [access.read_tribute]
 
 fn add_routes(edit router: http.Router<Text>) {
   accounts.add_routes(edit router)
   debut_routes.add_routes(edit router)
   guest_routes.add_routes(edit router)
+  tribute_routes.add_routes(edit router)
   router.health("/healthz", () => true)
 }
 

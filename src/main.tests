@@ -2,13 +2,14 @@
 import server/access_test { Customer }
 import server/request_search
 import server/scenarios
-import ./scenes { log_in, new_party, with_server }
+import ./scenes { log_in, new_party, submission, with_server }
 
 // A customer is everyone at one debut.
 fn set_up_customer(name: Str) -> Customer {
   party = new_party(name, "{name}-debutante")
-  (dancer, speaker) =
-    (party.invite("{name}-rose", "Roses"), party.invite("{name}-candle", "Candles"))
+  story = "We got lost in Baguio with {name}"
+  dancer = party.confirm("{name}-rose", "Roses", submission("18:00", story, ["Song of {name}"]))
+  speaker = party.confirm("{name}-candle", "Candles", submission("19:10", story))
   (spare, dropped) = (log_in(name), party.invite("{name}-dropped", "Candles"))
   dropped_id = party.host.get("{party.path}/guests").text_at("guests.2.id")
   Customer {

@@ -52,3 +52,19 @@ pub fn Party.invite(self, account: Str, segment: Str) -> TestClient {
   expect @send_invitation(account, segment).status() == 201
   guest
 }
+
+// The body of a tribute, for a guest who arrives at this time on the day of the party.
+pub fn submission(time: Str, speech: Str = "", titles: [Str] = []) -> Text {
+  json.object()
+    .put("arrives_at", "2027-03-06T{time}:00+08:00")
+    .put("speech", speech)
+    .put("songs", titles.map(title => Song { title }))
+    .finish()
+}
+
+// Invites a guest, who then submits this tribute.
+pub fn Party.confirm(self, account: Str, segment: Str, body: Str) -> TestClient {
+  guest = @invite(account, segment)
+  expect guest.put("{@path}/tribute", body).status() == 204
+  guest
+}

@@ -2,6 +2,7 @@
 import server/saved_state { Tx }
 import server/store
 import ./debut { Debut }
+import ./tribute { Submission }
 
 const max_debuts_per_host = 50
 
@@ -19,18 +20,29 @@ pub DebutIndexes is store.Indexes<Text, Debut> {
 
 pub type State {
   pub debuts: store.Table<Text, Debut, store.InMemory, DebutIndexes> = store.Table(),
+  pub submissions: store.Table<(Text, Text), Submission> = store.Table(),  // by debut and guest
 }
 
 pub State is store.Tables
 
 pub const database = saved_state.Database<State>.new()
 
+pub fn State.remove_submission(edit self, debut_id: Str, guest_id: Str) {
+  @submissions.remove((debut_id, guest_id))
+}
+
+pub fn State.remove_debut(edit self, id: Str) {
+  State { debuts: _, submissions: _ } = self  // A new table won't compile until it's listed here.
+  @debuts.remove(id)
+  _ = @submissions.remove_range(:under(id))
+}
+
 pub State is saved_state.Stored {
   keeps_members = true
 
   fn rules(before: State, after: State, edit tx: Tx) {
     // A new table won't compile until it's listed here.
-    State { debuts } = after
+    State { debuts, submissions } = after
 
     only_host = debuts.all_changes(before.debuts, (_, was, now) => {
       (was is none or was?.host == tx.user_id) and (now is none or now?.host == tx.user_id)
@@ -47,6 +59,22 @@ pub State is saved_state.Stored {
     enough_spares =
       debuts.all_changes(before.debuts, (_, _, now) => now?.has_enough_spares() else true)
     tx.guard_rule("a debut has a spare song for each dancer", enough_spares)
+
+    only_writer = submissions.all_changes(before.submissions, ((debut_id, guest_id), _, now) => {
+      if now is some(row) {
+        guest_id == tx.user_id
+          and row.tribute.owner == tx.user_id
+          and debuts.get(debut_id) is some(party)
+          and party.guests.has(guest_id)
+      } else {
+        guest_id == tx.user_id or before.debuts.get(debut_id)?.host == tx.user_id
+      }
+    })
+
+    tx.guard_rule(
+      "only its guest writes a tribute, and only they or the host remove it",
+      only_writer,
+    )
 
     within_quota = debuts.all_new_values(
       before.debuts,

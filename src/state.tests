@@ -1,7 +1,9 @@
 // These tests break each rule in `State.rules` on purpose. The routes never do, so nothing else
 // would notice if a rule were weakened or removed.
+import server/private_rows { Private }
 import ./debut { Guest, Segment }
 import ./songs { Song }
+import ./tribute { Tribute }
 
 fn sample_debut() -> Debut {
   Debut {
@@ -11,12 +13,19 @@ fn sample_debut() -> Debut {
     closes_at: Moment.epoch() + 24h,
     starts_at: Moment.epoch() + 48h,
     segments: [Segment { name: "Roses", kind: :dance }, Segment { name: "Candles", kind: :speech }],
+    guests: Map.of(["ana", "bea"], id => (id, Guest { name: id, segment: 1 })),
   }
+}
+
+fn submission_by(writer: Str) -> Submission {
+  tribute = Private(writer, Tribute { speech: "Hello", songs: [] })
+  Submission { arrives_at: Moment.epoch() + 49h, tribute }
 }
 
 fn sample_state() -> State {
   var state = State {}
   state.debuts.put("d", sample_debut())
+  state.submissions.put(("d", "ana"), submission_by("ana"))
   state
 }
 
@@ -39,7 +48,7 @@ test "only its host can change a debut" {
 }
 
 test "a debut's celebrant never changes" {
-  changed = Debut { ..sample_debut(), celebrant: "ana" }
+  changed = Debut { ..sample_debut(), celebrant: "clara" }
   expect not is_allowed(sample_state(), "tita", state => state.debuts.put("d", changed))
 }
 
@@ -56,4 +65,20 @@ test "a debut has a spare song for each dancer" {
   expect not is_allowed(sample_state(), "tita", state => state.debuts.put("d", party))
   party.spare_songs.push(Song { title: "Ikaw" })
   expect is_allowed(sample_state(), "tita", state => state.debuts.put("d", party))
+}
+
+test "only its guest writes a tribute" {
+  users = ["bea", "ana", "tita", "maria"]
+  (user, guest, owner) = (each(users), each("bea", "maria"), each(users))
+  expect is_allowed(
+    sample_state(),
+    user,
+    state => state.submissions.put(("d", guest), submission_by(owner)),
+  ) == ((user, guest, owner) == ("bea", "bea", "bea"))
+}
+
+test "only its guest or the host removes a tribute" {
+  user = each("ana", "tita", "bea", "maria", "")
+  expect is_allowed(sample_state(), user, state => state.remove_submission("d", "ana"))
+    == (user is "ana" | "tita")
 }

@@ -1,0 +1,72 @@
+import server/scenarios { checkpoint, day, stored_rows, wait }
+import ./scenes { new_party, submission, with_server }
+
+with scenarios
+
+test "a guest confirms, revises and withdraws, and the host sees only when they arrive" {
+  with_server(() => {
+    party = new_party()
+    (ben, path, since) = (party.invite("ben", "Roses"), "{party.path}/tribute", checkpoint())
+    expect party.host.get("{party.path}/guests").json_at("guests.0.is_confirmed") == "false"
+    expect ben.put(path, submission("18:00", "A first draft", ["Ikaw"])).status() == 204
+    expect ben.put(path, submission("18:30", "Strawberry taho", ["Tadhana", "Ikaw"])).status()
+      == 204
+    expect ben.get(path).text_at("speech") == "Strawberry taho"
+    expect ben.get(path).text_at("songs.1.title") == "Ikaw"
+
+    guests = party.host.get("{party.path}/guests")
+    expect guests.json_at("guests.0.is_confirmed") == "true"
+    expect guests.text_at("guests.0.arrives_at") == "2027-03-06T10:30:00.000Z"
+    expect not guests.contains("taho") and not guests.contains("Tadhana")
+    expect since.places_reached("Strawberry taho").is_empty()
+
+    for other in [party.host, party.celebrant] {
+      expect other.get(path).status() == 403
+        and other.put(path, submission("18:00")).status() == 403
+    }
+
+    expect ben.delete(path).status() == 204
+    expect ben.get(path).status() == 404 and ben.delete(path).status() == 404
+  })
+}
+
+test "a tribute has to suit its segment, and its writer has to come that day" {
+  with_server(() => {
+    party = new_party()
+    (ana, path) = (party.invite("ana", "Candles"), "{party.path}/tribute")
+    for body in [
+      submission("18:00"),
+      submission("18:00", " ... "),
+      submission("18:00", "Hello", ["Ikaw"]),
+      submission("18:00", "a".repeat(4_001)),
+      submission("06:59", "Hello"),
+      submission("18:00", "Hello").replace("03-06", "03-07"),
+    ] {
+      expect ana.put(path, body).status() == 400
+    }
+
+    expect ana.put(path, submission("07:00", "ñ".repeat(4_000))).status() == 204
+  })
+}
+
+test "nobody confirms or withdraws after closing" {
+  with_server(() => {
+    party = new_party()
+    (ben, path) = (party.invite("ben", "Roses"), "{party.path}/tribute")
+    expect ben.put(path, submission("18:00")).status() == 204
+    wait(day * 2)
+    expect ben.put(path, submission("20:00")).status() == 409 and ben.delete(path).status() == 409
+  })
+}
+
+test "a tribute is deleted with its guest, or with its debut" {
+  with_server(() => {
+    party = new_party()
+    for name in ["ben", "carlo"] { _ = party.confirm(name, "Roses", submission("18:00")) }
+    ben_id = party.host.get("{party.path}/guests").text_at("guests.0.id")
+    expect party.host.delete("{party.path}/guests/{ben_id}").status() == 204
+    expect stored_rows("submissions").size == 1
+    expect party.host.delete(party.path).status() == 204
+    expect stored_rows("submissions").size == 0
+  })
+}
