@@ -52,9 +52,11 @@ pub fn Debut.find_segment(self, name: Str) -> Size? {
   @segments.find_where(segment => unicode.name_key(segment.name) == unicode.name_key(name))
 }
 
+pub fn Debut.is_dance(self, segment: Size) -> Bool { @segments.get(segment)?.kind is some(:dance) }
+
 // With a spare for each, every dancer gets a song whatever they all choose.
 pub fn Debut.has_enough_spares(self) -> Bool {
-  dancers = @guests.count((_, guest) => @segments[guest.segment].kind is :dance)
+  dancers = @guests.count((_, guest) => @is_dance(guest.segment))
   dancers <= songs.count_different(@spare_songs)
 }
 

@@ -1,0 +1,125 @@
+// Turns the confirmed guests' tributes into a timed program, and a notice for each writer.
+import ./debut { Debut, Segment }
+import ./running_order { Turn }
+import ./songs { Song }
+import ./stories { Notice, Overlap }
+import ./tribute { Tribute }
+
+// A confirmed guest.
+pub data Participant { id: Text, segment: Size, arrives_at: Moment, tribute: Tribute }
+
+// One guest's turn. `follows_similar` means that it couldn't be kept from the speech before it.
+pub data Slot {
+  guest: Text,
+  segment: Size,
+  starts_at: Moment,
+  ends_at: Moment,
+  song: Song?,
+  follows_similar: Bool,
+}
+
+// `notices` has one for each participant, in their order.
+pub data Arrangement { slots: List<Slot>, notices: List<Notice> }
+
+// People speak about two words a second. Rounding up leaves some room for a rewording.
+pub fn turn_length(segment: Segment, speech: Str) -> Duration {
+  claim result >= 1s
+
+  1s * segment.seconds_each + 15s * stories.count_words(speech).ceil_div(30)
+}
+
+pub fn arrange(party: Debut, confirmed: [Participant]) -> Arrangement {
+  // Everyone appears as often as they're listed, in their own segment, and nobody else does.
+  claim is_permutation(
+    result.slots.map(slot => (slot.guest, slot.segment)),
+    confirmed.map(guest => (guest.id, guest.segment)),
+  )
+  claim every slot in result.slots {
+    any guest in confirmed {
+      guest.id == slot.guest and guest.arrives_at <= slot.starts_at
+    }
+  }
+
+  claim is_in_sequence(result.slots, party.starts_at)
+  claim every i in 1..result.slots.size { result.slots[i - 1].segment <= result.slots[i].segment }
+  claim has_right_songs(party, result.slots)
+
+  overlaps =
+    stories.find_overlaps(confirmed.map(guest => guest.tribute.speech), party.celebrant_name)
+  lineup = line_up(party, confirmed, overlaps)
+  slots = timetable(party, lineup)
+  proof permutation_map(lineup.map(act => act.guest), confirmed, guest => (guest.id, guest.segment))
+  prove slots.map(slot => (slot.guest, slot.segment))
+    == lineup.map(act => act.guest).map(guest => (guest.id, guest.segment))
+
+  Arrangement { slots, notices: overlaps.map(overlap => overlap.notice()) }
+}
+
+// No turn begins before the party does, or before the previous turn has ended.
+spec fn is_in_sequence(slots: [Slot], starts_at: Moment) -> Bool {
+  (every slot in slots { starts_at <= slot.starts_at <= slot.ends_at })
+    and every i in 1..slots.size { slots[i - 1].ends_at <= slots[i].starts_at }
+}
+
+// Just the dancers have songs, and no two have the same one.
+spec fn has_right_songs(party: Debut, slots: [Slot]) -> Bool {
+  (every slot in slots { (slot.song is not none) == party.is_dance(slot.segment) })
+    and slots.filter_map(slot => slot.song).all_distinct(song => song.key())
+}
+
+// A participant with their place in the program. `number` and `similar` are positions in the list
+// of participants.
+data Act { guest: Participant, number: Int, similar: List<Int>, place: Int }
+
+// The search's answer is only used as a key to sort by, so nobody can be lost or repeated.
+fn line_up(party: Debut, confirmed: [Participant], overlaps: [Overlap]) -> List<Act> {
+  claim is_permutation(result.map(act => act.guest), confirmed)
+  claim every i in 1..result.size { result[i - 1].guest.segment <= result[i].guest.segment }
+
+  turns = List.filled_by(confirmed.size, i => {
+    Participant { segment, arrives_at, tribute: Tribute { speech, .. }, .. } = confirmed[i]
+    length = turn_length(party.segments[segment], speech)
+    Turn { segment, arrives_at, length, similar: overlaps[i].similar }
+  })
+
+  places = running_order.choose_places(turns, party.starts_at)
+  acts = List.filled_by(confirmed.size, i => {
+    Act { guest: confirmed[i], number: i, similar: overlaps[i].similar, place: places[i] }
+  })
+
+  acts.sorted_by(act => (act.guest.segment, act.place))
+}
+
+// Each turn begins as soon as the floor is free and its guest has arrived.
+fn timetable(party: Debut, lineup: [Act]) -> List<Slot> {
+  claim result.size == lineup.size
+  claim every i in 0..result.size { is_slot_for(result[i], lineup[i].guest) }
+  claim is_in_sequence(result, party.starts_at)
+  claim has_right_songs(party, result)
+
+  dancers = lineup.filter(act => party.is_dance(act.guest.segment))
+  playlist = songs.assign(dancers.map(act => act.guest.tribute.songs), party.spare_songs)
+  var slots = List<Slot>(), free_at = party.starts_at, played = 0
+  for at, act in lineup {
+    invariant 0 <= played <= playlist.size
+    invariant slots.filter_map(slot => slot.song) == playlist[..played]
+
+    Participant { id, segment, arrives_at, tribute: Tribute { speech, .. } } = act.guest
+    var song: Song? = none
+    if party.is_dance(segment) {
+      song = playlist[played]
+      played += 1
+    }
+
+    starts_at = max(free_at, arrives_at)
+    free_at = starts_at + turn_length(party.segments[segment], speech)
+    follows_similar = at > 0 and act.similar.has(lineup[at - 1].number)
+    slots.push(Slot { guest: id, segment, starts_at, ends_at: free_at, song, follows_similar })
+  }
+
+  slots
+}
+
+spec fn is_slot_for(slot: Slot, guest: Participant) -> Bool {
+  slot.guest == guest.id and slot.segment == guest.segment and guest.arrives_at <= slot.starts_at
+}
