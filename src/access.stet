@@ -5,7 +5,8 @@ import json { Json }
 import server/http
 import server/private_rows { Private }
 import server/saved_state { Tx }
-import ./debut { Debut }
+import ./debut { Debut, Stage }
+import ./program { Slot }
 import ./state { State }
 import ./tribute { Tribute }
 
@@ -49,6 +50,8 @@ fn admit(state: State, id: Str, debut_id: Str, now: Moment) -> Viewer {
 // The key of the viewer's own rows.
 pub fn Viewer.key(self) -> (Text, Text) { (@debut_id, @id) }
 
+pub fn Viewer.stage(self) -> Stage { @debut.stage(@now) }
+
 pub type Role = host | celebrant | guest
 pub Role is Json
 
@@ -69,9 +72,33 @@ pub fn Viewer.must_be(self, role: Role) {
 }
 
 pub fn Viewer.must_be_in_time(self) {
-  if not @debut.is_open(@now) {
+  if @stage() is not :open {
     fail error.conflict("This debut has closed.", code: "closed")
   }
+}
+
+// Refuses the celebrant until the party is over. The functions below would show her nothing anyway.
+pub fn Viewer.must_not_peek(self) {
+  if @is_a(:celebrant) and @stage() is not :over {
+    fail error.forbidden("It's a surprise until the party is over.", code: "surprise")
+  }
+}
+
+// Whether the last turn has ended. The code asks `stage`, and the claims ask this.
+spec fn is_after_party(viewer: Viewer) -> Bool {
+  viewer.now >= viewer.debut.starts_at and viewer.debut.ends_at is some(end) and viewer.now >= end
+}
+
+// The turns that the viewer may see. Until the party is over, only the host sees other people's.
+pub fn read_slots(state: State, viewer: Viewer) -> List<Slot> {
+  claim every slot in result {
+    slot.guest == viewer.id or viewer.id == viewer.debut.host or is_after_party(viewer)
+  }
+
+  stored = state.programs.get(viewer.debut_id) else return []
+  whole = stored.read(private_rows.read_as(viewer.debut_id)) else panic("it belongs to its debut")
+  sees_all = viewer.is_a(:host) or viewer.stage() is :over
+  whole.slots.filter(slot => sees_all or slot.guest == viewer.id)
 }
 
 // Returns none if the viewer may not see this tribute.

@@ -34,9 +34,19 @@ pub data Debut {
   segments: Segments,
   guests: Map<Text, Guest> = Map(),
   spare_songs: Spares = [],
+  ends_at: Moment? = none,  // when the last turn ends, once closing has made the program
 } where host != celebrant and not guests.has(celebrant) and closes_at <= starts_at
 
-pub fn Debut.is_open(self, now: Moment) -> Bool { now < @closes_at }
+pub fn Debut.has_program(self) -> Bool { @ends_at is not none }
+
+pub type Stage = open | closed | under_way | over
+pub Stage is Json
+
+// The deadline counts even if the job that makes the program is late.
+pub fn Debut.stage(self, now: Moment) -> Stage {
+  ends_at = @ends_at else return if now < @closes_at { :open } else { :closed }
+  if now < @starts_at { :closed } else if now < ends_at { :under_way } else { :over }
+}
 
 // A guest is confirmed once they've submitted a time that passes this test. It keeps a mistyped
 // date from holding up the program for a day.

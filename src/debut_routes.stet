@@ -4,7 +4,7 @@ import json { Json }
 import server/http { Created, Reply, Request, Response, SignedIn }
 import server/verbs { Verbs }
 import ./access { Role, Viewer }
-import ./debut { Debut, Name, Segments, has_repeated_name }
+import ./debut { Debut, Name, Segments, Stage, has_repeated_name }
 import ./state { database }
 
 pub fn add_routes(edit router: http.Router<Text>) {
@@ -19,6 +19,7 @@ data DebutView is Json {
   id: Text,
   your_roles: List<Role>,
   your_segment: Text?,
+  stage: Stage,
   celebrant_name: Text,
   closes_at: Moment,
   starts_at: Moment,
@@ -31,6 +32,7 @@ fn view(viewer: Viewer) -> DebutView {
     id: viewer.debut_id,
     your_roles: viewer.roles(),
     your_segment: viewer.debut.segment_of(viewer.id)?.name,
+    stage: viewer.stage(),
     celebrant_name,
     closes_at,
     starts_at,

@@ -12,19 +12,28 @@ import server/private_rows
 import server/saved_state
 import ./access
 import ./accounts
+import ./closing
 import ./debut_routes
 import ./guest_routes
+import ./program_routes
 import ./state { database }
 import ./tribute_routes
 
-// These are the only ways to look inside a stored tribute.
-claim never uses private_rows.read_as except [access.read_tribute]
+// These are the only ways to look inside a stored tribute or program.
+claim never uses private_rows.read_as except [
+  access.read_tribute,
+  access.read_slots,
+  closing.close,
+  state.State.rules,
+]
 
 fn add_routes(edit router: http.Router<Text>) {
   accounts.add_routes(edit router)
   debut_routes.add_routes(edit router)
   guest_routes.add_routes(edit router)
   tribute_routes.add_routes(edit router)
+  program_routes.add_routes(edit router)
+  closing.add_deadlines(edit router)
   router.health("/healthz", () => true)
 }
 

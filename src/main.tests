@@ -12,6 +12,10 @@ fn set_up_customer(name: Str) -> Customer {
   speaker = party.confirm("{name}-candle", "Candles", submission("19:10", story))
   (spare, dropped) = (log_in(name), party.invite("{name}-dropped", "Candles"))
   dropped_id = party.host.get("{party.path}/guests").text_at("guests.2.id")
+  closed = party.with_another_debut("{name}-debutante")
+  expect closed.send_invitation("{name}-candle", "Candles").status() == 201
+  expect speaker.put("{closed.path}/tribute", submission("18:00", story)).status() == 204
+  closed.close()
   Customer {
     people: [party.host, dancer, speaker, party.celebrant],
     leavers: [

@@ -18,6 +18,8 @@ pub data Slot {
   follows_similar: Bool,
 }
 
+pub data Program { slots: List<Slot> }
+
 // `notices` has one for each participant, in their order.
 pub data Arrangement { slots: List<Slot>, notices: List<Notice> }
 

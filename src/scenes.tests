@@ -40,6 +40,10 @@ pub fn new_party(host_name: Str = "tita", celebrant_name: Str = "maria") -> Part
   Party { host, celebrant, path }
 }
 
+pub fn Party.with_another_debut(self, celebrant_name: Str) -> Party {
+  Party { ..self, path: "/debuts/{@host.post("/debuts", plan(celebrant_name)).text_at("id")}" }
+}
+
 // The guest is announced by their account's name, in capitals.
 pub fn Party.send_invitation(self, account: Str, segment: Str) -> Reply {
   invitation = json.object().put("account", account).put("name", account.upper_ascii())
@@ -67,4 +71,26 @@ pub fn Party.confirm(self, account: Str, segment: Str, body: Str) -> TestClient 
   guest = @invite(account, segment)
   expect guest.put("{@path}/tribute", body).status() == 204
   guest
+}
+
+pub fn Party.close(self) { expect @host.post("{@path}/close", "").status() == 204 }
+
+pub data Cast { party: Party, ben: TestClient, ana: TestClient, bea: TestClient, cora: TestClient }
+
+// Two dancers who want the same song, of whom one comes late, and three speakers, of whom Ana and
+// Bea tell the same story.
+pub fn new_cast() -> Cast {
+  party = new_party()
+  _ = party.confirm("carlo", "Roses", submission("19:05", "", ["perfect"]))
+  Cast {
+    ben: party.confirm("ben", "Roses", submission("18:00", "", ["Perfect", "Tadhana"])),
+    ana: party.confirm("ana", "Candles", submission("18:00", "Hi! We got lost in Baguio.")),
+    bea: party.confirm(
+      "bea",
+      "Candles",
+      submission("19:08", "You got lost in Baguio, hunting taho."),
+    ),
+    cora: party.confirm("cora", "Candles", submission("18:00", "You burned the adobo twice.")),
+    party,
+  }
 }

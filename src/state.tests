@@ -82,3 +82,52 @@ test "only its guest or the host removes a tribute" {
   expect is_allowed(sample_state(), user, state => state.remove_submission("d", "ana"))
     == (user is "ana" | "tita")
 }
+
+fn save_program(edit state: State, take slots: List<Slot>) {
+  state.debuts.put("d", Debut { ..sample_debut(), ends_at: Moment.epoch() + 50h })
+  state.programs.put("d", Private("d", Program { slots }))
+}
+
+fn turn_for_ana() -> Slot {
+  starts_at = Moment.epoch() + 49h
+  Slot {
+    guest: "ana",
+    segment: 1,
+    starts_at,
+    ends_at: starts_at + 1m,
+    song: none,
+    follows_similar: false,
+  }
+}
+
+test "a program has each confirmed guest once, after they arrive" {
+  good = turn_for_ana()
+  expect is_allowed(sample_state(), "tita", state => save_program(edit state, [good]))
+
+  wrong: List<List<Slot>> = [
+    [],
+    [good, good],
+    [good, Slot { ..good, guest: "bea" }],
+    [good, Slot { ..good, guest: "maria" }],
+    [Slot { ..good, segment: 0 }],
+    [Slot { ..good, starts_at: good.starts_at - 1s }],
+    [Slot { ..good, ends_at: good.ends_at + 1h }],
+  ]
+  for slots in wrong {
+    expect not is_allowed(sample_state(), "tita", state => save_program(edit state, slots))
+  }
+}
+
+test "a later change can't leave a program out of date" {
+  var closed = sample_state()
+  save_program(edit closed, [turn_for_ana()])
+  expect not is_allowed(closed, "ana", state => state.remove_submission("d", "ana"))
+  expect not is_allowed(
+    closed,
+    "bea",
+    state => state.submissions.put(("d", "bea"), submission_by("bea")),
+  )
+  expect not is_allowed(closed, "tita", state => state.programs.remove("d"))
+  expect not is_allowed(closed, "tita", state => state.debuts.put("d", sample_debut()))
+  expect is_allowed(closed, "tita", state => state.remove_debut("d"))
+}

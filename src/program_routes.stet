@@ -1,0 +1,51 @@
+// The routes for closing a debut, and for what comes of that.
+import error
+import json { Json }
+import server/http { Request, Response, SignedIn }
+import server/verbs { Verbs }
+import ./access { Viewer }
+import ./closing
+import ./debut { Debut }
+import ./program { Slot }
+import ./songs { Song }
+import ./state { database, State }
+
+pub fn add_routes(edit router: http.Router<Text>) {
+  router.write("POST /debuts/:id/close", close)
+  router.read("GET /debuts/:id/program", show)
+}
+
+fn close(caller: SignedIn<Text>, request: Request, id: Str) -> Response {
+  database.write(request, caller, (state, tx) => {
+    host = access.writer_for(state, tx, id)
+    host.must_be(:host)
+    if not host.debut.has_program() { closing.close(edit state, id) }
+    http.empty(204)
+  })
+}
+
+data TurnView is Json { segment: Text, name: Text, starts_at: Moment, ends_at: Moment, song: Song? }
+data ProgramView is Json { turns: List<TurnView> }
+
+fn view(party: Debut, slot: Slot) -> TurnView {
+  Slot { starts_at, ends_at, song, .. } = slot
+  name = party.guests.get(slot.guest)?.name else panic("only guests have turns")
+  TurnView { segment: party.segments[slot.segment].name, name, starts_at, ends_at, song }
+}
+
+fn visible_slots(state: State, viewer: Viewer) -> List<Slot> {
+  if not viewer.debut.has_program() {
+    fail error.conflict("The program is made at closing.", code: "not_closed")
+  }
+
+  access.read_slots(state, viewer)
+}
+
+fn show(caller: SignedIn<Text>, request: Request, id: Str) -> ProgramView {
+  now = Clock.now()
+  database.read(request, state => {
+    viewer = access.viewer_for(state, caller, id, now)
+    viewer.must_not_peek()
+    ProgramView { turns: visible_slots(state, viewer).map(slot => view(viewer.debut, slot)) }
+  })
+}

@@ -1,0 +1,60 @@
+import server/scenarios { day, kill, start, wait }
+import ./scenes { new_cast, new_party, submission, with_server }
+
+with scenarios
+
+test "at the deadline, the confirmed guests are given their turns and songs" {
+  with_server(() => {
+    cast = new_cast()
+    (host, path) = (cast.party.host, "{cast.party.path}/program")
+    _ = cast.party.invite("silent", "Candles")
+    expect host.get(path).contains("not_closed")
+
+    wait(day * 2)
+    made = host.get(path)
+    expect List.filled_by(made.int_at("turns.size"), i => made.text_at("turns.{i}.name"))
+      == ["BEN", "CARLO", "ANA", "CORA", "BEA"]
+    expect made.text_at("turns.0.starts_at") == "2027-03-06T11:00:00.000Z"
+    expect made.text_at("turns.0.song.title") == "Tadhana"
+    expect made.text_at("turns.1.starts_at") == "2027-03-06T11:05:00.000Z"
+    expect made.text_at("turns.1.song.title") == "perfect"
+    expect host.get(cast.party.path).text_at("stage") == "closed"
+  })
+}
+
+test "a deadline that passes while the server is down isn't missed" {
+  with_server(() => {
+    party = new_cast().party
+    kill()
+    wait(day * 3)
+    start([])
+    wait(5s)
+    expect party.host.get("{party.path}/program").int_at("turns.size") == 5
+  })
+}
+
+test "only the host closes early, and then a guest sees just their own turn" {
+  with_server(() => {
+    cast = new_cast()
+    party = cast.party
+    for other in [party.celebrant, cast.ben] {
+      expect other.post("{party.path}/close", "").status() == 403
+    }
+
+    party.close()
+    party.close()
+
+    own = cast.ben.get("{party.path}/program")
+    expect own.int_at("turns.size") == 1 and own.text_at("turns.0.name") == "BEN"
+    expect party.celebrant.get("{party.path}/program").status() == 403
+    expect cast.ben.put("{party.path}/tribute", submission("20:00")).status() == 409
+  })
+}
+
+test "a debut that nobody has answered closes with an empty program" {
+  with_server(() => {
+    party = new_party()
+    party.close()
+    expect party.host.get("{party.path}/program").json_at("turns") == "[]"
+  })
+}
