@@ -8,6 +8,7 @@ import server/saved_state { Tx }
 import ./debut { Debut, Stage }
 import ./program { Slot }
 import ./state { State }
+import ./stories { Notice }
 import ./tribute { Tribute }
 
 // A member who has a part in one debut, at one moment. Only this module can make one.
@@ -105,5 +106,15 @@ pub fn read_slots(state: State, viewer: Viewer) -> List<Slot> {
 pub fn read_tribute(viewer: Viewer, stored: Private<Tribute>) -> Tribute? {
   claim (result is not none) == (viewer.id == stored.owner)
 
+  stored.read(private_rows.read_as(viewer.id))
+}
+
+// The viewer's own overlap notice, if they have one.
+pub fn read_notice(state: State, viewer: Viewer) -> Notice? {
+  claim if result is not none {
+    state.notices.row((viewer.debut_id, viewer.id))?.owner == viewer.id
+  }
+
+  stored = try state.notices.get(viewer.key())
   stored.read(private_rows.read_as(viewer.id))
 }

@@ -38,4 +38,7 @@ pub fn close(edit state: State, id: Str) {
   party.ends_at = arranged.slots.last()?.ends_at else party.starts_at
   state.programs.insert(id, Private(id, Program { slots: arranged.slots }))
   state.debuts.put(id, party)
+  for i, writer in confirmed {
+    state.notices.put((id, writer.id), Private(writer.id, arranged.notices[i]))
+  }
 }

@@ -19,10 +19,11 @@ import ./program_routes
 import ./state { database }
 import ./tribute_routes
 
-// These are the only ways to look inside a stored tribute or program.
+// These are the only ways to look inside a stored tribute, program or notice.
 claim never uses private_rows.read_as except [
   access.read_tribute,
   access.read_slots,
+  access.read_notice,
   closing.close,
   state.State.rules,
 ]

@@ -16,6 +16,7 @@ fn set_up_customer(name: Str) -> Customer {
   expect closed.send_invitation("{name}-candle", "Candles").status() == 201
   expect speaker.put("{closed.path}/tribute", submission("18:00", story)).status() == 204
   closed.close()
+  expect speaker.get("{closed.path}/notice").status() == 200
   Customer {
     people: [party.host, dancer, speaker, party.celebrant],
     leavers: [

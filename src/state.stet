@@ -4,6 +4,7 @@ import server/saved_state { Tx }
 import server/store
 import ./debut { Debut }
 import ./program { Program, Slot }
+import ./stories { Notice }
 import ./tribute { Submission }
 
 const max_debuts_per_host = 50
@@ -25,6 +26,7 @@ pub type State {
   pub debuts: store.Table<Text, Debut, store.InMemory, DebutIndexes> = store.Table(),
   pub submissions: store.Table<(Text, Text), Submission> = store.Table(),  // by debut and guest
   pub programs: store.Table<Text, Private<Program>> = store.Table(),  // by debut, which owns it
+  pub notices: store.Table<(Text, Text), Private<Notice>> = store.Table(),  // by debut and guest
 }
 
 pub State is store.Tables
@@ -33,14 +35,16 @@ pub const database = saved_state.Database<State>.new()
 
 pub fn State.remove_submission(edit self, debut_id: Str, guest_id: Str) {
   @submissions.remove((debut_id, guest_id))
+  @notices.remove((debut_id, guest_id))
 }
 
 pub fn State.remove_debut(edit self, id: Str) {
   // A new table won't compile until it's listed here.
-  State { debuts: _, submissions: _, programs: _ } = self
+  State { debuts: _, submissions: _, programs: _, notices: _ } = self
   @debuts.remove(id)
   @programs.remove(id)
   _ = @submissions.remove_range(:under(id))
+  _ = @notices.remove_range(:under(id))
 }
 
 pub State is saved_state.Stored {
@@ -48,7 +52,7 @@ pub State is saved_state.Stored {
 
   fn rules(before: State, after: State, edit tx: Tx) {
     // A new table won't compile until it's listed here.
-    State { debuts, submissions, programs } = after
+    State { debuts, submissions, programs, notices } = after
 
     only_host = debuts.all_changes(before.debuts, (_, was, now) => {
       (was is none or was?.host == tx.user_id) and (now is none or now?.host == tx.user_id)
@@ -81,6 +85,12 @@ pub State is saved_state.Stored {
       "only its guest writes a tribute, and only they or the host remove it",
       only_writer,
     )
+
+    own_notices = notices.all_changes(
+      before.notices,
+      ((_, guest_id), _, now) => now is none or now?.owner == guest_id,
+    )
+    tx.guard_rule("a notice belongs to the guest that it's about", own_notices)
 
     programs_fit = changed_debuts(before, after).all(id => {
       after.program_fits(id, programs.get(id)?.read(private_rows.read_as(id))?.slots)

@@ -131,3 +131,10 @@ test "a later change can't leave a program out of date" {
   expect not is_allowed(closed, "tita", state => state.debuts.put("d", sample_debut()))
   expect is_allowed(closed, "tita", state => state.remove_debut("d"))
 }
+
+test "a notice belongs to the guest that it's about" {
+  owner = each("ana", "bea")
+  notice = Private(owner, Notice { similar_speeches: 0, sentences: [] })
+  expect is_allowed(sample_state(), "tita", state => state.notices.put(("d", "ana"), notice))
+    == (owner == "ana")
+}

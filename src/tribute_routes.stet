@@ -1,10 +1,11 @@
-// A guest's routes for their own tribute.
+// A guest's routes for their own tribute, and the notice about it.
 import error
 import json { Json }
 import server/http { Request, Response, SignedIn }
 import server/private_rows { Private }
 import server/verbs { Verbs }
 import ./access { Viewer }
+import ./program
 import ./songs { Choices }
 import ./state { database, State }
 import ./stories
@@ -14,6 +15,8 @@ pub fn add_routes(edit router: http.Router<Text>) {
   router.write("PUT /debuts/:id/tribute", submit)
   router.read("GET /debuts/:id/tribute", show)
   router.write("DELETE /debuts/:id/tribute", withdraw)
+  router.read("GET /debuts/:id/notice", show_notice)
+  router.write("PUT /debuts/:id/tribute/speech", reword)
 }
 
 data NewTribute is Json { arrives_at: Moment, speech: Speech = "", songs: Choices = [] }
@@ -39,6 +42,12 @@ fn save(edit state: State, writer: Viewer, arrives_at: Moment, draft: Tribute) {
     }
 
     if not draft.songs.is_empty() { fail error.bad_request("Only dancers choose songs.") }
+  }
+
+  // A notice points into the speech that was compared, so it goes when that does.
+  if state.submissions.get(writer.key()) is some(earlier)
+      and access.read_tribute(writer, earlier.tribute)?.speech != draft.speech {
+    state.notices.remove(writer.key())
   }
 
   state.submissions.put(writer.key(), Submission { arrives_at, tribute: Private(writer.id, draft) })
@@ -69,6 +78,51 @@ fn withdraw(caller: SignedIn<Text>, request: Request, id: Str) -> Response {
     writer.must_be_in_time()
     if not state.submissions.has(writer.key()) { fail error.not_found() }
     state.remove_submission(id, writer.id)
+    http.empty(204)
+  })
+}
+
+// `advice` is one of two fixed sentences, and the rest is numbers.
+data NoticeView is Json { similar_speeches: Int, sentences: List<Int>, advice: Text }
+
+fn show_notice(caller: SignedIn<Text>, request: Request, id: Str) -> NoticeView {
+  now = Clock.now()
+  database.read(request, state => {
+    writer = access.viewer_for(state, caller, id, now)
+    writer.must_be(:guest)
+    notice = access.read_notice(state, writer) else fail error.new(
+      404,
+      "A notice is made at closing, and lasts until you change your speech.",
+      code: "no_notice",
+    )
+    advice = if notice.similar_speeches == 0 {
+      "Nobody else tells your story."
+    } else {
+      "These sentences of your speech share a phrase with another guest's. You may reword them before the party."
+    }
+
+    NoticeView { similar_speeches: notice.similar_speeches, sentences: notice.sentences, advice }
+  })
+}
+
+data NewSpeech is Json { speech: Speech }
+
+// The new speech isn't compared with the others, or a guest could find their words by guessing.
+fn reword(caller: SignedIn<Text>, request: Request, id: Str, new: NewSpeech) -> Response {
+  database.write(request, caller, (state, tx) => {
+    writer = access.writer_for(state, tx, id)
+    (arrives_at, earlier) = own_submission(state, writer)
+    if writer.stage() is :under_way | :over {
+      fail error.conflict("The party has started.", code: "started")
+    }
+
+    if access.read_slots(state, writer).first_where(it => it.guest == writer.id) is some(slot)
+        and slot.starts_at + program.turn_length(writer.debut.segments[slot.segment], new.speech)
+          > slot.ends_at {
+      fail error.conflict("That speech is too long for your turn in the program.", code: "too_long")
+    }
+
+    save(edit state, writer, arrives_at, Tribute { ..earlier, speech: new.speech })
     http.empty(204)
   })
 }

@@ -1,5 +1,5 @@
 import server/scenarios { checkpoint, day, stored_rows, wait }
-import ./scenes { new_party, submission, with_server }
+import ./scenes { new_cast, new_party, submission, with_server }
 
 with scenarios
 
@@ -68,5 +68,49 @@ test "a tribute is deleted with its guest, or with its debut" {
     expect stored_rows("submissions").size == 1
     expect party.host.delete(party.path).status() == 204
     expect stored_rows("submissions").size == 0
+  })
+}
+
+test "at closing, each writer is told which of their own sentences overlap" {
+  with_server(() => {
+    cast = new_cast()
+    path = "{cast.party.path}/notice"
+    expect cast.ana.get(path).status() == 404
+    cast.party.close()
+
+    expect cast.ana.get(path).json_at("sentences") == "[2]"
+    expect cast.bea.get(path).json_at("sentences") == "[1]"
+    expect cast.cora.get(path).int_at("similar_speeches") == 0
+    notice = cast.ana.get(path)
+    expect notice.int_at("similar_speeches") == 1
+    expect not ["Baguio", "baguio", "lost", "taho", "BEA"].any(word => notice.contains(word))
+    expect cast.party.host.get(path).status() == 403
+    expect cast.party.celebrant.get(path).status() == 403
+
+    expect cast.party.host.delete(cast.party.path).status() == 204
+    expect stored_rows("notices").is_empty()
+  })
+}
+
+test "a writer may reword within their turn until the party, and learns nothing more by it" {
+  with_server(() => {
+    cast = new_cast()
+    (party, path) = (cast.party, "{cast.party.path}/tribute/speech")
+    party.close()
+    program_before = party.host.get("{party.path}/program").body
+
+    expect cast.ana.put(path, `{"speech":"Hi! We got lost in Baguio."}`).status() == 204
+    expect cast.ana.get("{party.path}/notice").status() == 200
+    expect cast.ana.put(path, "\{\"speech\":\"{"word ".repeat(31)}\"}").contains("too_long")
+    expect cast.ana.put(path, `{"speech":""}`).status() == 400
+
+    expect cast.ana.put(path, `{"speech":"You burned the adobo twice."}`).status() == 204
+    expect cast.ana.get("{party.path}/tribute").text_at("speech") == "You burned the adobo twice."
+    expect cast.ana.get("{party.path}/notice").status() == 404
+    expect cast.cora.get("{party.path}/notice").int_at("similar_speeches") == 0
+    expect party.host.get("{party.path}/program").body == program_before
+
+    wait(day * 5 + 2h)
+    expect cast.ana.put(path, `{"speech":"Too late"}`).contains("started")
   })
 }
