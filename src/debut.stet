@@ -1,5 +1,6 @@
 // A debut, as its host plans it.
 import json { Json }
+import time
 import unicode
 import ./songs { Song }
 
@@ -16,6 +17,7 @@ pub Segment is Json
 
 pub type Segments = List<Segment> where 1 <= it.size <= 20, "must have 1 to 20 segments"
 
+pub const philippine_time = 8 * 60
 pub const max_guests = 200
 
 pub type Spares = List<Song> where it.size <= max_guests, "must have at most 200 songs"
@@ -32,6 +34,7 @@ pub data Debut {
   closes_at: Moment,
   starts_at: Moment,
   segments: Segments,
+  utc_offset_minutes: time.Offset = philippine_time,
   guests: Map<Text, Guest> = Map(),
   spare_songs: Spares = [],
   ends_at: Moment? = none,  // when the last turn ends, once closing has made the program
@@ -56,6 +59,10 @@ pub fn Debut.accepts_arrival(self, arrives_at: Moment) -> Bool {
 
 pub fn Debut.segment_of(self, guest_id: Str) -> Segment? {
   @guests.get(guest_id).map(guest => @segments[guest.segment])
+}
+
+pub fn Debut.name_of(self, guest_id: Str) -> Text {
+  @guests.get(guest_id)?.name else panic("only guests have turns")
 }
 
 pub fn Debut.find_segment(self, name: Str) -> Size? {

@@ -1,10 +1,11 @@
 // The routes for planning a debut.
 import error
 import json { Json }
+import time
 import server/http { Created, Reply, Request, Response, SignedIn }
 import server/verbs { Verbs }
 import ./access { Role, Viewer }
-import ./debut { Debut, Name, Segments, Stage, has_repeated_name }
+import ./debut { Debut, Name, Segments, Stage, has_repeated_name, philippine_time }
 import ./state { database }
 
 pub fn add_routes(edit router: http.Router<Text>) {
@@ -60,6 +61,7 @@ data NewDebut is Json {
   closes_at: Moment,
   starts_at: Moment,
   segments: Segments,
+  utc_offset_minutes: time.Offset = philippine_time,
 }
 
 fn create(caller: SignedIn<Text>, request: Request, new: NewDebut) -> Response {
@@ -75,7 +77,16 @@ fn create(caller: SignedIn<Text>, request: Request, new: NewDebut) -> Response {
     }
 
     id = tx.new_id()
-    party = Debut { host: tx.user_id, celebrant, celebrant_name, closes_at, starts_at, segments }
+    party = Debut {
+      host: tx.user_id,
+      celebrant,
+      celebrant_name,
+      closes_at,
+      starts_at,
+      segments,
+      utc_offset_minutes: new.utc_offset_minutes,
+    }
+
     state.debuts.insert(id, party)
     Created(view(access.writer_for(state, tx, id))).respond()
   })

@@ -5,6 +5,7 @@ import server/http { Request, Response, SignedIn }
 import server/verbs { Verbs }
 import ./access { Viewer }
 import ./closing
+import ./cue_cards { CueCard }
 import ./debut { Debut }
 import ./program { Slot }
 import ./songs { Song }
@@ -13,6 +14,7 @@ import ./state { database, State }
 pub fn add_routes(edit router: http.Router<Text>) {
   router.write("POST /debuts/:id/close", close)
   router.read("GET /debuts/:id/program", show)
+  router.read("GET /debuts/:id/cue-cards", show_cue_cards)
 }
 
 fn close(caller: SignedIn<Text>, request: Request, id: Str) -> Response {
@@ -29,7 +31,7 @@ data ProgramView is Json { turns: List<TurnView> }
 
 fn view(party: Debut, slot: Slot) -> TurnView {
   Slot { starts_at, ends_at, song, .. } = slot
-  name = party.guests.get(slot.guest)?.name else panic("only guests have turns")
+  name = party.name_of(slot.guest)
   TurnView { segment: party.segments[slot.segment].name, name, starts_at, ends_at, song }
 }
 
@@ -47,5 +49,16 @@ fn show(caller: SignedIn<Text>, request: Request, id: Str) -> ProgramView {
     viewer = access.viewer_for(state, caller, id, now)
     viewer.must_not_peek()
     ProgramView { turns: visible_slots(state, viewer).map(slot => view(viewer.debut, slot)) }
+  })
+}
+
+data CueCards is Json { cards: List<CueCard> }
+
+fn show_cue_cards(caller: SignedIn<Text>, request: Request, id: Str) -> CueCards {
+  now = Clock.now()
+  database.read(request, state => {
+    host = access.viewer_for(state, caller, id, now)
+    host.must_be(:host)
+    CueCards { cards: cue_cards.write(host.debut, visible_slots(state, host)) }
   })
 }
