@@ -22,6 +22,7 @@ pub check Viewer {
 // Who is asking, in a read.
 pub fn viewer_for(state: State, caller: http.SignedIn<Text>, debut_id: Str, now: Moment) -> Viewer {
   claim if succeeds { result.id == caller.id and result.now == now }
+  claim if succeeds { is_from(state, debut_id, result) }
 
   admit(state, caller.id, debut_id, now)
 }
@@ -29,23 +30,25 @@ pub fn viewer_for(state: State, caller: http.SignedIn<Text>, debut_id: Str, now:
 // Who a change is for.
 pub fn writer_for(state: State, tx: Tx, debut_id: Str) -> Viewer {
   claim if succeeds { result.id == tx.user_id and result.now == tx.now }
+  claim if succeeds { is_from(state, debut_id, result) }
 
   admit(state, tx.user_id, debut_id, tx.now)
 }
 
 // Someone else's debut gets 404, as if it didn't exist.
 fn admit(state: State, id: Str, debut_id: Str, now: Moment) -> Viewer {
-  claim if succeeds {
-    result.id == id and result.now == now and result.debut_id == debut_id
-  }
-
-  claim if succeeds {
-    state.debuts.row(debut_id) is some(row) and identical(row, result.debut)
-  }
+  claim if succeeds { result.id == id and result.now == now }
+  claim if succeeds { is_from(state, debut_id, result) }
 
   viewer = Viewer { id, debut_id, debut: error.found(state.debuts.get(debut_id)), now }
   if viewer.roles().is_empty() { fail error.not_found() }
   viewer
+}
+
+spec fn is_from(state: State, debut_id: Str, viewer: Viewer) -> Bool {
+  viewer.debut_id == debut_id
+    and state.debuts.row(debut_id) is some(row)
+    and identical(row, viewer.debut)
 }
 
 // The key of the viewer's own rows.
@@ -102,11 +105,30 @@ pub fn read_slots(state: State, viewer: Viewer) -> List<Slot> {
   whole.slots.filter(slot => sees_all or slot.guest == viewer.id)
 }
 
-// Returns none if the viewer may not see this tribute.
-pub fn read_tribute(viewer: Viewer, stored: Private<Tribute>) -> Tribute? {
-  claim (result is not none) == (viewer.id == stored.owner)
+// One guest's tribute, if there is one and the viewer may read it.
+pub fn read_tribute(state: State, viewer: Viewer, guest_id: Str) -> Tribute? {
+  // Before the party is over, the celebrant reads nothing, even a row that's stored as hers.
+  claim if viewer.id == viewer.debut.celebrant and not is_after_party(viewer) { result is none }
 
-  stored.read(private_rows.read_as(viewer.id))
+  // Anyone else, including the host, reads only what they wrote.
+  claim if viewer.id != viewer.debut.celebrant and result is not none {
+    state.submissions.row((viewer.debut_id, guest_id))?.tribute.owner == viewer.id
+  }
+
+  // Neither of them is refused what's theirs to read.
+  claim if state.submissions.row((viewer.debut_id, guest_id)) is some(row)
+      and (if viewer.id == viewer.debut.celebrant {
+        is_after_party(viewer)
+      } else {
+        row.tribute.owner == viewer.id
+      }) {
+    result is not none
+  }
+
+  stored = try state.submissions.get((viewer.debut_id, guest_id))
+  if not viewer.is_a(:celebrant) { return stored.tribute.read(private_rows.read_as(viewer.id)) }
+  if viewer.stage() is not :over { return none }
+  stored.tribute.read(private_rows.read_as(stored.tribute.owner))
 }
 
 // The viewer's own overlap notice, if they have one.

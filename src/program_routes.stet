@@ -15,6 +15,7 @@ pub fn add_routes(edit router: http.Router<Text>) {
   router.write("POST /debuts/:id/close", close)
   router.read("GET /debuts/:id/program", show)
   router.read("GET /debuts/:id/cue-cards", show_cue_cards)
+  router.read("GET /debuts/:id/keepsake", show_keepsake)
 }
 
 fn close(caller: SignedIn<Text>, request: Request, id: Str) -> Response {
@@ -60,5 +61,26 @@ fn show_cue_cards(caller: SignedIn<Text>, request: Request, id: Str) -> CueCards
     host = access.viewer_for(state, caller, id, now)
     host.must_be(:host)
     CueCards { cards: cue_cards.write(host.debut, visible_slots(state, host)) }
+  })
+}
+
+data KeptTribute is Json { segment: Text, name: Text, song: Song?, speech: Text }
+data Keepsake is Json { tributes: List<KeptTribute> }
+
+// It follows the program, so it leaves out what was submitted by a guest who didn't take part.
+fn show_keepsake(caller: SignedIn<Text>, request: Request, id: Str) -> Keepsake {
+  now = Clock.now()
+  database.read(request, state => {
+    celebrant = access.viewer_for(state, caller, id, now)
+    celebrant.must_be(:celebrant)
+    celebrant.must_not_peek()
+    tributes = visible_slots(state, celebrant).map(slot => {
+      TurnView { segment, name, song, .. } = view(celebrant.debut, slot)
+      speech = access.read_tribute(state, celebrant, slot.guest)?.speech
+        else panic("everyone in the program has a tribute")
+      KeptTribute { segment, name, song, speech }
+    })
+
+    Keepsake { tributes }
   })
 }

@@ -1,4 +1,5 @@
-import server/scenarios { day, kill, start, wait }
+import time
+import server/scenarios { checkpoint, day, kill, start, wait }
 import ./scenes { new_cast, new_party, submission, with_server }
 
 with scenarios
@@ -56,5 +57,30 @@ test "a debut that nobody has answered closes with an empty program" {
     party = new_party()
     party.close()
     expect party.host.get("{party.path}/program").json_at("turns") == "[]"
+  })
+}
+
+fn wait_until(moment: Moment) { wait(moment - Moment.from_ms(checkpoint().at)) }
+
+test "the celebrant reads the tributes once the last turn has ended, and not before" {
+  with_server(() => {
+    cast = new_cast()
+    (party, path) = (cast.party, "{cast.party.path}/keepsake")
+    expect party.celebrant.get(path).contains("surprise")
+    party.close()
+    expect party.celebrant.get(path).contains("surprise")
+
+    last_turn_ends = party.host.get("{party.path}/program").text_at("turns.4.ends_at")
+    wait_until((time.parse(last_turn_ends) else panic("it's a time")) - 2s)
+    expect party.celebrant.get(party.path).text_at("stage") == "under_way"
+    expect party.celebrant.get(path).status() == 403
+
+    wait(2s)
+    keepsake = party.celebrant.get(path)
+    expect keepsake.int_at("tributes.size") == 5
+      and keepsake.text_at("tributes.0.song.title") == "Tadhana"
+    expect keepsake.text_at("tributes.2.speech") == "Hi! We got lost in Baguio."
+    expect party.celebrant.get("{party.path}/program").int_at("turns.size") == 5
+    expect party.host.get(path).status() == 403 and cast.ben.get(path).status() == 403
   })
 }

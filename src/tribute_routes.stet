@@ -45,8 +45,7 @@ fn save(edit state: State, writer: Viewer, arrives_at: Moment, draft: Tribute) {
   }
 
   // A notice points into the speech that was compared, so it goes when that does.
-  if state.submissions.get(writer.key()) is some(earlier)
-      and access.read_tribute(writer, earlier.tribute)?.speech != draft.speech {
+  if access.read_tribute(state, writer, writer.id)?.speech != draft.speech {
     state.notices.remove(writer.key())
   }
 
@@ -68,7 +67,7 @@ fn show(caller: SignedIn<Text>, request: Request, id: Str) -> TributeView {
 fn own_submission(state: State, writer: Viewer) -> (Moment, Tribute) {
   writer.must_be(:guest)
   stored = error.found(state.submissions.get(writer.key()))
-  (stored.arrives_at, access.read_tribute(writer, stored.tribute) else panic("it's their own"))
+  (stored.arrives_at, access.read_tribute(state, writer, writer.id) else panic("it's their own"))
 }
 
 fn withdraw(caller: SignedIn<Text>, request: Request, id: Str) -> Response {
