@@ -12,6 +12,7 @@ pub fn add_routes(edit router: http.Router<Text>) {
   router.write("POST /debuts", create)
   router.read("GET /debuts", list)
   router.read("GET /debuts/:id", show)
+  router.write("PUT /debuts/:id/times", reschedule)
   router.write("DELETE /debuts/:id", delete)
 }
 
@@ -111,6 +112,24 @@ fn list(caller: SignedIn<Text>, request: Request, wanted: Wanted) -> DebutPage {
 fn show(caller: SignedIn<Text>, request: Request, id: Str) -> DebutView {
   now = Clock.now()
   database.read(request, state => view(access.viewer_for(state, caller, id, now)))
+}
+
+data Times is Json { closes_at: Moment, starts_at: Moment }
+
+// Moves the deadline and the party. A closed debut opens again, which is how a host deals with a
+// guest who drops out or is delayed.
+fn reschedule(caller: SignedIn<Text>, request: Request, id: Str, times: Times) -> Response {
+  Times { closes_at, starts_at } = times
+  database.write(request, caller, (state, tx) => {
+    host = access.writer_for(state, tx, id)
+    host.must_be(:host)
+    if host.stage() is :over { fail error.conflict("The party is over.", code: "over") }
+    check_times(tx.now, closes_at, starts_at)
+
+    state.programs.remove(id)
+    state.debuts.put(id, Debut { ..host.debut, closes_at, starts_at, ends_at: none })
+    http.json_of(200, view(access.writer_for(state, tx, id)))
+  })
 }
 
 fn delete(caller: SignedIn<Text>, request: Request, id: Str) -> Response {

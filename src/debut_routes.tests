@@ -1,5 +1,6 @@
-import server/scenarios
-import ./scenes { plan, sign_up, with_server }
+import json
+import server/scenarios { day, wait }
+import ./scenes { Party, new_cast, plan, sign_up, submission, with_server }
 
 with scenarios
 
@@ -52,5 +53,62 @@ test "debuts are listed in pages" {
     first = host.get("/debuts?limit=2")
     expect first.int_at("debuts.size") == 2
     expect host.get("/debuts?from={first.text_at("next")}").text_at("debuts.0.id") == ids[2]
+  })
+}
+
+// The times are in March, in Manila, as in "06T19:00".
+fn move(party: Party, closes: Str, starts: Str) -> scenarios.Reply {
+  times = json.object()
+    .put("closes_at", "2027-03-{closes}:00+08:00")
+    .put("starts_at", "2027-03-{starts}:00+08:00")
+  party.host.put("{party.path}/times", times.finish())
+}
+
+test "a host reopens a debut for a guest who drops out, and another who is delayed" {
+  with_server(() => {
+    cast = new_cast()
+    party = cast.party
+    party.close()
+    expect move(party, "05T12:00", "04T19:00").status() == 400
+    expect move(Party { ..party, host: cast.ana }, "05T12:00", "06T19:00").status() == 403
+    expect move(party, "05T12:00", "06T19:00").text_at("stage") == "open"
+    expect party.host.get("{party.path}/program").status() == 409
+
+    expect cast.bea.delete("{party.path}/tribute").status() == 204
+    expect cast.ben.put("{party.path}/tribute", submission("20:00")).status() == 204
+    wait(day * 4)
+    made = party.host.get("{party.path}/program")
+    expect made.int_at("turns.size") == 4 and made.text_at("turns.1.name") == "BEN"
+    expect made.text_at("turns.1.starts_at") == "2027-03-06T12:00:00.000Z"
+    expect cast.ana.get("{party.path}/notice").int_at("similar_speeches") == 0
+
+    wait(day * 2)
+    expect move(party, "20T12:00", "27T19:00").contains("over")
+  })
+}
+
+test "a postponed party stays a surprise, and its guests have to confirm the new day" {
+  with_server(() => {
+    cast = new_cast()
+    party = cast.party
+    party.close()
+    expect move(party, "07T12:00", "13T19:00").status() == 200
+    expect cast.ana.get("{party.path}/tribute").json_at("is_confirmed") == "false"
+    expect cast.ben.put("{party.path}/tribute", submission("18:00").replace("03-06", "03-13"))
+        .status()
+      == 204
+
+    wait(day * 7)
+    expect party.celebrant.get("{party.path}/keepsake").status() == 403
+    expect party.host.get("{party.path}/program").int_at("turns.size") == 1
+  })
+}
+
+test "a host can't unlock the tributes early by moving the party to today" {
+  with_server(() => {
+    party = new_cast().party
+    expect move(party, "01T17:30", "01T17:30").status() == 200
+    wait(day)
+    expect party.celebrant.get("{party.path}/keepsake").json_at("tributes") == "[]"
   })
 }
