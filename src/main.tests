@@ -1,9 +1,10 @@
 // Tests of the whole server: crashes, and requests that are made up for every route.
+import tasks
 import server/access_test { Customer }
 import server/request_search
-import server/scenarios { anonymous, day, wait }
+import server/scenarios { anonymous, day, power_loss, start, wait }
 import server/two_worlds
-import ./scenes { log_in, new_cast, new_party, submission, with_server }
+import ./scenes { log_in, new_cast, new_party, sign_up, spare_songs, submission, with_server }
 
 // A customer is everyone at one debut.
 fn set_up_customer(name: Str) -> Customer {
@@ -79,5 +80,66 @@ test "neither a notice nor a cue card depends on another guest's own words" with
     cast.party.close()
     bea_id = cast.party.host.get("{cast.party.path}/guests").text_at("guests.3.id")
     _ = (cast.ana.delete(path), cast.party.host.delete("{cast.party.path}/guests/{bea_id}"))
+  })
+}
+
+// `simulate(only: [], …)` tries many orders of the server's tasks, with no faults.
+test "a tribute that races with closing is either in the program or refused" with scenarios {
+  with_server(() => {
+    party = new_party()
+    dancers = ["ben", "carlo"].map(name => party.invite(name, "Roses"))
+    statuses = simulate(only: [], () => tasks.map_index(4, i => {
+      if i >= 2 { return party.host.post("{party.path}/close", "").status() }
+      dancers[i].put("{party.path}/tribute", submission("18:00", "", ["Ikaw"])).status()
+    }))
+
+    expect statuses[2] == 204 and statuses[3] == 204
+    for i, dancer in dancers {
+      turn_count = dancer.get("{party.path}/program").int_at("turns.size")
+      expect (statuses[i], turn_count) is (204, 1) | (409, 0)
+    }
+  })
+}
+
+test "two dancers who are invited at once can't share the last spare song" with scenarios {
+  with_server(() => {
+    (party, names) = (new_party(), ["ben", "carlo"])
+    for name in names { _ = sign_up(name) }
+    expect party.host.put("{party.path}/spare-songs", spare_songs(1)).status() == 204
+    statuses = simulate(
+      only: [],
+      () => tasks.map_index(2, i => party.send_invitation(names[i], "Roses").status()),
+    )
+    expect statuses.sorted() == [201, 409]
+  })
+}
+
+// This runs with a crash, a power loss, a full disk or a failed sync, at each write in turn.
+test "whatever fails, an acknowledged tribute is kept, and closing is all or nothing"
+    with scenarios {
+  set_time_limit(5m)
+  with_server(() => {
+    party = new_party()
+    _ = party.confirm("ana", "Candles", submission("18:00", "We got lost in Baguio."))
+    bea = party.invite("bea", "Candles")
+    (submitted, closed) = simulate(
+      () => (
+        bea.put("{party.path}/tribute", submission("18:00", "I got lost in Baguio.")),
+        party.host.post("{party.path}/close", ""),
+      )
+    )
+
+    has_tribute = bea.get("{party.path}/tribute").status() == 200
+    has_program = party.host.get("{party.path}/program").status() == 200
+    if submitted.end is :status(204) { expect has_tribute }
+    if closed.end is :status(204) { expect has_program }
+    expect (bea.get("{party.path}/notice").status() == 200) == (has_tribute and has_program)
+
+    party.close()
+    cards = party.host.get("{party.path}/cue-cards")
+    expect cards.int_at("cards.size") == if has_tribute { 2 } else { 1 }
+    power_loss()
+    start([])
+    expect party.host.get("{party.path}/cue-cards").body == cards.body
   })
 }
