@@ -12,7 +12,8 @@ import ./songs { Song }
 import ./state { database, State }
 
 pub fn add_routes(edit router: http.Router<Text>) {
-  router.write("POST /debuts/:id/close", close)
+  // The largest debut takes about a quarter of a second.
+  router.with(http.Options { cpu: 1s }, group => group.write("POST /debuts/:id/close", close))
   router.read("GET /debuts/:id/program", show)
   router.read("GET /debuts/:id/cue-cards", show_cue_cards)
   router.read("GET /debuts/:id/keepsake", show_keepsake)

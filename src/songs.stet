@@ -20,7 +20,7 @@ pub type Choices = List<Song> where it.size <= max_choices, "must have at most 1
 // Two songs are the same if they have the same key. It leaves out the artist, since a cover is
 // still the same song to those who have just heard the original.
 pub fn Song.key(self) -> Text {
-  title = text_search.fold(unicode.nfkc(@title))
+  title = text_search.fold(@title)
   var key = ""
   for c in without_version(title).replace("&", "and").chars {
     if unicode.is_letter(c) or unicode.is_digit(c) { key.push_char(c) }
@@ -52,22 +52,26 @@ pub fn assign(dancers: [Choices], spares: [Song]) -> List<Song> {
   claim result.all_distinct(song => song.key())
   claim every i in 0..result.size { dancers[i].has(result[i]) or spares.has(result[i]) }
 
-  keys = cheapest_keys(dancers, spares)
   var given = List<Song>(), used = Set<Text>()
+  picks = cheapest_picks(dancers, spares)
   for dancer, choices in dancers {
-    key = keys[dancer]
-    song = choices.first_where(it => it.key() == key)
-      else spares.first_where(it => it.key() == key)
-      else panic("there's a spare for every dancer")
-    if not used.add(key) { panic("the solver gave out a song twice") }
+    song = match picks[dancer] {
+      :choice(rank) => choices[rank]
+      :spare(at) => spares[at]
+    }
+
+    if not used.add(song.key()) { panic("the solver gave out a song twice") }
     given.push(song)
   }
 
   given
 }
 
+// A position in a dancer's own list, or among the spares.
+type Pick = choice(Size) | spare(Size)
+
 // Solves the assignment problem that has a row for each dancer and a column for each song's key.
-fn cheapest_keys(dancers: [Choices], spares: [Song]) -> List<Text> {
+fn cheapest_picks(dancers: [Choices], spares: [Song]) -> List<Pick> {
   var columns = Map<Text, Int>()
   column_lists = dancers.map(choices => number_songs(edit columns, choices))
   spare_columns = number_songs(edit columns, spares)
@@ -84,9 +88,12 @@ fn cheapest_keys(dancers: [Choices], spares: [Song]) -> List<Text> {
     for rank, column in reverse ranked { costs[row + column] = u32(rank) }
   }
 
-  keys = columns.keys()
-  graph.min_cost_assignment(dancers.size, columns.size, costs)
-    .map(column => keys[column else panic("there's a spare for every dancer")])
+  solution = graph.min_cost_assignment(dancers.size, columns.size, costs)
+  List.filled_by(dancers.size, dancer => {
+    column = Int(solution[dancer] else panic("there's a spare for every dancer"))
+    if column_lists[dancer].find(column) is some(rank) { return Pick.choice(rank) }
+    Pick.spare(spare_columns.find(column) else panic("a spare is cheaper than another's song"))
+  })
 }
 
 // Returns each song's column, and adds a column for each key that's new.

@@ -1,0 +1,138 @@
+// Runs the largest debuts that the limits allow through the built server: 200 dancers, each with
+// ten songs and a speech of 4,000 characters. It prints how long closing takes.
+import exec
+import json { Json }
+import settings
+import tasks
+import time
+import web
+
+const guest_count = 200
+
+data Joined is Json { token: Text }
+data Created is Json { id: Text }
+data Song is Json { title: Text, artist: Text }
+data Card is Json { name: Text, song: Song }
+data Cards is Json { cards: List<Card> }
+data Notice is Json { similar_speeches: Int }
+
+// With `:alike`, everyone wants the same songs, and nearly every two speeches share a passage, so
+// the search for an order never ends early. With `:unique`, no song or phrase is repeated.
+type Crowd = alike | unique
+
+fn start() -> exec.Child {
+  program = settings.program("PROGRAM") else panic("PROGRAM isn't set")
+  options = exec.Start { output: :pipe, overrides: exec.any_environment() }
+  :started(server) = exec.start(program, options) else panic("the server didn't start")
+  if Exec.stream(server, :output)?.next() is none { panic("the server didn't start") }
+  server
+}
+
+fn sign_up(name: Str) -> web.Client {
+  url = settings.url("URL") else panic("URL isn't set")
+  var api = web.Client { site: web.site(url) }
+  login = json.object().put("name", name).put("password", "a long password").finish()
+  api.auth = web.bearer_from_secret(api.post_json<Joined>("/join", login).token, url)
+  api
+}
+
+// The title is padded with a character that folds to several.
+fn song(name: Str) -> Song {
+  Song { title: name + "\u{d4db}".repeat(120 - name.size), artist: "ñ".repeat(120) }
+}
+
+// Four passages of 500 one-letter words. In a crowd that's alike, half of the guests have each.
+fn speech(crowd: Crowd, guest: Int) -> Text {
+  var text = ""
+  for passage in 0..4 {
+    version = if crowd is :alike { (guest + 25 * passage) / 100 % 2 } else { guest }
+    for word in 0..500 {
+      code = 0x4e00 + (word * (version + 1) + passage * 5_003) % 20_011
+      text.push_char(Char.of(u32(code)) else panic("it's a Han character"))
+      text.add(" ")
+    }
+  }
+
+  text
+}
+
+// Plans a debut at which every guest has confirmed, and returns its id.
+fn fill_debut(host: web.Client, guests: [web.Client], crowd: Crowd) -> Text {
+  starts_at = Clock.now() + 24h
+  plan = """
+    \{"celebrant": "maria", "celebrant_name": "Maria", "closes_at": "{starts_at}",
+     "starts_at": "{starts_at}", "segments": [\{"name": "Roses", "kind": "dance"}]}
+    """
+  id = host.post_json<Created>("/debuts", json.parse(plan).root().json()).id
+  spares = json.object().put("songs", List.filled_by(guest_count, i => song("Waltz {i}")))
+  _ = host.request("/debuts/{id}/spare-songs", web.Request {
+    method: "PUT",
+    body: :json(spares.finish()),
+  })
+
+  for i, guest in guests {
+    invitation =
+      json.object().put("account", "guest{i}").put("name", "Guest {i}").put("segment", "Roses")
+    _ = host.post("/debuts/{id}/guests", :json(invitation.finish()))
+    tribute = json.object()
+      .put("arrives_at", time.format(starts_at + 1m * (i * 37 % 700)))
+      .put("speech", speech(crowd, i))
+      .put(
+        "songs",
+        List.filled_by(10, rank => song("Hit {if crowd is :alike { 0 } else { i }} {rank}")),
+      )
+    _ = guest.request("/debuts/{id}/tribute", web.Request {
+      method: "PUT",
+      body: :json(tribute.finish()),
+    })
+  }
+
+  id
+}
+
+fn set_deadline(host: web.Client, id: Str, closes_at: Moment) {
+  times = json.object().put("closes_at", closes_at).put("starts_at", Clock.now() + 24h)
+  _ = host.request("/debuts/{id}/times", web.Request { method: "PUT", body: :json(times.finish()) })
+}
+
+fn close_by_deadline(host: web.Client, id: Str) {
+  set_deadline(host, id, Clock.now() + 2s)
+  for _ in 0..300 {
+    _ = tasks.sleep(100ms)
+    if host.send("/debuts/{id}/program", web.Request {}).status() == some(200) { return }
+  }
+
+  panic("the deadline passed, and no program was made")
+}
+
+fn main() {
+  var server = start()
+  (host, _) = (sign_up("tita"), sign_up("maria"))
+  var guests = List<web.Client>()
+  for i in 0..guest_count { guests.push(sign_up("guest{i}")) }
+
+  for crowd in Crowd.all {
+    id = fill_debut(host, guests, crowd)
+    close_by_deadline(host, id)
+    set_deadline(host, id, Clock.now() + 1h)
+    began = Clock.monotonic()
+    _ = host.post("/debuts/{id}/close", :empty)
+    Console.print("closing a crowd that's {crowd} took {Clock.monotonic() - began}")
+
+    // The program is really on the disk.
+    _ = exec.stop(server, :kill, 0s)
+    server = start()
+    cards = host.get_json<Cards>("/debuts/{id}/cue-cards").cards
+    if cards.size != guest_count { panic("a card is missing") }
+    if Set.of(cards.map(card => card.name)).size != guest_count { panic("a guest is repeated") }
+    if Set.of(cards.map(card => card.song.title)).size != guest_count {
+      panic("a song is repeated")
+    }
+
+    similar = guests[0].get_json<Notice>("/debuts/{id}/notice").similar_speeches
+    if (similar > 100) != (crowd is :alike) { panic("the notice is wrong") }
+    _ = (host.get("/debuts/{id}/program"), host.get("/debuts/{id}/guests"))
+  }
+
+  if exec.stop(server, :term, 10s) is not :exited(0) { panic("the server didn't stop cleanly") }
+}
