@@ -3,6 +3,7 @@ import error
 import json { Json }
 import time
 import server/http { Created, Reply, Request, Response, SignedIn }
+import server/rate
 import server/verbs { Verbs }
 import ./access { Role, Viewer }
 import ./debut { Debut, Name, Segments, Stage, has_repeated_name, philippine_time }
@@ -116,9 +117,13 @@ fn show(caller: SignedIn<Text>, request: Request, id: Str) -> DebutView {
 
 data Times is Json { closes_at: Moment, starts_at: Moment }
 
+// Each reopening leads to another closing, which every other writer has to wait for.
+const reschedulings = rate.Rate { name: "reschedulings", n: 60, per: 1h }
+
 // Moves the deadline and the party. A closed debut opens again, which is how a host deals with a
 // guest who drops out or is delayed.
 fn reschedule(caller: SignedIn<Text>, request: Request, id: Str, times: Times) -> Response {
+  rate.enforce(reschedulings, caller.id)
   Times { closes_at, starts_at } = times
   database.write(request, caller, (state, tx) => {
     host = access.writer_for(state, tx, id)

@@ -112,3 +112,11 @@ test "a host can't unlock the tributes early by moving the party to today" {
     expect party.celebrant.get("{party.path}/keepsake").json_at("tributes") == "[]"
   })
 }
+
+test "a host can't keep the server busy by reopening a debut" {
+  with_server(() => {
+    party = new_cast().party
+    for _ in 0..60 { expect move(party, "05T12:00", "06T19:00").status() == 200 }
+    expect move(party, "05T12:00", "06T19:00").status() == 429
+  })
+}

@@ -50,6 +50,7 @@ fn main() {
 
   http_config = http.Config {
     max_body: 1 << 20,  // The longest list of spare songs fits, even with every character escaped.
+    calls_per_tenant: 16,
     logged_params: ["id"],  // The log shows each write's :id, so it mustn't be a secret.
   }
 
