@@ -8,6 +8,7 @@ SPEC.md leaves these open. Each has the answer that the program gives today.
 - **What if all of a dancer's songs go to others?** They get one of the host's spare songs. The host has to list as many different spares as there are dancers, so that closing can't fail.
 - **Are two recordings of one title the same song?** Yes, whoever the artist is. So two unrelated songs with one title are never both played.
 - **Can a guest be in two segments?** No. A dancer may add a speech to their dance.
+- **How far is the host trusted?** To name the right account as the celebrant, and to move a postponed party before its old program ends. A host who is also a guest could test guesses at others' phrases, by closing and reopening.
 
 ## What must always hold
 1. The celebrant can't read any tribute before the party.
@@ -16,3 +17,17 @@ SPEC.md leaves these open. Each has the answer that the program gives today.
 4. Every dancer has a song, and no song is used twice.
 5. Nobody is scheduled before they arrive, or during someone else's turn.
 6. Only its writer can write a tribute, and no other guest can read it.
+
+## Other rules
+- The celebrant and each guest need an account before the host names them. The host may be a guest, but the celebrant can be neither. She and the segments can't be changed later.
+- A guest is confirmed while they have a tribute whose arrival is within 12 hours of the start. If the party moves to another day, they keep their text but have to submit a new time. The unconfirmed are left out of the program.
+- A segment needn't have exactly 18 guests. A speaker needs a speech and can't choose songs. A dancer may choose none, and gets a spare.
+- Titles are compared without case, accents, spaces, punctuation or a note in brackets at the end, and "&" is "and".
+- As many dancers as possible get a song of their own, and the sum of those songs' ranks is as low as it can be. Submitting early gives no advantage.
+- Two speeches are similar if they share three telling words with only common ones between them, or four words in a row within a sentence, of which two are telling. A telling word is any but the common English and Filipino ones, birthday greetings and the celebrant's name. A phrase doesn't count if more than half of the speeches have it, and at least six.
+- A notice counts a sentence as ending at the first space after `.`, `?`, `!` or `…`, so "Mr." ends one too.
+- The order aims first for the fewest similar speeches side by side, even if the party then waits for a late guest. Then it aims for the earliest end, and then for two turns between similar speeches. A cue card warns of a wait, and of a pair that's still side by side.
+- A turn lasts its segment's `seconds_each` (60 by default), plus 15 seconds for every 30 words or part of that. Segments follow each other without a break.
+- After closing, a writer may reword until the party starts, if the speech still fits their turn. That removes their notice. The new words aren't compared, and the program doesn't change.
+- Any other change after closing needs the host to reopen the debut, which discards the program. That's possible until the party is over, and a host may set times 60 times an hour.
+- A host has at most 50 debuts, each within ten years. A debut has at most 20 segments, 200 guests and 200 spare songs. A tribute has at most 10 songs and 4,000 characters, a name or a title 120, and `seconds_each` is at most 1,800. One account may have 16 requests open at once.

@@ -28,6 +28,8 @@ claim never uses private_rows.read_as except [
   state.State.rules,
 ]
 
+claim never uses private_rows.Private.read_for_index
+
 fn add_routes(edit router: http.Router<Text>) {
   accounts.add_routes(edit router)
   debut_routes.add_routes(edit router)
