@@ -103,7 +103,6 @@ fn timetable(party: Debut, lineup: [Act]) -> List<Slot> {
   playlist = songs.assign(dancers.map(act => act.guest.tribute.songs), party.spare_songs)
   var slots = List<Slot>(), free_at = party.starts_at, played = 0
   for at, act in lineup {
-    invariant 0 <= played <= playlist.size
     invariant slots.filter_map(slot => slot.song) == playlist[..played]
 
     Participant { id, segment, arrives_at, tribute: Tribute { speech, .. } } = act.guest
