@@ -3,6 +3,7 @@ import graph
 import json { Json }
 import text_search
 import unicode
+import ./debut { Spares }
 
 pub type Title = Text
   where not unicode.trim(it).is_empty() and it.char_count() <= 120, "must have 1 to 120 characters"
@@ -45,35 +46,83 @@ fn without_version(title: Str) -> Str {
 pub fn count_different(songs: [Song]) -> Int { Set.of(songs.map(song => song.key())).size }
 
 // Returns a song for each dancer. As many as possible get one that they chose, and the sum of those
-// choices' ranks is then as low as it can be. The others get a spare. There have to be at least as
-// many different spares as dancers.
-pub fn assign(dancers: [Choices], spares: [Song]) -> List<Song> {
-  claim result.size == dancers.size
-  claim result.all_distinct(song => song.key())
-  claim every i in 0..result.size { dancers[i].has(result[i]) or spares.has(result[i]) }
+// choices' ranks is then as low as it can be. The others get a spare.
+pub fn assign(dancers: [Choices], spares: Spares) -> List<Song> {
+  require dancers.size <= count_different(spares)
+  claim never panics
+  claim terminates
+  claim is_playlist(result, dancers, spares)
+
+  hand_out(dancers, spares, cheapest_picks(dancers, spares))
+}
+
+// Each dancer has a song of their own or a spare, and no two have the same one.
+pub spec fn is_playlist(given: [Song], dancers: [Choices], spares: [Song]) -> Bool {
+  given.size == dancers.size
+    and given.all_distinct(song => song.key())
+    and every i in 0..given.size { dancers[i].has(given[i]) or spares.has(given[i]) }
+}
+
+// The solver only proposes. Nothing proves that it's right, and a host has to get a program, so a
+// dancer gets a spare if their pick is missing, taken or not theirs to have.
+fn hand_out(dancers: [Choices], spares: Spares, picks: [Song?]) -> List<Song> {
+  require picks.size == dancers.size, dancers.size <= count_different(spares)
+  claim never panics
+  claim is_playlist(result, dancers, spares)
 
   var given = List<Song>(), used = Set<Text>()
-  picks = cheapest_picks(dancers, spares)
   for dancer, choices in dancers {
-    song = match picks[dancer] {
-      :choice(rank) => choices[rank]
-      :spare(at) => spares[at]
+    invariant given.size == dancer and used.size <= dancer
+    invariant every song in given { used.has(song.key()) }
+    invariant given.all_distinct(song => song.key())
+    invariant every i in 0..given.size { dancers[i].has(given[i]) or spares.has(given[i]) }
+
+    song = if picks[dancer] is some(pick)
+        and (choices.has(pick) or spares.has(pick))
+        and not used.has(pick.key()) {
+      pick
+    } else {
+      unused_spare(spares, used)
     }
 
-    if not used.add(song.key()) { panic("the solver gave out a song twice") }
+    used.add(song.key())
     given.push(song)
   }
 
   given
 }
 
-// A position in a dancer's own list, or among the spares.
-type Pick = choice(Size) | spare(Size)
+fn unused_spare(spares: Spares, used: Set<Text>) -> Song {
+  proved require used.size < count_different(spares)
+  claim never panics
+  claim spares.has(result) and not used.has(result.key())
+
+  if spares.first_where(spare => not used.has(spare.key())) is some(spare) { return spare }
+
+  // Otherwise every different spare would be used, and there are more of those than used songs.
+  proof pigeonhole(Set.of(spares.map(song => song.key())).keys(), key => key, used.keys())
+  never
+}
 
 // Solves the assignment problem that has a row for each dancer and a column for each song's key.
-fn cheapest_picks(dancers: [Choices], spares: [Song]) -> List<Pick> {
+fn cheapest_picks(dancers: [Choices], spares: Spares) -> List<Song?> {
+  require dancers.size <= spares.size
+  claim never panics
+  claim result.size == dancers.size
+
   var columns = Map<Text, Int>()
-  column_lists = dancers.map(choices => number_songs(edit columns, choices))
+  var column_lists = List<List<Int>>()
+  for dancer, choices in dancers {
+    invariant column_lists.size == dancer and columns.size <= max_choices * dancer
+    invariant every _, column in columns { 0 <= column < columns.size }
+    invariant every i in 0..dancer { column_lists[i].size == dancers[i].size }
+    invariant every ranked in column_lists {
+      every column in ranked { 0 <= column < columns.size }
+    }
+
+    column_lists.push(number_songs(edit columns, choices))
+  }
+
   spare_columns = number_songs(edit columns, spares)
 
   // One spare costs more than all the ranks together, and a song that nobody offered a dancer costs
@@ -90,14 +139,21 @@ fn cheapest_picks(dancers: [Choices], spares: [Song]) -> List<Pick> {
 
   solution = graph.min_cost_assignment(dancers.size, columns.size, costs)
   List.filled_by(dancers.size, dancer => {
-    column = Int(solution[dancer] else panic("there's a spare for every dancer"))
-    if column_lists[dancer].find(column) is some(rank) { return Pick.choice(rank) }
-    Pick.spare(spare_columns.find(column) else panic("a spare is cheaper than another's song"))
+    column = Int(try solution[dancer])
+    if column_lists[dancer].find(column) is some(rank) { return dancers[dancer][rank] }
+    spares[try spare_columns.find(column)]
   })
 }
 
 // Returns each song's column, and adds a column for each key that's new.
 fn number_songs(edit columns: Map<Text, Int>, songs: [Song]) -> List<Int> {
+  claim result.size == songs.size
+  claim (old columns).size <= columns.size <= (old columns).size + songs.size
+  claim if every _, column in old columns { 0 <= column < (old columns).size } {
+    (every _, column in columns { 0 <= column < columns.size })
+      and every column in result { 0 <= column < columns.size }
+  }
+
   var numbers = List<Int>()
   for song in songs {
     next = columns.size

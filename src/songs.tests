@@ -34,6 +34,13 @@ test "a spare that a dancer chose isn't also given as a spare" {
 
 expect assign([], []).is_empty()
 
+test "a pick that's missing, taken or someone else's gives way to a spare" {
+  (ikaw, tadhana) = (Song { title: "Ikaw" }, Song { title: "Tadhana" })
+  dancers: List<Choices> = [[ikaw, tadhana], titled(["IKAW!"])]
+  bad_pick = each(none, some(Song { title: "IKAW!" }), some(tadhana))
+  expect hand_out(dancers, titled(["ikaw", "Waltz"]), [ikaw, bad_pick]) == titled(["Ikaw", "Waltz"])
+}
+
 test "200 dancers who all want the same ten songs each get their own" {
   wanted: Choices = List.filled_by(10, i => Song { title: "Hit {i}" })
   given = assign(List.filled(200, wanted), List.filled_by(200, i => Song { title: "Waltz {i}" }))
@@ -61,7 +68,11 @@ fn best_outcome(dancers: [Ranking], taken: List<Int>) -> (Int, Int) {
 
 test "no other assignment serves the dancers better" (rankings: Rankings) {
   dancers: List<Choices> = rankings.map(tunes => tunes.map(tune => Song { title: "{tune}" }))
-  given = assign(dancers, List.filled_by(dancers.size, i => Song { title: "{i + 3}" }))
+  spares = List.filled_by(dancers.size, i => Song { title: "{i + 3}" })
+  given = assign(dancers, spares)
+
+  // `hand_out` would cover up for a solver that's wrong, so check that it didn't have to.
+  expect cheapest_picks(dancers, spares) == given.map(song => some(song))
   var outcome = (0, 0)
   for i, song in given {
     if dancers[i].find(song) is some(rank) { outcome.1 += rank } else { outcome.0 += 1 }
