@@ -75,6 +75,11 @@ data Act { guest: Participant, number: Int, similar: List<Int>, place: Int }
 
 // The search's answer is only used as a key to sort by, so nobody can be lost or repeated.
 fn line_up(party: Debut, confirmed: [Participant], overlaps: [Overlap]) -> List<Act> {
+  proved require overlaps.size == confirmed.size
+  proved require every overlap in overlaps {
+    every other in overlap.similar { 0 <= other < confirmed.size }
+  }
+
   claim is_permutation(result.map(act => act.guest), confirmed)
   claim every i in 1..result.size { result[i - 1].guest.segment <= result[i].guest.segment }
 

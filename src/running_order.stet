@@ -2,6 +2,7 @@
 // It only proposes places. program.stet makes the timetable, so a bug here can make a program
 // worse, but can't drop a guest or call them before they arrive.
 import random
+import ./debut { max_guests }
 
 // `similar` has the positions of the turns that this one should be kept apart from.
 pub data Turn { segment: Int, arrives_at: Moment, length: Duration, similar: List<Int> }
@@ -18,6 +19,10 @@ const tries_per_stage = 6_000
 // Returns each turn's place in the program. The search isn't exhaustive, since the problem is as
 // hard as finding a Hamiltonian path.
 pub fn choose_places(turns: [Turn], starts_at: Moment) -> List<Int> {
+  require turns.size <= max_guests
+  proved require every turn in turns { are_positions(turn.similar, turns.size) }
+  claim never panics
+  claim terminates
   claim result.size == turns.size
 
   search = Search(turns, starts_at)
@@ -40,10 +45,20 @@ pub fn choose_places(turns: [Turn], starts_at: Moment) -> List<Int> {
   places
 }
 
+spec fn are_positions(items: [Int], size: Int) -> Bool {
+  every item in items { 0 <= item < size }
+}
+
 // `is_similar` has a row for each turn.
 type Search { turns: [Turn], starts_at: Moment, is_similar: List<Bool> }
+  claim @turns.size <= max_guests and @is_similar.size == @turns.size * @turns.size
 
 fn Search.new(turns: [Turn], starts_at: Moment) -> Search {
+  proved require turns.size <= max_guests
+  proved require every turn in turns { are_positions(turn.similar, turns.size) }
+  claim never panics
+  claim result.turns.size == turns.size
+
   var is_similar = List.filled(turns.size * turns.size, false)
   for i, turn in turns {
     for other in turn.similar { is_similar[i * turns.size + other] = true }
@@ -54,10 +69,17 @@ fn Search.new(turns: [Turn], starts_at: Moment) -> Search {
 
 // Whether the turn at this place is similar to the one that's `distance` before it.
 fn Search.echoes(self, order: [Int], place: Int, distance: Int) -> Bool {
+  proved require are_positions(order, @turns.size) and 0 <= place < order.size and distance >= 0
+  claim never panics
+  claim if result { place >= distance }
+
   place >= distance and @is_similar[order[place] * @turns.size + order[place - distance]]
 }
 
 fn Search.cost(self, order: [Int]) -> Cost {
+  proved require are_positions(order, @turns.size)
+  claim never panics
+
   var cost = Cost { side_by_side: 0, ends_at: @starts_at, one_apart: 0 }
   for place, turn in order {
     cost.ends_at = max(cost.ends_at, @turns[turn].arrives_at) + @turns[turn].length
@@ -70,6 +92,10 @@ fn Search.cost(self, order: [Int]) -> Cost {
 
 // The places of the turns that are within `distance` of a similar one.
 fn Search.crowded_places(self, order: [Int], distance: Int) -> List<Int> {
+  proved require are_positions(order, @turns.size) and distance >= 0
+  claim never panics
+  claim are_positions(result, order.size)
+
   var places = List<Int>()
   for place in 0..order.size {
     if @echoes(order, place, distance) { places.extend([place - distance, place]) }
@@ -80,6 +106,10 @@ fn Search.crowded_places(self, order: [Int], distance: Int) -> List<Int> {
 
 // Makes random moves, and keeps each one that leaves the order no worse.
 fn Search.improve(self, start: [Int], goal: Goal) -> List<Int> {
+  proved require are_positions(start, @turns.size)
+  claim never panics
+  claim are_positions(result, @turns.size)
+
   var order = copy start, cost = @cost(start), rng = random.new(18)
   soonest_end = @cost(start.sorted_by(i => (@turns[i].segment, @turns[i].arrives_at))).ends_at
   ideal = Cost { side_by_side: 0, ends_at: soonest_end, one_apart: 0 }
@@ -104,10 +134,14 @@ fn Search.improve(self, start: [Int], goal: Goal) -> List<Int> {
 
 // Returns the order with the turn at `source` somewhere else in its segment.
 fn Search.with_move(self, order: [Int], source: Int, edit rng: random.Rng) -> List<Int> {
+  proved require are_positions(order, @turns.size) and 0 <= source < order.size
+  claim never panics
+  claim result.size == order.size and are_positions(result, @turns.size)
+
   segment = @turns[order[source]].segment
-  first = order.partition_point(turn => @turns[turn].segment < segment)
-  end = order.partition_point(turn => @turns[turn].segment <= segment)
-  target = rng.between(first, end - 1)
+  first = order[..source].partition_point(turn => @turns[turn].segment < segment)
+  last = source + order[source + 1..].partition_point(turn => @turns[turn].segment <= segment)
+  target = rng.between(first, last)
 
   var moved = copy order
   match rng.below(3) {

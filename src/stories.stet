@@ -20,18 +20,16 @@ pub fn Overlap.notice(self) -> Notice {
 
 // Returns an Overlap for each speech.
 pub fn find_overlaps(speeches: [Text], celebrant_name: Str) -> List<Overlap> {
+  claim never panics
+  claim terminates
   claim result.size == speeches.size
+  claim every overlap in result {
+    every other in overlap.similar { 0 <= other < speeches.size }
+  }
 
   name = Set.of(words_of(celebrant_name).flat_map(word => [word.text, word.text + "s"]))
   phrase_lists = speeches.map(speech => phrases_of(words_of(speech), name))
-  var writers = Map<Text, List<Int>>()
-  for writer, phrases in phrase_lists {
-    for phrase in phrases {
-      edit known = writers.get_or_insert(phrase.text, [])
-      if known.last() != some(writer) { known.push(writer) }
-    }
-  }
-
+  writers = writers_by_phrase(phrase_lists)
   List.filled_by(speeches.size, writer => {
     var is_similar = List.filled(speeches.size, false), sentences = Set<Int>()
     for phrase in phrase_lists[writer] {
@@ -46,8 +44,29 @@ pub fn find_overlaps(speeches: [Text], celebrant_name: Str) -> List<Overlap> {
   })
 }
 
+// Returns the positions of the speeches that have each phrase.
+fn writers_by_phrase(phrase_lists: [List<Phrase>]) -> Map<Text, List<Int>> {
+  claim every phrases in phrase_lists {
+    every phrase in phrases { result.has(phrase.text) }
+  }
+
+  claim every _, known in result {
+    every writer in known { 0 <= writer < phrase_lists.size }
+  }
+
+  var writers = Map<Text, List<Int>>()
+  for writer, phrases in phrase_lists {
+    for phrase in phrases {
+      edit known = writers.get_or_insert(phrase.text, [])
+      if known.last() != some(writer) { known.push(writer) }
+    }
+  }
+
+  writers
+}
+
 // A phrase that most of a large party uses, such as its theme, isn't distinctive.
-fn is_stock_phrase(writer_count: Int, speeches: [Text]) -> Bool {
+fn is_stock_phrase(writer_count: Size, speeches: [Text]) -> Bool {
   writer_count >= 6 and writer_count * 2 > speeches.count(speech => not speech.is_empty())
 }
 
