@@ -25,7 +25,16 @@ pub data Arrangement { slots: List<Slot>, notices: List<Notice> }
 
 // People speak about two words a second. Rounding up leaves some room for a rewording.
 pub fn turn_length(segment: Segment, speech: Str) -> Duration {
+  claim never panics
+  claim terminates
   claim result >= 1s
+
+  // There's time for the dance or the candle, and half a second for each word, with less than 15
+  // seconds to spare. The limit only keeps the total inside a Duration's range.
+  spec words = stories.count_words(speech)
+  claim if words < 1_000_000_000 {
+    0 <= result.micros() - 1_000_000 * segment.seconds_each - 500_000 * words < 15_000_000
+  }
 
   1s * segment.seconds_each + 15s * stories.count_words(speech).ceil_div(30)
 }
@@ -37,9 +46,7 @@ pub fn arrange(party: Debut, confirmed: [Participant]) -> Arrangement {
     confirmed.map(guest => (guest.id, guest.segment)),
   )
   claim every slot in result.slots {
-    any guest in confirmed {
-      guest.id == slot.guest and guest.arrives_at <= slot.starts_at
-    }
+    any guest in confirmed { is_slot_for(party, slot, guest) }
   }
 
   claim is_in_sequence(result.slots, party.starts_at)
@@ -55,6 +62,17 @@ pub fn arrange(party: Debut, confirmed: [Participant]) -> Arrangement {
     == lineup.map(act => act.guest).map(guest => (guest.id, guest.segment))
 
   Arrangement { slots, notices: overlaps.map(overlap => overlap.notice()) }
+}
+
+// The turn is this guest's, in their segment and after they arrive. It's long enough for their
+// speech, and any song is one of their own or a spare.
+pub spec fn is_slot_for(party: Debut, slot: Slot, guest: Participant) -> Bool {
+  slot.guest == guest.id
+    and slot.segment == guest.segment
+    and guest.arrives_at <= slot.starts_at
+    and party.segments.get(guest.segment) is some(segment)
+    and slot.starts_at + turn_length(segment, guest.tribute.speech) <= slot.ends_at
+    and if slot.song is some(song) { guest.tribute.songs.has(song) or party.spare_songs.has(song) }
 }
 
 // No turn begins before the party does, or before the previous turn has ended.
@@ -100,7 +118,7 @@ fn line_up(party: Debut, confirmed: [Participant], overlaps: [Overlap]) -> List<
 // Each turn begins as soon as the floor is free and its guest has arrived.
 fn timetable(party: Debut, lineup: [Act]) -> List<Slot> {
   claim result.size == lineup.size
-  claim every i in 0..result.size { is_slot_for(result[i], lineup[i].guest) }
+  claim every i in 0..result.size { is_slot_for(party, result[i], lineup[i].guest) }
   claim is_in_sequence(result, party.starts_at)
   claim has_right_songs(party, result)
 
@@ -109,10 +127,14 @@ fn timetable(party: Debut, lineup: [Act]) -> List<Slot> {
   var slots = List<Slot>(), free_at = party.starts_at, played = 0
   for at, act in lineup {
     invariant slots.filter_map(slot => slot.song) == playlist[..played]
+    invariant played == lineup[..at].filter(it => party.is_dance(it.guest.segment)).size
+    invariant slots.size == at
+      and every i in 0..at { is_slot_for(party, slots[i], lineup[i].guest) }
 
     Participant { id, segment, arrives_at, tribute: Tribute { speech, .. } } = act.guest
     var song: Song? = none
     if party.is_dance(segment) {
+      prove dancers[played] == act
       song = playlist[played]
       played += 1
     }
@@ -124,8 +146,4 @@ fn timetable(party: Debut, lineup: [Act]) -> List<Slot> {
   }
 
   slots
-}
-
-spec fn is_slot_for(slot: Slot, guest: Participant) -> Bool {
-  slot.guest == guest.id and slot.segment == guest.segment and guest.arrives_at <= slot.starts_at
 }
