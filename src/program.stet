@@ -1,5 +1,5 @@
 // Turns the confirmed guests' tributes into a timed program, and a notice for each writer.
-import ./debut { Debut, Segment }
+import ./debut { Debut, Segment, max_guests }
 import ./running_order { Turn }
 import ./songs { Song }
 import ./stories { Notice, Overlap }
@@ -39,7 +39,20 @@ pub fn turn_length(segment: Segment, speech: Str) -> Duration {
   1s * segment.seconds_each + 15s * stories.count_words(speech).ceil_div(30)
 }
 
+// Whether each participant's segment exists, and there's a spare song for each one who dances.
+pub fn can_arrange(party: Debut, confirmed: [Participant]) -> Bool {
+  confirmed.size <= max_guests
+    and confirmed.all(guest => guest.segment < party.segments.size)
+    and confirmed.count(guest => party.is_dance(guest.segment))
+      <= songs.count_different(party.spare_songs)
+}
+
 pub fn arrange(party: Debut, confirmed: [Participant]) -> Arrangement {
+  require can_arrange(party, confirmed)
+  claim never panics
+  claim terminates
+  claim result.notices.size == confirmed.size
+
   // Everyone appears as often as they're listed, in their own segment, and nobody else does.
   claim is_permutation(
     result.slots.map(slot => (slot.guest, slot.segment)),
@@ -93,11 +106,12 @@ data Act { guest: Participant, number: Int, similar: List<Int>, place: Int }
 
 // The search's answer is only used as a key to sort by, so nobody can be lost or repeated.
 fn line_up(party: Debut, confirmed: [Participant], overlaps: [Overlap]) -> List<Act> {
-  proved require overlaps.size == confirmed.size
+  proved require can_arrange(party, confirmed) and overlaps.size == confirmed.size
   proved require every overlap in overlaps {
     every other in overlap.similar { 0 <= other < confirmed.size }
   }
 
+  claim never panics
   claim is_permutation(result.map(act => act.guest), confirmed)
   claim every i in 1..result.size { result[i - 1].guest.segment <= result[i].guest.segment }
 
@@ -117,6 +131,10 @@ fn line_up(party: Debut, confirmed: [Participant], overlaps: [Overlap]) -> List<
 
 // Each turn begins as soon as the floor is free and its guest has arrived.
 fn timetable(party: Debut, lineup: [Act]) -> List<Slot> {
+  proved require every act in lineup { act.guest.segment < party.segments.size }
+  proved require lineup.count(act => party.is_dance(act.guest.segment))
+    <= songs.count_different(party.spare_songs)
+  claim never panics
   claim result.size == lineup.size
   claim every i in 0..result.size { is_slot_for(party, result[i], lineup[i].guest) }
   claim is_in_sequence(result, party.starts_at)
