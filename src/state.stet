@@ -4,6 +4,7 @@ import server/saved_state { Tx }
 import server/store
 import ./debut { Debut }
 import ./program { Program, Slot }
+import ./songs
 import ./stories { Notice }
 import ./tribute { Submission }
 
@@ -92,11 +93,10 @@ pub State is saved_state.Stored {
     )
     tx.guard_rule("a notice belongs to the guest that it's about", own_notices)
 
-    programs_fit = changed_debuts(before, after).all(id => {
-      after.program_fits(id, programs.get(id)?.read(private_rows.read_as(id))?.slots)
-    })
-
-    tx.guard_rule("a program has each confirmed guest once, after they arrive", programs_fit)
+    programs_fit = debuts.all_changes(before.debuts, (id, _, _) => after.program_fits(id))
+      and submissions.all_changes(before.submissions, ((id, _), _, _) => after.program_fits(id))
+      and programs.all_changes(before.programs, (id, _, _) => after.program_fits(id))
+    tx.guard_rule("a program has the right guests, times and songs", programs_fit)
 
     within_quota = debuts.all_new_values(
       before.debuts,
@@ -111,41 +111,41 @@ pub State is saved_state.Stored {
   }
 }
 
-// The ids of the debuts of which any row was added, edited or removed.
-fn changed_debuts(before: State, after: State) -> Set<Text> {
-  var ids = Set<Text>()
-  _ = after.debuts.all_changes(before.debuts, (id, _, _) => {
-    ids.add(id)
-    true
-  })
-
-  _ = after.submissions.all_changes(before.submissions, ((id, _), _, _) => {
-    ids.add(id)
-    true
-  })
-
-  _ = after.programs.all_changes(before.programs, (id, _, _) => {
-    ids.add(id)
-    true
-  })
-
-  ids
+// Compares a debut's program with its stored rows. It leaves out whether each speech fits its turn,
+// since counting everyone's words again would hold up other writers.
+fn State.program_fits(self, id: Str) -> Bool {
+  party = @debuts.get(id) else return not @programs.has(id)
+  ends_at = party.ends_at else return not @programs.has(id)
+  slots = @programs.get(id)?.read(private_rows.read_as(id))?.slots else return false
+  slots.all(slot => slot.ends_at <= ends_at and @slot_fits(id, party, slot))
+    and party.guests.all((guest_id, _) => {
+      is_confirmed =
+        @submissions.get((id, guest_id)) is some(row) and party.accepts_arrival(row.arrives_at)
+      slots.count(slot => slot.guest == guest_id) == if is_confirmed { 1 } else { 0 }
+    })
+    and follow_each_other(slots, party.starts_at)
+    and not repeats_a_song(slots)
 }
 
-// Compares a debut's program with its stored rows. The proofs in program.stet begin from a list of
-// participants, so they don't cover making that list, or a later edit to a guest.
-fn State.program_fits(self, id: Str, program_slots: List<Slot>?) -> Bool {
-  party = @debuts.get(id) else return program_slots is none
-  ends_at = party.ends_at else return program_slots is none
-  slots = program_slots else return false
-  slots.all(slot => party.guests.has(slot.guest) and slot.ends_at <= ends_at)
-    and party.guests.all((guest_id, guest) => {
-      own = slots.filter(slot => slot.guest == guest_id)
-      if @submissions.get((id, guest_id))?.arrives_at is some(time)
-          and party.accepts_arrival(time) {
-        own is [slot] and slot.segment == guest.segment and slot.starts_at >= time
-      } else {
-        own.is_empty()
-      }
-    })
+fn State.slot_fits(self, id: Str, party: Debut, slot: Slot) -> Bool {
+  guest = party.guests.get(slot.guest) else return false
+  row = @submissions.get((id, slot.guest)) else return false
+  chosen = row.tribute.read(private_rows.read_as(slot.guest))?.songs else return false
+  has_right_song = if slot.song is some(song) {
+    party.is_dance(guest.segment) and (chosen.has(song) or party.spare_songs.has(song))
+  } else {
+    not party.is_dance(guest.segment)
+  }
+
+  slot.segment == guest.segment and slot.starts_at >= row.arrives_at and has_right_song
+}
+
+fn follow_each_other(slots: [Slot], starts_at: Moment) -> Bool {
+  (slots.all(slot => starts_at <= slot.starts_at <= slot.ends_at))
+    and every i in 1..slots.size { slots[i - 1].ends_at <= slots[i].starts_at }
+}
+
+fn repeats_a_song(slots: [Slot]) -> Bool {
+  played = slots.filter_map(slot => slot.song)
+  songs.count_different(played) < played.size
 }

@@ -118,6 +118,58 @@ test "a program has each confirmed guest once, after they arrive" {
   }
 }
 
+// Ben and Carlo have each chosen a song. Ana speaks after them, and Ben arrived before the start.
+fn state_with_dancers() -> (State, Debut) {
+  var state = sample_state(), party = sample_debut()
+  party.spare_songs = [Song { title: "Waltz" }, Song { title: "ikaw" }]
+  for (id, title) in [("ben", "Ikaw"), ("carlo", "Tadhana")] {
+    party.guests[id] = Guest { name: id, segment: 0 }
+    tribute = Private(id, Tribute { speech: "", songs: [Song { title }] })
+    state.submissions.put(("d", id), Submission { arrives_at: party.starts_at - 1h, tribute })
+  }
+
+  state.debuts.put("d", party)
+  (state, party)
+}
+
+fn can_close_with(slots: List<Slot>) -> Bool {
+  (open, party) = state_with_dancers()
+  is_allowed(open, "tita", state => {
+    state.debuts.put("d", Debut { ..party, ends_at: Moment.epoch() + 50h })
+    state.programs.put("d", Private("d", Program { slots }))
+  })
+}
+
+// A dance of one minute, which begins this long after the party does.
+fn dance(guest: Str, delay: Duration, title: Str) -> Slot {
+  starts_at = sample_debut().starts_at + delay
+  song = Song { title }
+  Slot { guest, segment: 0, starts_at, ends_at: starts_at + 1m, song, follows_similar: false }
+}
+
+test "each dancer has a different song, which is their own or a spare" {
+  (ben, ana) = (dance("ben", 0s, "Ikaw"), turn_for_ana())
+  expect can_close_with([ben, dance("carlo", 1m, "Tadhana"), ana])
+  expect can_close_with([ben, dance("carlo", 1m, "Waltz"), ana])
+
+  expect not can_close_with([ben, dance("carlo", 1m, "ikaw"), ana])
+  expect not can_close_with([ben, dance("carlo", 1m, "Perfect"), ana])
+  expect not can_close_with([dance("ben", 0s, "Tadhana"), dance("carlo", 1m, "Waltz"), ana])
+  expect not can_close_with([Slot { ..ben, song: none }, dance("carlo", 1m, "Waltz"), ana])
+  singing = Slot { ..ana, song: Song { title: "Waltz" } }
+  expect not can_close_with([ben, dance("carlo", 1m, "Tadhana"), singing])
+}
+
+test "no turn begins before the party, or during another" {
+  (ben, carlo, ana) = (dance("ben", 0s, "Ikaw"), dance("carlo", 1m, "Tadhana"), turn_for_ana())
+  expect can_close_with([ben, carlo, ana])
+
+  expect not can_close_with([dance("ben", -1s, "Ikaw"), carlo, ana])
+  expect not can_close_with([ben, dance("carlo", 59s, "Tadhana"), ana])
+  expect not can_close_with([carlo, ben, ana])
+  expect not can_close_with([ben, Slot { ..carlo, ends_at: carlo.starts_at - 1s }, ana])
+}
+
 test "a later change can't leave a program out of date" {
   var closed = sample_state()
   save_program(edit closed, [turn_for_ana()])
