@@ -7,7 +7,7 @@ import server/private_rows { Private }
 import server/saved_state { Tx }
 import ./debut { Debut, Stage }
 import ./program { Slot }
-import ./state { State }
+import ./state { State, slots_in }
 import ./stories { Notice }
 import ./tribute { Tribute }
 
@@ -45,7 +45,7 @@ fn admit(state: State, id: Str, debut_id: Str, now: Moment) -> Viewer {
   viewer
 }
 
-spec fn is_from(state: State, debut_id: Str, viewer: Viewer) -> Bool {
+pub spec fn is_from(state: State, debut_id: Str, viewer: Viewer) -> Bool {
   viewer.debut_id == debut_id
     and state.debuts.row(debut_id) is some(row)
     and identical(row, viewer.debut)
@@ -99,6 +99,13 @@ pub fn read_slots(state: State, viewer: Viewer) -> List<Slot> {
     slot.guest == viewer.id or viewer.id == viewer.debut.host or is_after_party(viewer)
   }
 
+  // Nobody's own turn is kept from them, and no turn is made up.
+  claim if slots_in(state.programs.row(viewer.debut_id)) is some(slots) {
+    (every slot in slots {
+      if slot.guest == viewer.id { result.has(slot) }
+    }) and every slot in result { slots.has(slot) }
+  }
+
   stored = state.programs.get(viewer.debut_id) else return []
   whole = stored.read(private_rows.read_as(viewer.debut_id)) else panic("it belongs to its debut")
   sees_all = viewer.is_a(:host) or viewer.stage() is :over
@@ -123,6 +130,12 @@ pub fn read_tribute(state: State, viewer: Viewer, guest_id: Str) -> Tribute? {
         row.tribute.owner == viewer.id
       }) {
     result is not none
+  }
+
+  // What they get is what that guest wrote.
+  claim if result is some(given) {
+    state.submissions.row((viewer.debut_id, guest_id)) is some(row)
+      and row.tribute.read(private_rows.read_as(row.tribute.owner)) == given
   }
 
   stored = try state.submissions.get((viewer.debut_id, guest_id))

@@ -3,8 +3,11 @@
 import server/http
 import server/jobs
 import server/private_rows { Private }
-import ./program { Participant, Program }
-import ./state { database, State }
+import server/store
+import ./debut { Debut }
+import ./program { Participant, Program, Slot }
+import ./state { State, as_participant, database, has_right_turn, is_sound, slots_in }
+import ./stories { Notice }
 
 pub fn add_deadlines(edit router: http.Router<Text>) {
   database.background(edit router, operator => {
@@ -20,9 +23,64 @@ pub fn add_deadlines(edit router: http.Router<Text>) {
 }
 
 pub fn close(edit state: State, id: Str) {
-  var party = state.debuts.get(id) else panic("the caller has found this debut")
+  claim if (old state).is_valid() { state.is_valid() }
+
+  planned = state.debuts.get(id) else panic("the caller has found this debut")
+  confirmed = confirmed_guests(state, id, planned)
+  arranged = program.arrange(planned, confirmed)
+  save_notices(edit state.notices, id, confirmed, arranged.notices)
+
+  party = Debut { ..planned, ends_at: end_of(arranged.slots, planned.starts_at) }
+  prove is_sound(party, arranged.slots)
+  prove every guest_id: Text {
+    has_right_turn(
+      party,
+      arranged.slots,
+      guest_id,
+      as_participant(party, guest_id, state.submissions.row((id, guest_id))),
+    )
+  }
+
+  spec slots = arranged.slots
+  state.programs.insert(id, Private(id, Program { slots: arranged.slots }))
+  state.debuts.put(id, party)
+  prove identical(slots_in(state.programs.row(id)), some(slots))
+}
+
+fn save_notices(
+  edit table: store.Table<(Text, Text), Private<Notice>>,
+  id: Str,
+  writers: [Participant],
+  notices: [Notice],
+) {
+  for i, writer in writers { table.put((id, writer.id), Private(writer.id, notices[i])) }
+}
+
+fn end_of(slots: [Slot], starts_at: Moment) -> Moment {
+  proved require program.is_in_sequence(slots, starts_at)
+  claim every slot in slots { slot.ends_at <= result }
+
+  slots.last()?.ends_at else starts_at
+}
+
+fn confirmed_guests(state: State, id: Str, party: Debut) -> List<Participant> {
+  claim every guest in result {
+    as_participant(party, guest.id, state.submissions.row((id, guest.id))) == guest
+  }
+
+  claim every guest_id: Text {
+    if as_participant(party, guest_id, state.submissions.row((id, guest_id))) is not none {
+      any guest in result { guest.id == guest_id }
+    }
+  }
+
+  claim result.all_distinct(guest => guest.id)
+
   var confirmed = List<Participant>()
   for guest_id, guest in party.guests {
+    invariant every earlier in confirmed { not _rest.has(earlier.id) }
+    invariant confirmed.all_distinct(it => it.id)
+
     stored = state.submissions.get((id, guest_id)) else continue
     if not party.accepts_arrival(stored.arrives_at) { continue }
     tribute = stored.tribute.read(private_rows.read_as(guest_id)) else panic("it's their own")
@@ -34,11 +92,5 @@ pub fn close(edit state: State, id: Str) {
     })
   }
 
-  arranged = program.arrange(party, confirmed)
-  party.ends_at = arranged.slots.last()?.ends_at else party.starts_at
-  state.programs.insert(id, Private(id, Program { slots: arranged.slots }))
-  state.debuts.put(id, party)
-  for i, writer in confirmed {
-    state.notices.put((id, writer.id), Private(writer.id, arranged.notices[i]))
-  }
+  confirmed
 }

@@ -58,6 +58,14 @@ pub fn arrange(party: Debut, confirmed: [Participant]) -> Arrangement {
     result.slots.map(slot => (slot.guest, slot.segment)),
     confirmed.map(guest => (guest.id, guest.segment)),
   )
+  claim every guest in confirmed {
+    any slot in result.slots { slot.guest == guest.id }
+  }
+
+  claim if confirmed.all_distinct(guest => guest.id) {
+    result.slots.all_distinct(slot => slot.guest)
+  }
+
   claim every slot in result.slots {
     any guest in confirmed { is_slot_for(party, slot, guest) }
   }
@@ -83,21 +91,27 @@ pub spec fn is_slot_for(party: Debut, slot: Slot, guest: Participant) -> Bool {
   slot.guest == guest.id
     and slot.segment == guest.segment
     and guest.arrives_at <= slot.starts_at
-    and party.segments.get(guest.segment) is some(segment)
-    and slot.starts_at + turn_length(segment, guest.tribute.speech) <= slot.ends_at
+    and has_time_for(party, slot, guest.tribute)
     and if slot.song is some(song) { guest.tribute.songs.has(song) or party.spare_songs.has(song) }
 }
 
+pub spec fn has_time_for(party: Debut, slot: Slot, tribute: Tribute) -> Bool {
+  party.segments.get(slot.segment) is some(segment)
+    and if turn_length(segment, tribute.speech) returns length {
+      slot.starts_at + length <= slot.ends_at
+    }
+}
+
 // No turn begins before the party does, or before the previous turn has ended.
-spec fn is_in_sequence(slots: [Slot], starts_at: Moment) -> Bool {
+pub spec fn is_in_sequence(slots: [Slot], starts_at: Moment) -> Bool {
   (every slot in slots { starts_at <= slot.starts_at <= slot.ends_at })
     and every i in 1..slots.size { slots[i - 1].ends_at <= slots[i].starts_at }
 }
 
 // Just the dancers have songs, and no two have the same one.
-spec fn has_right_songs(party: Debut, slots: [Slot]) -> Bool {
+pub spec fn has_right_songs(party: Debut, slots: [Slot]) -> Bool {
   (every slot in slots { (slot.song is not none) == party.is_dance(slot.segment) })
-    and slots.filter_map(slot => slot.song).all_distinct(song => song.key())
+    and songs.are_different(slots.filter_map(slot => slot.song))
 }
 
 // A participant with their place in the program. `number` and `similar` are positions in the list

@@ -43,7 +43,11 @@ fn without_version(title: Str) -> Str {
   rest
 }
 
-pub fn count_different(songs: [Song]) -> Int { Set.of(songs.map(song => song.key())).size }
+pub fn count_different(songs: [Song]) -> Int {
+  claim 0 <= result <= songs.size
+
+  Set.of(songs.map(song => song.key())).size
+}
 
 // Returns a song for each dancer. As many as possible get one that they chose, and the sum of those
 // choices' ranks is then as low as it can be. The others get a spare.
@@ -59,8 +63,17 @@ pub fn assign(dancers: [Choices], spares: Spares) -> List<Song> {
 // Each dancer has a song of their own or a spare, and no two have the same one.
 pub spec fn is_playlist(given: [Song], dancers: [Choices], spares: [Song]) -> Bool {
   given.size == dancers.size
-    and given.all_distinct(song => song.key())
+    and are_different(given)
     and every i in 0..given.size { dancers[i].has(given[i]) or spares.has(given[i]) }
+}
+
+// A rule about the store can only call code that might run out of memory by way of `returns`.
+pub spec fn are_different(songs: [Song]) -> Bool {
+  every i in 0..songs.size {
+    every j in 0..i {
+      if songs[i].key() returns later and songs[j].key() returns earlier { later != earlier }
+    }
+  }
 }
 
 // The solver only proposes. Nothing proves that it's right, and a host has to get a program, so a

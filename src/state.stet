@@ -1,9 +1,11 @@
 // The stored data, and the rules that every change to it has to follow.
+part valid_state
+
 import server/private_rows { Private }
 import server/saved_state { Tx }
 import server/store
 import ./debut { Debut }
-import ./program { Program, Slot }
+import ./program { Participant, Program, Slot }
 import ./songs
 import ./stories { Notice }
 import ./tribute { Submission }
@@ -108,6 +110,11 @@ pub State is saved_state.Stored {
       within_quota,
       message: "You have too many debuts.",
     )
+
+    // The `if` leaves out the tests that break a rule on purpose.
+    if not tx.skips_proof {
+      proved require if before.is_valid() { after.is_valid() }
+    }
   }
 }
 

@@ -7,7 +7,7 @@ import server/verbs { Verbs }
 import ./access { Viewer }
 import ./program
 import ./songs { Choices }
-import ./state { database, State }
+import ./state { State, as_participant, database, has_right_turn, slots_in }
 import ./stories
 import ./tribute { Speech, Submission, Tribute }
 
@@ -106,22 +106,66 @@ fn show_notice(caller: SignedIn<Text>, request: Request, id: Str) -> NoticeView 
 
 data NewSpeech is Json { speech: Speech }
 
-// The new speech isn't compared with the others, or a guest could find their words by guessing.
 fn reword(caller: SignedIn<Text>, request: Request, id: Str, new: NewSpeech) -> Response {
   database.write(request, caller, (state, tx) => {
-    writer = access.writer_for(state, tx, id)
-    (arrives_at, earlier) = own_submission(state, writer)
-    if writer.stage() is :under_way | :over {
-      fail error.conflict("The party has started.", code: "started")
-    }
-
-    if access.read_slots(state, writer).first_where(it => it.guest == writer.id) is some(slot)
-        and slot.starts_at + program.turn_length(writer.debut.segments[slot.segment], new.speech)
-          > slot.ends_at {
-      fail error.conflict("That speech is too long for your turn in the program.", code: "too_long")
-    }
-
-    save(edit state, writer, arrives_at, Tribute { ..earlier, speech: new.speech })
+    replace_speech(edit state, access.writer_for(state, tx, id), new.speech)
     http.empty(204)
   })
+}
+
+// The new speech isn't compared with the others, or a guest could find their words by guessing.
+fn replace_speech(edit state: State, writer: Viewer, speech: Speech) {
+  proved require access.is_from(state, writer.debut_id, writer)
+  claim if succeeds and (old state).is_valid() { state.is_valid() }
+
+  (arrives_at, earlier) = own_submission(state, writer)
+  if writer.stage() is :under_way | :over {
+    fail error.conflict("The party has started.", code: "started")
+  }
+
+  draft = Tribute { ..earlier, speech }
+  check_length(state, writer, draft)
+  spec kept = draft
+  spec key = (writer.debut_id, writer.id)
+  spec was = as_participant(writer.debut, writer.id, state.submissions.row(key))
+  spec stored = slots_in(state.programs.row(writer.debut_id))
+  spec was_valid = state.is_valid()
+  prove if was_valid and stored is some(slots) {
+    has_right_turn(writer.debut, slots, writer.id, was)
+  }
+
+  prove if was is some(guest) {
+    identical(guest.tribute.songs, draft.songs) and guest.arrives_at == arrives_at
+  }
+
+  save(edit state, writer, arrives_at, draft)
+  spec now = as_participant(writer.debut, writer.id, state.submissions.row(key))
+  prove (was is none) == (now is none)
+  prove if was is some(a) and now is some(b) {
+    b.id == a.id
+      and b.segment == a.segment
+      and b.arrives_at == a.arrives_at
+      and identical(b.tribute, kept)
+      and identical(b.tribute.songs, a.tribute.songs)
+  }
+
+  prove if was_valid and stored is some(slots) {
+    has_right_turn(writer.debut, slots, writer.id, now)
+  }
+}
+
+fn check_length(state: State, writer: Viewer, draft: Tribute) {
+  claim if succeeds and slots_in(state.programs.row(writer.debut_id)) is some(slots) {
+    every slot in slots {
+      if slot.guest == writer.id { program.has_time_for(writer.debut, slot, draft) }
+    }
+  }
+
+  for slot in access.read_slots(state, writer) {
+    if slot.guest != writer.id { continue }
+    if slot.starts_at + program.turn_length(writer.debut.segments[slot.segment], draft.speech)
+        > slot.ends_at {
+      fail error.conflict("That speech is too long for your turn in the program.", code: "too_long")
+    }
+  }
 }

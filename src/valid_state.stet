@@ -1,0 +1,99 @@
+// What's true of the stored rows between changes. `State.rules` ends with the lines that prove that
+// every route and job keeps it true. Nothing here runs.
+part of state
+
+pub proof fn new_state_is_valid() { claim State {}.is_valid() }
+
+pub spec fn State.is_valid(self) -> Bool {
+  @has_plans_that_can_close()
+    and @has_tributes_by_their_guests()
+    and @has_programs_for_closed_debuts()
+    and @has_sound_programs()
+    and @has_right_turns()
+}
+
+spec fn State.has_plans_that_can_close(self) -> Bool {
+  every id: Text {
+    if @debuts.row(id) is some(party) {
+      party.guests.size <= debut.max_guests
+        and (every _, guest in party.guests { guest.segment < party.segments.size })
+        and has_spare_for_each_dancer(party)
+    }
+  }
+}
+
+pub spec fn has_spare_for_each_dancer(party: Debut) -> Bool {
+  if songs.count_different(party.spare_songs) returns different {
+    party.guests.entry_list().count(entry => party.is_dance(entry.value.segment)) <= different
+  }
+}
+
+spec fn State.has_tributes_by_their_guests(self) -> Bool {
+  every key: (Text, Text) {
+    if @submissions.row(key) is some(row) { row.tribute.owner == key.1 }
+  }
+}
+
+spec fn State.has_programs_for_closed_debuts(self) -> Bool {
+  every id: Text {
+    if @debuts.row(id)?.ends_at is not none {
+      @programs.row(id)?.owner == id
+    } else {
+      @programs.row(id) is none
+    }
+  }
+}
+
+spec fn State.has_sound_programs(self) -> Bool {
+  every id: Text {
+    if @debuts.row(id) is some(party) and slots_in(@programs.row(id)) is some(slots) {
+      is_sound(party, slots)
+    }
+  }
+}
+
+// No guest or song comes twice, segments and turns are in order, and the debut's stored end, which
+// the celebrant waits for, is no earlier than that of any turn.
+pub spec fn is_sound(party: Debut, slots: [Slot]) -> Bool {
+  slots.all_distinct(slot => slot.guest)
+    and program.has_right_songs(party, slots)
+    and (every i in 1..slots.size { slots[i - 1].segment <= slots[i].segment })
+    and program.is_in_sequence(slots, party.starts_at)
+    and party.ends_at is some(ends_at)
+    and every slot in slots { slot.ends_at <= ends_at }
+}
+
+spec fn State.has_right_turns(self) -> Bool {
+  every key: (Text, Text) {
+    if @debuts.row(key.0) is some(party) and slots_in(@programs.row(key.0)) is some(slots) {
+      has_right_turn(party, slots, key.1, as_participant(party, key.1, @submissions.row(key)))
+    }
+  }
+}
+
+// A confirmed guest has a turn that suits them, and anyone else has none.
+pub spec fn has_right_turn(
+  party: Debut,
+  slots: [Slot],
+  guest_id: Text,
+  confirmed: Participant?,
+) -> Bool {
+  guest = confirmed else return every slot in slots { slot.guest != guest_id }
+  (any slot in slots { slot.guest == guest_id }) and every slot in slots {
+    if slot.guest == guest_id { program.is_slot_for(party, slot, guest) }
+  }
+}
+
+// A guest is confirmed while they have a tribute whose arrival is within 12 hours of the start.
+pub spec fn as_participant(party: Debut, guest_id: Text, submission: Submission?) -> Participant? {
+  segment = (try party.guests.get(guest_id)).segment
+  Submission { arrives_at, tribute } = try submission
+  if arrives_at < party.starts_at - 12h or arrives_at > party.starts_at + 12h { return none }
+  written = try tribute.read(private_rows.read_as(tribute.owner))
+  Participant { id: guest_id, segment, arrives_at, tribute: written }
+}
+
+pub spec fn slots_in(row: Private<Program>?) -> List<Slot>? {
+  stored = try row
+  stored.read(private_rows.read_as(stored.owner))?.slots
+}
