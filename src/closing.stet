@@ -22,10 +22,24 @@ pub fn add_deadlines(edit router: http.Router<Text>) {
   })
 }
 
-pub fn close(edit state: State, id: Str) {
+fn can_close(state: State, id: Str) -> Bool {
+  not state.programs.has(id) and state.debuts.get(id) is some(party) and party.is_ready_to_close()
+}
+
+// So whatever the guests have submitted, a debut that has no program yet gets one.
+pub proof fn every_open_debut_can_close(state: State, id: Str) {
+  require state.is_valid() and state.debuts.row(id) is some(party) and party.ends_at is none
+  claim can_close(state, id)
+}
+
+pub fn close(edit state: State, id: Str) fails nothing {
+  require can_close(state, id)
+  claim never panics except [store.panic_key_has_wrong_type]  // That's a check inside the store.
+  claim terminates
+  claim state.programs.row(id) is not none
   claim if (old state).is_valid() { state.is_valid() }
 
-  planned = state.debuts.get(id) else panic("the caller has found this debut")
+  planned = state.debuts.get(id) else never
   confirmed = confirmed_guests(state, id, planned)
   arranged = program.arrange(planned, confirmed)
   save_notices(edit state.notices, id, confirmed, arranged.notices)
@@ -53,6 +67,8 @@ fn save_notices(
   writers: [Participant],
   notices: [Notice],
 ) {
+  proved require notices.size == writers.size
+
   for i, writer in writers { table.put((id, writer.id), Private(writer.id, notices[i])) }
 }
 
@@ -76,6 +92,14 @@ fn confirmed_guests(state: State, id: Str, party: Debut) -> List<Participant> {
 
   claim result.all_distinct(guest => guest.id)
 
+  // There are no more of them than were invited, and no more dancers.
+  claim result.size <= party.guests.size
+  claim result.count(guest => party.is_dance(guest.segment))
+    <= party.guests.entry_list().count(entry => party.is_dance(entry.value.segment))
+  claim if every _, guest in party.guests { guest.segment < party.segments.size } {
+    result.all(guest => guest.segment < party.segments.size)
+  }
+
   var confirmed = List<Participant>()
   for guest_id, guest in party.guests {
     invariant every earlier in confirmed { not _rest.has(earlier.id) }
@@ -83,7 +107,7 @@ fn confirmed_guests(state: State, id: Str, party: Debut) -> List<Participant> {
 
     stored = state.submissions.get((id, guest_id)) else continue
     if not party.accepts_arrival(stored.arrives_at) { continue }
-    tribute = stored.tribute.read(private_rows.read_as(guest_id)) else panic("it's their own")
+    tribute = stored.tribute.read(private_rows.read_as(stored.tribute.owner)) else never
     confirmed.push(Participant {
       id: guest_id,
       segment: guest.segment,

@@ -77,6 +77,13 @@ pub fn Debut.has_enough_spares(self) -> Bool {
   dancers <= songs.count_different(@spare_songs)
 }
 
+// This is all that closing needs of a plan.
+pub fn Debut.is_ready_to_close(self) -> Bool {
+  @guests.size <= max_guests
+    and @guests.all((_, guest) => guest.segment < @segments.size)
+    and @has_enough_spares()
+}
+
 pub fn has_repeated_name(segments: [Segment]) -> Bool {
   Set.of(segments.map(segment => unicode.name_key(segment.name))).size < segments.size
 }

@@ -48,7 +48,7 @@ pub fn can_arrange(party: Debut, confirmed: [Participant]) -> Bool {
 }
 
 pub fn arrange(party: Debut, confirmed: [Participant]) -> Arrangement {
-  require can_arrange(party, confirmed)
+  proved require can_arrange(party, confirmed)
   claim never panics
   claim terminates
   claim result.notices.size == confirmed.size
@@ -81,6 +81,10 @@ pub fn arrange(party: Debut, confirmed: [Participant]) -> Arrangement {
   proof permutation_map(lineup.map(act => act.guest), confirmed, guest => (guest.id, guest.segment))
   prove slots.map(slot => (slot.guest, slot.segment))
     == lineup.map(act => act.guest).map(guest => (guest.id, guest.segment))
+
+  // These two make the proof that nobody has two turns much quicker.
+  proof permutation_distinct(lineup.map(act => act.guest), confirmed, guest => guest.id)
+  prove every i in 0..slots.size { slots[i].guest == lineup.map(act => act.guest)[i].id }
 
   Arrangement { slots, notices: overlaps.map(overlap => overlap.notice()) }
 }
