@@ -61,13 +61,15 @@ pub State is saved_state.Stored {
       (was is none or was?.host == tx.user_id) and (now is none or now?.host == tx.user_id)
     })
 
-    tx.guard_rule("only its host can change a debut", only_host)
+    kept_only_host = tx.keeps_rule("only its host can change a debut", only_host)
+    proved require kept_only_host
 
     same_celebrant = debuts.all_changes(before.debuts, (_, was, now) => {
       was is none or now is none or was?.celebrant == now?.celebrant
     })
 
-    tx.guard_rule("a debut's celebrant never changes", same_celebrant)
+    kept_same_celebrant = tx.keeps_rule("a debut's celebrant never changes", same_celebrant)
+    proved require kept_same_celebrant
 
     enough_spares =
       debuts.all_changes(before.debuts, (_, _, now) => now?.has_enough_spares() else true)
@@ -84,16 +86,18 @@ pub State is saved_state.Stored {
       }
     })
 
-    tx.guard_rule(
+    kept_only_writer = tx.keeps_rule(
       "only its guest writes a tribute, and only they or the host remove it",
       only_writer,
     )
+    proved require kept_only_writer
 
     own_notices = notices.all_changes(
       before.notices,
       ((_, guest_id), _, now) => now is none or now?.owner == guest_id,
     )
-    tx.guard_rule("a notice belongs to the guest that it's about", own_notices)
+    kept_own_notices = tx.keeps_rule("a notice belongs to the guest that it's about", own_notices)
+    proved require kept_own_notices
 
     programs_fit = debuts.all_changes(before.debuts, (id, _, _) => after.program_fits(id))
       and submissions.all_changes(before.submissions, ((id, _), _, _) => after.program_fits(id))
@@ -114,6 +118,8 @@ pub State is saved_state.Stored {
     // The `if` leaves out the tests that break a rule on purpose.
     if not tx.skips_proof {
       proved require if before.is_valid() { after.is_valid() }
+      proved require if before.is_valid() { enough_spares }
+      proved require if before.is_valid() { programs_fit }
     }
   }
 }
@@ -121,17 +127,42 @@ pub State is saved_state.Stored {
 // Compares a debut's program with its stored rows. It leaves out whether each speech fits its turn,
 // since counting everyone's words again would hold up other writers.
 fn State.program_fits(self, id: Str) -> Bool {
+  claim if @is_valid() { result }
+
   party = @debuts.get(id) else return not @programs.has(id)
   ends_at = party.ends_at else return not @programs.has(id)
   slots = @programs.get(id)?.read(private_rows.read_as(id))?.slots else return false
+  prove if @is_valid() { is_sound(party, slots) }
+  prove if @is_valid() {
+    every guest_id: Text {
+      has_right_turn(
+        party,
+        slots,
+        guest_id,
+        as_participant(party, guest_id, @submissions.row((id, guest_id))),
+      )
+    }
+  }
+
+  prove if @is_valid() {
+    every slot in slots { @slot_fits(id, party, slot) }
+  }
+
+  prove if @is_valid() {
+    every guest_id, _ in party.guests { @has_turns_due(id, party, slots, guest_id) }
+  }
+
   slots.all(slot => slot.ends_at <= ends_at and @slot_fits(id, party, slot))
-    and party.guests.all((guest_id, _) => {
-      is_confirmed =
-        @submissions.get((id, guest_id)) is some(row) and party.accepts_arrival(row.arrives_at)
-      slots.count(slot => slot.guest == guest_id) == if is_confirmed { 1 } else { 0 }
-    })
+    and party.guests.all((guest_id, _) => @has_turns_due(id, party, slots, guest_id))
     and follow_each_other(slots, party.starts_at)
     and not repeats_a_song(slots)
+}
+
+// A confirmed guest is due one turn, and any other none.
+fn State.has_turns_due(self, id: Str, party: Debut, slots: [Slot], guest_id: Str) -> Bool {
+  is_confirmed =
+    @submissions.get((id, guest_id)) is some(row) and party.accepts_arrival(row.arrives_at)
+  count_turns(slots, guest_id) == if is_confirmed { 1 } else { 0 }
 }
 
 fn State.slot_fits(self, id: Str, party: Debut, slot: Slot) -> Bool {
@@ -147,12 +178,26 @@ fn State.slot_fits(self, id: Str, party: Debut, slot: Slot) -> Bool {
   slot.segment == guest.segment and slot.starts_at >= row.arrives_at and has_right_song
 }
 
+fn count_turns(slots: [Slot], guest_id: Str) -> Int {
+  claim if slots.all_distinct(slot => slot.guest) {
+    result == if any slot in slots { slot.guest == guest_id } { 1 } else { 0 }
+  }
+
+  slots.count(slot => slot.guest == guest_id)
+}
+
 fn follow_each_other(slots: [Slot], starts_at: Moment) -> Bool {
   (slots.all(slot => starts_at <= slot.starts_at <= slot.ends_at))
     and every i in 1..slots.size { slots[i - 1].ends_at <= slots[i].starts_at }
 }
 
 fn repeats_a_song(slots: [Slot]) -> Bool {
+  claim if songs.are_different(slots.filter_map(slot => slot.song)) { not result }
+
   played = slots.filter_map(slot => slot.song)
-  songs.count_different(played) < played.size
+  keys = played.map(song => song.key())
+  prove every song in played { song.key() returns _ }
+  prove every i in 0..played.size { keys[i] == played[i].key() }
+  prove if songs.are_different(played) { keys.all_distinct(key => key) }
+  Set.of(keys).size < keys.size
 }
