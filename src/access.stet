@@ -117,6 +117,15 @@ pub fn read_tribute(state: State, viewer: Viewer, guest_id: Str) -> Tribute? {
   // Before the party is over, the celebrant reads nothing, even a row that's stored as hers.
   claim if viewer.id == viewer.debut.celebrant and not is_after_party(viewer) { result is none }
 
+  // So by the time that she reads any, there's a program, and each of its turns has ended.
+  claim if state.is_valid()
+      and is_from(state, viewer.debut_id, viewer)
+      and viewer.id == viewer.debut.celebrant
+      and result is not none {
+    slots_in(state.programs.row(viewer.debut_id)) is some(slots)
+      and every slot in slots { slot.ends_at <= viewer.now }
+  }
+
   // Anyone else, including the host, reads only what they wrote.
   claim if viewer.id != viewer.debut.celebrant and result is not none {
     state.submissions.row((viewer.debut_id, guest_id))?.tribute.owner == viewer.id

@@ -23,7 +23,10 @@ pub fn add_deadlines(edit router: http.Router<Text>) {
 }
 
 fn can_close(state: State, id: Str) -> Bool {
-  not state.programs.has(id) and state.debuts.get(id) is some(party) and party.is_ready_to_close()
+  not state.programs.has(id)
+    and state.debuts.get(id) is some(party)
+    and not party.has_program()
+    and party.is_ready_to_close()
 }
 
 // So whatever the guests have submitted, a debut that has no program yet gets one.

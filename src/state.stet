@@ -71,6 +71,14 @@ pub State is saved_state.Stored {
     kept_same_celebrant = tx.keeps_rule("a debut's celebrant never changes", same_celebrant)
     proved require kept_same_celebrant
 
+    // The celebrant may have read the tributes by then, so there can't be another party.
+    stays_over = debuts.all_changes(before.debuts, (_, was, now) => {
+      now is none or was?.stage(tx.now) is not some(:over)
+    })
+
+    kept_stays_over = tx.keeps_rule("a debut that's over can only be deleted", stays_over)
+    proved require kept_stays_over
+
     enough_spares =
       debuts.all_changes(before.debuts, (_, _, now) => now?.has_enough_spares() else true)
     tx.guard_rule("a debut has a spare song for each dancer", enough_spares)

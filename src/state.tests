@@ -31,7 +31,11 @@ fn sample_state() -> State {
 
 // Returns whether the rules let `user_id` make this edit.
 fn is_allowed(before: State, user_id: Str, make_edit: fn(edit State)) -> Bool {
-  var after = copy before, tx = saved_state.fake_tx(user_id, Moment.epoch())
+  is_allowed_at(Moment.epoch(), before, user_id, make_edit)
+}
+
+fn is_allowed_at(now: Moment, before: State, user_id: Str, make_edit: fn(edit State)) -> Bool {
+  var after = copy before, tx = saved_state.fake_tx(user_id, now)
   make_edit(edit after)
   saved_state.run_rules(before, after, edit tx)
   tx.broken_rule is none
@@ -182,6 +186,20 @@ test "a later change can't leave a program out of date" {
   expect not is_allowed(closed, "tita", state => state.programs.remove("d"))
   expect not is_allowed(closed, "tita", state => state.debuts.put("d", sample_debut()))
   expect is_allowed(closed, "tita", state => state.remove_debut("d"))
+}
+
+test "a debut that's over can only be deleted" {
+  var closed = sample_state()
+  save_program(edit closed, [turn_for_ana()])
+  since_end = each(-1s, 0s, 24h)
+  now = Moment.epoch() + 50h + since_end
+  can_reopen = is_allowed_at(now, closed, "tita", state => {
+    state.programs.remove("d")
+    state.debuts.put("d", sample_debut())
+  })
+
+  expect can_reopen == (since_end < 0s)
+  expect is_allowed_at(now, closed, "tita", state => state.remove_debut("d"))
 }
 
 test "a notice belongs to the guest that it's about" {
