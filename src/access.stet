@@ -89,7 +89,7 @@ pub fn Viewer.must_not_peek(self) {
 }
 
 // Whether the last turn has ended. The code asks `stage`, and the claims ask this.
-spec fn is_after_party(viewer: Viewer) -> Bool {
+pub spec fn is_after_party(viewer: Viewer) -> Bool {
   viewer.now >= viewer.debut.starts_at and viewer.debut.ends_at is some(end) and viewer.now >= end
 }
 

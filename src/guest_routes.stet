@@ -15,7 +15,7 @@ pub fn add_routes(edit router: http.Router<Text>) {
   router.write("PUT /debuts/:id/spare-songs", set_spares)
 }
 
-data GuestView is Json {
+pub data GuestView is Json {
   id: Text,
   name: Text,
   segment: Text,
@@ -23,7 +23,7 @@ data GuestView is Json {
   arrives_at: Moment?,
 }
 
-data GuestList is Json { guests: List<GuestView> }
+pub data GuestList is Json { guests: List<GuestView> }
 
 fn view(party: Debut, id: Str, guest: Guest, arrives_at: Moment?) -> GuestView {
   is_confirmed = arrives_at is some(time) and party.accepts_arrival(time)
@@ -38,15 +38,21 @@ fn view(party: Debut, id: Str, guest: Guest, arrives_at: Moment?) -> GuestView {
 
 fn list(caller: SignedIn<Text>, request: Request, id: Str) -> GuestList {
   now = Clock.now()
-  database.read(request, state => {
-    host = access.viewer_for(state, caller, id, now)
-    host.must_be(:host)
-    GuestList {
-      guests: host.debut.guests.map((guest_id, guest) => {
-        view(host.debut, guest_id, guest, state.submissions.get((id, guest_id))?.arrives_at)
-      }),
-    }
-  })
+  database.read(request, state => guests_for(state, access.viewer_for(state, caller, id, now)))
+}
+
+pub fn guests_for(state: State, host: Viewer) -> GuestList {
+  host.must_be(:host)
+  GuestList {
+    guests: host.debut.guests.entry_list().map(entry => {
+      view(
+        host.debut,
+        entry.key,
+        entry.value,
+        state.submissions.get((host.debut_id, entry.key))?.arrives_at,
+      )
+    }),
+  }
 }
 
 // `account` is the name that the guest logs in with, and `name` is the one that's announced.

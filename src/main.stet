@@ -15,6 +15,7 @@ import ./accounts
 import ./closing
 import ./debut_routes
 import ./guest_routes
+import ./privacy
 import ./program_routes
 import ./state { database }
 import ./tribute_routes

@@ -28,8 +28,15 @@ fn close(caller: SignedIn<Text>, request: Request, id: Str) -> Response {
   })
 }
 
-data TurnView is Json { segment: Text, name: Text, starts_at: Moment, ends_at: Moment, song: Song? }
-data ProgramView is Json { turns: List<TurnView> }
+pub data TurnView is Json {
+  segment: Text,
+  name: Text,
+  starts_at: Moment,
+  ends_at: Moment,
+  song: Song?,
+}
+
+pub data ProgramView is Json { turns: List<TurnView> }
 
 fn view(party: Debut, slot: Slot) -> TurnView {
   Slot { starts_at, ends_at, song, .. } = slot
@@ -47,41 +54,44 @@ fn visible_slots(state: State, viewer: Viewer) -> List<Slot> {
 
 fn show(caller: SignedIn<Text>, request: Request, id: Str) -> ProgramView {
   now = Clock.now()
-  database.read(request, state => {
-    viewer = access.viewer_for(state, caller, id, now)
-    viewer.must_not_peek()
-    ProgramView { turns: visible_slots(state, viewer).map(slot => view(viewer.debut, slot)) }
-  })
+  database.read(request, state => program_for(state, access.viewer_for(state, caller, id, now)))
 }
 
-data CueCards is Json { cards: List<CueCard> }
+pub fn program_for(state: State, viewer: Viewer) -> ProgramView {
+  viewer.must_not_peek()
+  ProgramView { turns: visible_slots(state, viewer).map(slot => view(viewer.debut, slot)) }
+}
+
+pub data CueCards is Json { cards: List<CueCard> }
 
 fn show_cue_cards(caller: SignedIn<Text>, request: Request, id: Str) -> CueCards {
   now = Clock.now()
-  database.read(request, state => {
-    host = access.viewer_for(state, caller, id, now)
-    host.must_be(:host)
-    CueCards { cards: cue_cards.write(host.debut, visible_slots(state, host)) }
-  })
+  database.read(request, state => cue_cards_for(state, access.viewer_for(state, caller, id, now)))
 }
 
-data KeptTribute is Json { segment: Text, name: Text, song: Song?, speech: Text }
-data Keepsake is Json { tributes: List<KeptTribute> }
+pub fn cue_cards_for(state: State, host: Viewer) -> CueCards {
+  host.must_be(:host)
+  CueCards { cards: cue_cards.write(host.debut, visible_slots(state, host)) }
+}
 
-// It follows the program, so it leaves out what was submitted by a guest who didn't take part.
+pub data KeptTribute is Json { segment: Text, name: Text, song: Song?, speech: Text }
+pub data Keepsake is Json { tributes: List<KeptTribute> }
+
 fn show_keepsake(caller: SignedIn<Text>, request: Request, id: Str) -> Keepsake {
   now = Clock.now()
-  database.read(request, state => {
-    celebrant = access.viewer_for(state, caller, id, now)
-    celebrant.must_be(:celebrant)
-    celebrant.must_not_peek()
-    tributes = visible_slots(state, celebrant).map(slot => {
-      TurnView { segment, name, song, .. } = view(celebrant.debut, slot)
-      speech = access.read_tribute(state, celebrant, slot.guest)?.speech
-        else panic("everyone in the program has a tribute")
-      KeptTribute { segment, name, song, speech }
-    })
+  database.read(request, state => keepsake_for(state, access.viewer_for(state, caller, id, now)))
+}
 
-    Keepsake { tributes }
+// It follows the program, so it leaves out what was submitted by a guest who didn't take part.
+pub fn keepsake_for(state: State, celebrant: Viewer) -> Keepsake {
+  celebrant.must_be(:celebrant)
+  celebrant.must_not_peek()
+  tributes = visible_slots(state, celebrant).map(slot => {
+    TurnView { segment, name, song, .. } = view(celebrant.debut, slot)
+    speech = access.read_tribute(state, celebrant, slot.guest)?.speech
+      else panic("everyone in the program has a tribute")
+    KeptTribute { segment, name, song, speech }
   })
+
+  Keepsake { tributes }
 }

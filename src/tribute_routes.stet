@@ -52,16 +52,22 @@ fn save(edit state: State, writer: Viewer, arrives_at: Moment, draft: Tribute) {
   state.submissions.put(writer.key(), Submission { arrives_at, tribute: Private(writer.id, draft) })
 }
 
-data TributeView is Json { is_confirmed: Bool, arrives_at: Moment, speech: Text, songs: Choices }
+pub data TributeView is Json {
+  is_confirmed: Bool,
+  arrives_at: Moment,
+  speech: Text,
+  songs: Choices,
+}
 
 fn show(caller: SignedIn<Text>, request: Request, id: Str) -> TributeView {
   now = Clock.now()
-  database.read(request, state => {
-    writer = access.viewer_for(state, caller, id, now)
-    (arrives_at, Tribute { speech, songs: ranked }) = own_submission(state, writer)
-    is_confirmed = writer.debut.accepts_arrival(arrives_at)
-    TributeView { is_confirmed, arrives_at, speech, songs: ranked }
-  })
+  database.read(request, state => tribute_for(state, access.viewer_for(state, caller, id, now)))
+}
+
+pub fn tribute_for(state: State, writer: Viewer) -> TributeView {
+  (arrives_at, Tribute { speech, songs: ranked }) = own_submission(state, writer)
+  is_confirmed = writer.debut.accepts_arrival(arrives_at)
+  TributeView { is_confirmed, arrives_at, speech, songs: ranked }
 }
 
 fn own_submission(state: State, writer: Viewer) -> (Moment, Tribute) {
@@ -82,26 +88,27 @@ fn withdraw(caller: SignedIn<Text>, request: Request, id: Str) -> Response {
 }
 
 // `advice` is one of two fixed sentences, and the rest is numbers.
-data NoticeView is Json { similar_speeches: Int, sentences: List<Int>, advice: Text }
+pub data NoticeView is Json { similar_speeches: Int, sentences: List<Int>, advice: Text }
 
 fn show_notice(caller: SignedIn<Text>, request: Request, id: Str) -> NoticeView {
   now = Clock.now()
-  database.read(request, state => {
-    writer = access.viewer_for(state, caller, id, now)
-    writer.must_be(:guest)
-    notice = access.read_notice(state, writer) else fail error.new(
-      404,
-      "A notice is made at closing, and lasts until you change your speech.",
-      code: "no_notice",
-    )
-    advice = if notice.similar_speeches == 0 {
-      "Nobody else tells your story."
-    } else {
-      "These sentences of your speech share a phrase with another guest's. You may reword them before the party."
-    }
+  database.read(request, state => notice_for(state, access.viewer_for(state, caller, id, now)))
+}
 
-    NoticeView { similar_speeches: notice.similar_speeches, sentences: notice.sentences, advice }
-  })
+pub fn notice_for(state: State, writer: Viewer) -> NoticeView {
+  writer.must_be(:guest)
+  notice = access.read_notice(state, writer) else fail error.new(
+    404,
+    "A notice is made at closing, and lasts until you change your speech.",
+    code: "no_notice",
+  )
+  advice = if notice.similar_speeches == 0 {
+    "Nobody else tells your story."
+  } else {
+    "These sentences of your speech share a phrase with another guest's. You may reword them before the party."
+  }
+
+  NoticeView { similar_speeches: notice.similar_speeches, sentences: notice.sentences, advice }
 }
 
 data NewSpeech is Json { speech: Speech }
