@@ -7,7 +7,7 @@ import server/private_rows { Private }
 import server/saved_state { Tx }
 import ./debut { Debut, Stage }
 import ./program { Slot }
-import ./state { State, slots_in }
+import ./state { State, slots_in, tribute_in }
 import ./stories { Notice }
 import ./tribute { Tribute }
 
@@ -142,9 +142,8 @@ pub fn read_tribute(state: State, viewer: Viewer, guest_id: Str) -> Tribute? {
   }
 
   // What they get is what that guest wrote.
-  claim if result is some(given) {
-    state.submissions.row((viewer.debut_id, guest_id)) is some(row)
-      and row.tribute.read(private_rows.read_as(row.tribute.owner)) == given
+  claim if result is not none {
+    result == tribute_in(state.submissions.row((viewer.debut_id, guest_id)))
   }
 
   stored = try state.submissions.get((viewer.debut_id, guest_id))

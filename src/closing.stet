@@ -6,7 +6,7 @@ import server/private_rows { Private }
 import server/store
 import ./debut { Debut }
 import ./program { Participant, Program, Slot }
-import ./state { State, as_participant, database, has_right_turn, is_sound, slots_in }
+import ./state { State, as_participant, database, has_right_turn, is_sound, notice_in, slots_in }
 import ./stories { Notice }
 
 pub fn add_deadlines(edit router: http.Router<Text>) {
@@ -64,15 +64,33 @@ pub fn close(edit state: State, id: Str) fails nothing {
   prove identical(slots_in(state.programs.row(id)), some(slots))
 }
 
-fn save_notices(
-  edit table: store.Table<(Text, Text), Private<Notice>>,
-  id: Str,
+type Notices = store.Table<(Text, Text), Private<Notice>>
+
+// Each row is as it was, or else is its own writer's new notice.
+spec fn has_only_new_notices(
+  table: Notices,
+  was: Notices,
+  id: Text,
   writers: [Participant],
   notices: [Notice],
-) {
-  proved require notices.size == writers.size
+) -> Bool {
+  writers.size == notices.size and every key: (Text, Text) {
+    identical(table.row(key), was.row(key))
+      or (key.0 == id and table.row(key)?.owner == key.1 and any i in 0..writers.size {
+        writers[i].id == key.1 and identical(notice_in(table.row(key)), some(notices[i]))
+      })
+  }
+}
 
-  for i, writer in writers { table.put((id, writer.id), Private(writer.id, notices[i])) }
+fn save_notices(edit table: Notices, id: Str, writers: [Participant], notices: [Notice]) {
+  proved require notices.size == writers.size
+  claim has_only_new_notices(table, old table, id, writers, notices)
+
+  for at, writer in writers {
+    invariant has_only_new_notices(table, old table, id, writers, notices)
+
+    table.put((id, writer.id), Private(writer.id, notices[at]))
+  }
 }
 
 fn end_of(slots: [Slot], starts_at: Moment) -> Moment {

@@ -52,6 +52,7 @@ pub fn arrange(party: Debut, confirmed: [Participant]) -> Arrangement {
   claim never panics
   claim terminates
   claim result.notices.size == confirmed.size
+  claim every i in 0..confirmed.size { is_notice_for(result.notices[i], confirmed[i].tribute) }
 
   // Everyone appears as often as they're listed, in their own segment, and nobody else does.
   claim is_permutation(
@@ -87,6 +88,10 @@ pub fn arrange(party: Debut, confirmed: [Participant]) -> Arrangement {
   prove every i in 0..slots.size { slots[i].guest == lineup.map(act => act.guest)[i].id }
 
   Arrangement { slots, notices: overlaps.map(overlap => overlap.notice()) }
+}
+
+pub spec fn is_notice_for(notice: Notice, tribute: Tribute) -> Bool {
+  stories.is_about(notice.sentences, tribute.speech)
 }
 
 // The turn is this guest's, in their segment and after they arrive. It's long enough for their

@@ -8,7 +8,7 @@ import ./debut { Debut }
 import ./program { Participant, Program, Slot }
 import ./songs
 import ./stories { Notice }
-import ./tribute { Submission }
+import ./tribute { Submission, Tribute }
 
 const max_debuts_per_host = 50
 

@@ -27,21 +27,60 @@ pub fn find_overlaps(speeches: [Text], celebrant_name: Str) -> List<Overlap> {
     every other in overlap.similar { 0 <= other < speeches.size }
   }
 
+  claim every i in 0..result.size { is_about(result[i].sentences, speeches[i]) }
+
   name = Set.of(words_of(celebrant_name).flat_map(word => [word.text, word.text + "s"]))
   phrase_lists = speeches.map(speech => phrases_of(words_of(speech), name))
   writers = writers_by_phrase(phrase_lists)
-  List.filled_by(speeches.size, writer => {
-    var is_similar = List.filled(speeches.size, false), sentences = Set<Int>()
-    for phrase in phrase_lists[writer] {
-      sharers = writers.get(phrase.text) else panic("every phrase was recorded")
-      if sharers.size == 1 or is_stock_phrase(sharers.size, speeches) { continue }
-      for other in sharers { is_similar[other] = other != writer }
-      for sentence in phrase.first_sentence..=phrase.last_sentence { sentences.add(sentence) }
-    }
+  List.filled_by(
+    speeches.size,
+    writer => overlap_of(writer, phrase_lists[writer], writers, speeches),
+  )
+}
 
-    similar = List.filled_by(speeches.size, i => i).filter(other => is_similar[other])
-    Overlap { similar, sentences: sentences.keys().sorted() }
-  })
+fn overlap_of(
+  writer: Int,
+  phrases: [Phrase],
+  writers: Map<Text, List<Int>>,
+  speeches: [Text],
+) -> Overlap {
+  proved require every phrase in phrases { writers.has(phrase.text) }
+  proved require every _, known in writers {
+    every other in known { 0 <= other < speeches.size }
+  }
+
+  claim never panics
+  claim every other in result.similar { 0 <= other < speeches.size }
+  claim every sentence in result.sentences { is_in_a_phrase(sentence, phrases) }
+
+  var is_similar = List.filled(speeches.size, false), sentences = Set<Int>()
+  for phrase in phrases {
+    invariant every sentence in sentences { is_in_a_phrase(sentence, phrases) }
+
+    sharers = writers.get(phrase.text) else panic("every phrase was recorded")
+    if sharers.size == 1 or is_stock_phrase(sharers.size, speeches) { continue }
+    for other in sharers { is_similar[other] = other != writer }
+    for sentence in phrase.first_sentence..=phrase.last_sentence { sentences.add(sentence) }
+  }
+
+  similar = List.filled_by(speeches.size, i => i).filter(other => is_similar[other])
+  Overlap { similar, sentences: sentences.keys().sorted() }
+}
+
+spec fn is_in_a_phrase(sentence: Int, phrases: [Phrase]) -> Bool {
+  any phrase in phrases { phrase.first_sentence <= sentence <= phrase.last_sentence }
+}
+
+// Each number is that of a sentence in this speech, so none can stand for someone else's words.
+pub spec fn is_about(sentences: [Int], speech: Text) -> Bool {
+  if words_of(speech) returns words {
+    every sentence in sentences { is_sentence(words, sentence) }
+  }
+}
+
+spec fn is_sentence(words: [Word], sentence: Int) -> Bool {
+  (any word in words { word.sentence <= sentence })
+    and any word in words { sentence <= word.sentence }
 }
 
 // Returns the positions of the speeches that have each phrase.
@@ -109,9 +148,18 @@ fn Phrase.new(words: [Word]) -> Phrase {
 }
 
 fn phrases_of(words: [Word], name: Set<Text>) -> List<Phrase> {
+  claim every phrase in result {
+    is_sentence(words, phrase.first_sentence) and is_sentence(words, phrase.last_sentence)
+  }
+
   is_telling = words.map(word => not common_words.has(word.text) and not name.has(word.text))
   var phrases = List<Phrase>(), telling = List<Word>()
   for at, word in words {
+    invariant every it in telling { is_sentence(words, it.sentence) }
+    invariant every phrase in phrases {
+      is_sentence(words, phrase.first_sentence) and is_sentence(words, phrase.last_sentence)
+    }
+
     // A run stays inside one sentence, or its common words would mark the sentence next door.
     if at >= 3
         and words[at - 3].sentence == word.sentence

@@ -7,7 +7,7 @@ import server/verbs { Verbs }
 import ./access { Viewer }
 import ./program
 import ./songs { Choices }
-import ./state { State, as_participant, database, has_right_turn, slots_in }
+import ./state { State, as_participant, database, has_right_turn, notice_in, slots_in }
 import ./stories
 import ./tribute { Speech, Submission, Tribute }
 
@@ -87,7 +87,9 @@ fn withdraw(caller: SignedIn<Text>, request: Request, id: Str) -> Response {
   })
 }
 
-// `advice` is one of two fixed sentences, and the rest is numbers.
+const all_clear = "Nobody else tells your story."
+const advice_to_reword = "These sentences of your speech share a phrase with another guest's. You may reword them before the party."
+
 pub data NoticeView is Json { similar_speeches: Int, sentences: List<Int>, advice: Text }
 
 fn show_notice(caller: SignedIn<Text>, request: Request, id: Str) -> NoticeView {
@@ -96,18 +98,28 @@ fn show_notice(caller: SignedIn<Text>, request: Request, id: Str) -> NoticeView 
 }
 
 pub fn notice_for(state: State, writer: Viewer) -> NoticeView {
+  // It's the numbers that were stored for this writer, one of two fixed texts, and nothing else.
+  claim if succeeds {
+    notice_in(state.notices.row(writer.key())) is some(stored)
+      and [all_clear, advice_to_reword].any(
+        advice => result == NoticeView {
+          similar_speeches: stored.similar_speeches,
+          sentences: stored.sentences,
+          advice,
+        }
+      )
+  }
+
+  claim succeeds
+    == (writer.debut.guests.has(writer.id) and state.notices.row(writer.key())?.owner == writer.id)
+
   writer.must_be(:guest)
   notice = access.read_notice(state, writer) else fail error.new(
     404,
     "A notice is made at closing, and lasts until you change your speech.",
     code: "no_notice",
   )
-  advice = if notice.similar_speeches == 0 {
-    "Nobody else tells your story."
-  } else {
-    "These sentences of your speech share a phrase with another guest's. You may reword them before the party."
-  }
-
+  advice = if notice.similar_speeches == 0 { all_clear } else { advice_to_reword }
   NoticeView { similar_speeches: notice.similar_speeches, sentences: notice.sentences, advice }
 }
 

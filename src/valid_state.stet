@@ -10,6 +10,7 @@ pub spec fn State.is_valid(self) -> Bool {
     and @has_programs_for_closed_debuts()
     and @has_sound_programs()
     and @has_right_turns()
+    and @has_notices_about_own_speeches()
 }
 
 spec fn State.has_plans_that_can_close(self) -> Bool {
@@ -71,6 +72,14 @@ spec fn State.has_right_turns(self) -> Bool {
   }
 }
 
+spec fn State.has_notices_about_own_speeches(self) -> Bool {
+  every key: (Text, Text) {
+    if notice_in(@notices.row(key)) is some(notice) {
+      tribute_in(@submissions.row(key)) is some(own) and program.is_notice_for(notice, own)
+    }
+  }
+}
+
 // A confirmed guest has a turn that suits them, and anyone else has none.
 pub spec fn has_right_turn(
   party: Debut,
@@ -87,13 +96,24 @@ pub spec fn has_right_turn(
 // A guest is confirmed while they have a tribute whose arrival is within 12 hours of the start.
 pub spec fn as_participant(party: Debut, guest_id: Text, submission: Submission?) -> Participant? {
   segment = (try party.guests.get(guest_id)).segment
-  Submission { arrives_at, tribute } = try submission
+  arrives_at = (try submission).arrives_at
   if arrives_at < party.starts_at - 12h or arrives_at > party.starts_at + 12h { return none }
-  written = try tribute.read(private_rows.read_as(tribute.owner))
-  Participant { id: guest_id, segment, arrives_at, tribute: written }
+  Participant { id: guest_id, segment, arrives_at, tribute: try tribute_in(submission) }
+}
+
+// ## What's inside a private row
+
+pub spec fn tribute_in(row: Submission?) -> Tribute? {
+  stored = (try row).tribute
+  stored.read(private_rows.read_as(stored.owner))
 }
 
 pub spec fn slots_in(row: Private<Program>?) -> List<Slot>? {
   stored = try row
   stored.read(private_rows.read_as(stored.owner))?.slots
+}
+
+pub spec fn notice_in(row: Private<Notice>?) -> Notice? {
+  stored = try row
+  stored.read(private_rows.read_as(stored.owner))
 }
