@@ -52,14 +52,68 @@ test "a phrase isn't distinctive once most speeches, and at least six, have it" 
 
 type Token = the | mango | tree | fell | stop
 
-test "similarity goes both ways, and comes with a sentence to look at" (drafts: [List<Token>; 3]) {
-  found = overlaps(drafts.map(tokens => {
-    tokens.map(token => if token is :stop { "." } else { token.name }).join(" ")
-  }))
+fn spelled(tokens: [Token]) -> Text {
+  tokens.map(token => if token is :stop { "." } else { token.name }).join(" ")
+}
 
+test "similarity goes both ways, and comes with a sentence to look at" (drafts: [List<Token>; 3]) {
+  found = overlaps(drafts.map(tokens => spelled(tokens)))
   for i, overlap in found {
     expect overlap.similar.all(other => other != i and found[other].similar.has(i))
     expect overlap.similar.is_empty() == overlap.sentences.is_empty()
+  }
+}
+
+test "a notice doesn't depend on the words that only other guests used" (
+  own: List<Token>,
+  others: [List<Token>; 3],
+) {
+  speech = spelled(own.filter(token => token is not :fell))
+  notices = ["fell", "violin", "pinakamagandang"].map(secret => {
+    retold = others.map(tokens => spelled(tokens).replace("fell", secret))
+    overlaps([speech] + retold + ["{secret} {secret} {secret}"])[0].notice()
+  })
+
+  expect notices.all(notice => notice == notices[0])
+}
+
+// The phrases of a speech, and the sentences that each covers, straight from the rule in NOTES.md.
+fn plain_phrases(tokens: [Token]) -> List<(List<Token>, List<Int>)> {
+  sentences = tokens.split_where(token => token is :stop).filter(it => not it.is_empty())
+  var words = List<(Token, Int)>(), found = List<(List<Token>, List<Int>)>()
+  for at, sentence in sentences {
+    for token in sentence { words.push((token, at + 1)) }
+    for end in 4..sentence.size + 1 {
+      run = copy sentence[end - 4..end]
+      if run.count(token => token is not :the) >= 2 { found.push((run, [at + 1])) }
+    }
+  }
+
+  telling = words.filter(word => word.0 is not :the)
+  for end in 3..telling.size + 1 {
+    (first, last) = (telling[end - 3].1, telling[end - 1].1)
+    covered = List.filled_by(last - first + 1, i => first + i)
+    found.push((telling[end - 3..end].map(word => word.0), covered))
+  }
+
+  found
+}
+
+test "notices agree with comparing every phrase of every two speeches" (drafts: [List<Token>; 3]) {
+  found = overlaps(drafts.map(tokens => spelled(tokens)))
+  phrases = drafts.map(tokens => plain_phrases(tokens))
+  for writer, overlap in found {
+    var sharers = Set<Int>(), sentences = Set<Int>()
+    for (phrase, covered) in phrases[writer] {
+      for other in 0..3 {
+        if other == writer or not phrases[other].any(theirs => theirs.0 == phrase) { continue }
+        sharers.add(other)
+        sentences.extend(covered)
+      }
+    }
+
+    expect overlap.notice()
+      == Notice { similar_speeches: sharers.size, sentences: sentences.keys().sorted() }
   }
 }
 

@@ -92,6 +92,26 @@ test "at closing, each writer is told which of their own sentences overlap" {
   })
 }
 
+type Aside = Text where it.char_count() <= 1_000
+
+test "whatever else another guest says, a writer is sent the same notice" (
+  before: Aside,
+  after: Aside,
+) {
+  with_server(() => {
+    party = new_party()
+    ana = party.confirm("ana", "Candles", submission("18:00", "Hi! We got lost in Baguio."))
+    _ = party.confirm(
+      "bea",
+      "Candles",
+      submission("18:00", "{before} I got lost in Baguio {after}"),
+    )
+    party.close()
+    expect ana.get("{party.path}/notice").body
+      == `{"similar_speeches":1,"sentences":[2],"advice":"` + advice_to_reword + `"}`
+  })
+}
+
 test "a writer may reword within their turn until the party, and learns nothing more by it" {
   with_server(() => {
     cast = new_cast()
