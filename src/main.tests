@@ -6,7 +6,7 @@ import server/scenarios { anonymous, day, power_loss, start, wait }
 import server/two_worlds
 import ./scenes { log_in, new_cast, new_party, sign_up, spare_songs, submission, with_server }
 
-// A customer is everyone at one debut.
+// A customer is everyone at three debuts: one that's open, one that's closed and one that's over.
 fn set_up_customer(name: Str) -> Customer {
   party = new_party(name, "{name}-debutante")
   story = "We got lost in Baguio with {name}"
@@ -19,8 +19,12 @@ fn set_up_customer(name: Str) -> Customer {
   expect speaker.put("{closed.path}/tribute", submission("18:00", story)).status() == 204
   closed.close()
   expect speaker.get("{closed.path}/notice").status() == 200
+  over = party.with_another_debut("{name}-debutante")
+  over.hold_now(speaker, "{name}-candle", story)
+  expect over.celebrant.get("{over.path}/keepsake").text_at("tributes.0.speech") == story
   Customer {
     people: [party.host, dancer, speaker, party.celebrant],
+    refused: [party.host, dancer, speaker].map(other => (other, "GET /debuts/:id/keepsake")),
     leavers: [
       (spare, spare.new_request("POST", "/logout", "")),
       (dropped, party.host.new_request("DELETE", "{party.path}/guests/{dropped_id}", "")),
@@ -34,7 +38,6 @@ test "each route keeps debuts apart" with scenarios {
   // A host may name any account as the celebrant, or as a guest.
   access_test.run(with_server, set_up_customer, [
     :shared_input("POST /debuts", "celebrant"),
-    :untested("GET /debuts/:id/keepsake"),  // It takes days to open, so it has its own scene.
     :shared_input("POST /debuts/:id/guests", "account"),
   ])
 }
@@ -80,6 +83,29 @@ test "neither a notice nor a cue card depends on another guest's own words" with
     cast.party.close()
     bea_id = cast.party.host.get("{cast.party.path}/guests").text_at("guests.3.id")
     _ = (cast.ana.delete(path), cast.party.host.delete("{cast.party.path}/guests/{bea_id}"))
+  })
+}
+
+test "even after the party, only the celebrant can tell what a guest said" with scenarios {
+  set_time_limit(5m)
+  two_worlds.run(with_server, worlds => {
+    (cast, elsewhere) = (new_cast(), new_party("lola", "clara"))
+    path = "{cast.party.path}/tribute"
+    _ = worlds.secretly_either(
+      owner: cast.party.celebrant,
+      outsiders: [cast.ana, cast.party.host, elsewhere.celebrant],
+      () => cast.cora.put(path, submission("18:00", "You burned the adobo twice.")),
+      () => cast.cora.put(path, submission("18:00", "Your violin recital moved me.")),
+    )
+    wait(day * 6)
+
+    // These are refused now, so the test wouldn't find them by itself.
+    (host, debut) = (cast.party.host, cast.party.path)
+    cora_id = host.get("{debut}/guests").text_at("guests.4.id")
+    times = `{"closes_at":"2027-04-01T00:00:00Z","starts_at":"2027-04-02T00:00:00Z"}`
+    _ = (host.delete("{debut}/guests/{cora_id}"), host.put("{debut}/times", times))
+    _ = cast.ana.put("{path}/speech", `{"speech":"You burned the adobo twice."}`)
+    _ = cast.ana.delete(path)
   })
 }
 

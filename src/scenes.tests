@@ -1,7 +1,7 @@
 // Helpers for the tests that run the real server on a simulated network, disk and clock. A scene
 // begins on 2027-03-01, just after 09:00 UTC.
 import json
-import server/scenarios { Reply, TestClient, anonymous, as_user }
+import server/scenarios { Reply, TestClient, anonymous, as_user, checkpoint, wait }
 import ./main
 import ./songs { Song }
 
@@ -74,6 +74,18 @@ pub fn Party.confirm(self, account: Str, segment: Str, body: Str) -> TestClient 
 }
 
 pub fn Party.close(self) { expect @host.post("{@path}/close", "").status() == 204 }
+
+// Moves a debut that has no guests yet to a few seconds from now. This guest is its only speaker,
+// and it's over when this returns.
+pub fn Party.hold_now(self, guest: TestClient, account: Str, speech: Str) {
+  soon = Moment.from_ms(checkpoint().at) + 10s
+  times = json.object().put("closes_at", soon).put("starts_at", soon)
+  expect @host.put("{@path}/times", times.finish()).status() == 200
+  expect @send_invitation(account, "Candles").status() == 201
+  tribute = json.object().put("arrives_at", soon).put("speech", speech)
+  expect guest.put("{@path}/tribute", tribute.finish()).status() == 204
+  wait(1m)
+}
 
 pub data Cast { party: Party, ben: TestClient, ana: TestClient, bea: TestClient, cora: TestClient }
 
