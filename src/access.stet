@@ -106,6 +106,12 @@ pub fn read_slots(state: State, viewer: Viewer) -> List<Slot> {
     }) and every slot in result { slots.has(slot) }
   }
 
+  // The host gets the whole program, and so does everyone after the party.
+  claim if slots_in(state.programs.row(viewer.debut_id)) is some(slots)
+      and (viewer.id == viewer.debut.host or is_after_party(viewer)) {
+    result == slots
+  }
+
   stored = state.programs.get(viewer.debut_id) else return []
   whole = stored.read(private_rows.read_as(viewer.debut_id)) else panic("it belongs to its debut")
   sees_all = viewer.is_a(:host) or viewer.stage() is :over

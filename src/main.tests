@@ -103,9 +103,11 @@ test "even after the party, only the celebrant can tell what a guest said" with 
     (host, debut) = (cast.party.host, cast.party.path)
     cora_id = host.get("{debut}/guests").text_at("guests.4.id")
     times = `{"closes_at":"2027-04-01T00:00:00Z","starts_at":"2027-04-02T00:00:00Z"}`
-    _ = (host.delete("{debut}/guests/{cora_id}"), host.put("{debut}/times", times))
-    _ = cast.ana.put("{path}/speech", `{"speech":"You burned the adobo twice."}`)
-    _ = cast.ana.delete(path)
+    for outsider in [cast.ana, host, elsewhere.celebrant] {
+      _ = (outsider.delete("{debut}/guests/{cora_id}"), outsider.put("{debut}/times", times))
+      _ = outsider.put("{path}/speech", `{"speech":"You burned the adobo twice."}`)
+      _ = outsider.delete(path)
+    }
   })
 }
 

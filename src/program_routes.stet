@@ -9,7 +9,7 @@ import ./cue_cards { CueCard }
 import ./debut { Debut }
 import ./program { Slot }
 import ./songs { Song }
-import ./state { database, State }
+import ./state { State, database, slots_in, tribute_in }
 
 pub fn add_routes(edit router: http.Router<Text>) {
   // The largest debut takes about a quarter of a second.
@@ -84,6 +84,19 @@ fn show_keepsake(caller: SignedIn<Text>, request: Request, id: Str) -> Keepsake 
 
 // It follows the program, so it leaves out what was submitted by a guest who didn't take part.
 pub fn keepsake_for(state: State, celebrant: Viewer) -> Keepsake {
+  // She gets it once the party is over, and nobody else ever does.
+  claim succeeds == (celebrant.id == celebrant.debut.celebrant and access.is_after_party(celebrant))
+
+  // It has an entry for each turn, with that turn's song and its own guest's speech.
+  claim if succeeds and slots_in(state.programs.row(celebrant.debut_id)) is some(slots) {
+    result.tributes.size == slots.size and every i in 0..slots.size {
+      result.tributes[i].song == slots[i].song
+        and result.tributes[i].name == celebrant.debut.guests.get(slots[i].guest)?.name
+        and result.tributes[i].speech
+          == tribute_in(state.submissions.row((celebrant.debut_id, slots[i].guest)))?.speech
+    }
+  }
+
   celebrant.must_be(:celebrant)
   celebrant.must_not_peek()
   tributes = visible_slots(state, celebrant).map(slot => {
