@@ -1,6 +1,6 @@
 import time
 import server/scenarios { checkpoint, day, kill, start, wait }
-import ./scenes { new_cast, new_party, submission, with_server }
+import ./scenes { new_cast, new_party, spare_songs, submission, with_server }
 
 with scenarios
 
@@ -82,5 +82,25 @@ test "the celebrant reads the tributes once the last turn has ended, and not bef
     expect keepsake.text_at("tributes.2.speech") == "Hi! We got lost in Baguio."
     expect party.celebrant.get("{party.path}/program").int_at("turns.size") == 5
     expect party.host.get(path).status() == 403 and cast.ben.get(path).status() == 403
+  })
+}
+
+// No character is longer in JSON than one that's escaped. slow/keepsake.stet runs this for real.
+test "the largest keepsake has every speech, whole" {
+  set_time_limit(5m)
+  with_server(() => {
+    party = new_party()
+    expect party.host.put("{party.path}/spare-songs", spare_songs(200)).status() == 204
+    speeches = List.filled_by(200, i => "{i}".pad_end(4_000, '\u{1}'))
+    for i, speech in speeches {
+      _ = party.confirm("guest{i}", "Roses", submission("18:00", speech))
+    }
+
+    wait(day * 7)
+    kept = json.decode<Keepsake>(party.celebrant.get("{party.path}/keepsake").body).tributes
+    expect kept.size == 200
+    for i, speech in speeches {
+      expect kept.first_where(it => it.name == "GUEST{i}")?.speech == speech
+    }
   })
 }

@@ -7,11 +7,11 @@ import tasks
 import time
 import web
 
-const guest_count = 200
+pub const guest_count = 200
 
 data Joined is Json { token: Text }
-data Created is Json { id: Text }
-data Song is Json { title: Text, artist: Text }
+pub data Created is Json { id: Text }
+pub data Song is Json { title: Text, artist: Text }
 data Card is Json { name: Text, song: Song }
 data Cards is Json { cards: List<Card> }
 data Notice is Json { similar_speeches: Int }
@@ -20,7 +20,7 @@ data Notice is Json { similar_speeches: Int }
 // the search for an order never ends early. With `:unique`, no song or phrase is repeated.
 type Crowd = alike | unique
 
-fn start() -> exec.Child {
+pub fn start() -> exec.Child {
   program = settings.program("PROGRAM") else panic("PROGRAM isn't set")
   options = exec.Start { output: :pipe, overrides: exec.any_environment() }
   :started(server) = exec.start(program, options) else panic("the server didn't start")
@@ -28,7 +28,7 @@ fn start() -> exec.Child {
   server
 }
 
-fn sign_up(name: Str) -> web.Client {
+pub fn sign_up(name: Str) -> web.Client {
   url = settings.url("URL") else panic("URL isn't set")
   var api = web.Client { site: web.site(url) }
   login = json.object().put("name", name).put("password", "a long password").finish()
@@ -37,7 +37,7 @@ fn sign_up(name: Str) -> web.Client {
 }
 
 // The title is padded with a character that folds to several.
-fn song(name: Str) -> Song {
+pub fn song(name: Str) -> Song {
   Song { title: name + "\u{d4db}".repeat(120 - name.size), artist: "ñ".repeat(120) }
 }
 
