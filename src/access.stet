@@ -21,6 +21,7 @@ pub check Viewer {
 
 // Who is asking, in a read.
 pub fn viewer_for(state: State, caller: http.SignedIn<Text>, debut_id: Str, now: Moment) -> Viewer {
+  claim succeeds == has_a_part(state.debuts.row(debut_id), caller.id)
   claim if succeeds { result.id == caller.id and result.now == now }
   claim if succeeds { is_from(state, debut_id, result) }
 
@@ -29,6 +30,7 @@ pub fn viewer_for(state: State, caller: http.SignedIn<Text>, debut_id: Str, now:
 
 // Who a change is for.
 pub fn writer_for(state: State, tx: Tx, debut_id: Str) -> Viewer {
+  claim succeeds == has_a_part(state.debuts.row(debut_id), tx.user_id)
   claim if succeeds { result.id == tx.user_id and result.now == tx.now }
   claim if succeeds { is_from(state, debut_id, result) }
 
@@ -37,12 +39,17 @@ pub fn writer_for(state: State, tx: Tx, debut_id: Str) -> Viewer {
 
 // Someone else's debut gets 404, as if it didn't exist.
 fn admit(state: State, id: Str, debut_id: Str, now: Moment) -> Viewer {
+  claim succeeds == has_a_part(state.debuts.row(debut_id), id)
   claim if succeeds { result.id == id and result.now == now }
   claim if succeeds { is_from(state, debut_id, result) }
 
   viewer = Viewer { id, debut_id, debut: error.found(state.debuts.get(debut_id)), now }
   if viewer.roles().is_empty() { fail error.not_found() }
   viewer
+}
+
+spec fn has_a_part(row: Debut?, id: Str) -> Bool {
+  row is some(party) and (id == party.host or id == party.celebrant or party.guests.has(id))
 }
 
 pub spec fn is_from(state: State, debut_id: Str, viewer: Viewer) -> Bool {
