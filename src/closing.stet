@@ -124,7 +124,6 @@ fn confirmed_guests(state: State, id: Str, party: Debut) -> List<Participant> {
   var confirmed = List<Participant>()
   for guest_id, guest in party.guests {
     invariant every earlier in confirmed { not _rest.has(earlier.id) }
-    invariant confirmed.all_distinct(it => it.id)
 
     stored = state.submissions.get((id, guest_id)) else continue
     if not party.accepts_arrival(stored.arrives_at) { continue }

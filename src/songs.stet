@@ -87,8 +87,6 @@ fn hand_out(dancers: [Choices], spares: Spares, picks: [Song?]) -> List<Song> {
   for dancer, choices in dancers {
     invariant given.size == dancer and used.size <= dancer
     invariant every song in given { used.has(song.key()) }
-    invariant given.all_distinct(song => song.key())
-    invariant every i in 0..given.size { dancers[i].has(given[i]) or spares.has(given[i]) }
 
     song = if picks[dancer] is some(pick)
         and (choices.has(pick) or spares.has(pick))

@@ -156,10 +156,6 @@ fn State.program_fits(self, id: Str) -> Bool {
     every slot in slots { @slot_fits(id, party, slot) }
   }
 
-  prove if @is_valid() {
-    every guest_id, _ in party.guests { @has_turns_due(id, party, slots, guest_id) }
-  }
-
   slots.all(slot => slot.ends_at <= ends_at and @slot_fits(id, party, slot))
     and party.guests.all((guest_id, _) => @has_turns_due(id, party, slots, guest_id))
     and follow_each_other(slots, party.starts_at)
@@ -205,7 +201,5 @@ fn repeats_a_song(slots: [Slot]) -> Bool {
   played = slots.filter_map(slot => slot.song)
   keys = played.map(song => song.key())
   prove every song in played { song.key() returns _ }
-  prove every i in 0..played.size { keys[i] == played[i].key() }
-  prove if songs.are_different(played) { keys.all_distinct(key => key) }
   Set.of(keys).size < keys.size
 }

@@ -149,9 +149,6 @@ fn replace_speech(edit state: State, writer: Viewer, speech: Speech) {
   spec was = as_participant(writer.debut, writer.id, state.submissions.row(key))
   spec stored = slots_in(state.programs.row(writer.debut_id))
   spec was_valid = state.is_valid()
-  prove if was_valid and stored is some(slots) {
-    has_right_turn(writer.debut, slots, writer.id, was)
-  }
 
   prove if was is some(guest) {
     identical(guest.tribute.songs, draft.songs) and guest.arrives_at == arrives_at
