@@ -1,5 +1,5 @@
-// Closes a debut, at its deadline or when its host says so. This is the only code that reads
-// everyone's tributes, and all that leaves it is the program and the notices.
+// Closes a debut, at its deadline or when its host says so. This is the only code that compares
+// everyone's speeches, and all that leaves it is the program and the notices.
 import server/http
 import server/jobs
 import server/private_rows { Private }

@@ -123,7 +123,8 @@ pub State is saved_state.Stored {
       message: "You have too many debuts.",
     )
 
-    // The `if` leaves out the tests that break a rule on purpose.
+    // No route or job leaves the state invalid, or is refused by the two guards that follow from
+    // that. The `if` leaves out the tests that break a rule on purpose.
     if not tx.skips_proof {
       proved require if before.is_valid() { after.is_valid() }
       proved require if before.is_valid() { enough_spares }
@@ -191,7 +192,7 @@ fn count_turns(slots: [Slot], guest_id: Str) -> Int {
 }
 
 fn follow_each_other(slots: [Slot], starts_at: Moment) -> Bool {
-  (slots.all(slot => starts_at <= slot.starts_at <= slot.ends_at))
+  slots.all(slot => starts_at <= slot.starts_at <= slot.ends_at)
     and every i in 1..slots.size { slots[i - 1].ends_at <= slots[i].starts_at }
 }
 

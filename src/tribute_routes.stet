@@ -144,6 +144,8 @@ fn replace_speech(edit state: State, writer: Viewer, speech: Speech) {
 
   draft = Tribute { ..earlier, speech }
   check_length(state, writer, draft)
+
+  // Only the speech changes, so the writer's turn still suits them. Saying so speeds up the proof.
   spec kept = draft
   spec key = (writer.debut_id, writer.id)
   spec was = as_participant(writer.debut, writer.id, state.submissions.row(key))
