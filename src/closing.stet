@@ -16,6 +16,8 @@ pub fn add_deadlines(edit router: http.Router<Text>) {
       state => state.debuts.times(it => it.closes),
       (state, tx, id) => {
         tx.act_for(operator, state.debuts.get(id)?.host else panic("a debut that's due is there"))
+
+        // allow(slow-guard): one pass over the guests and spares is little beside closing.
         close(edit state, id)
       },
     )
@@ -96,6 +98,7 @@ fn save_notices(edit table: Notices, id: Str, writers: [Participant], notices: [
 fn end_of(slots: [Slot], starts_at: Moment) -> Moment {
   proved require program.is_in_sequence(slots, starts_at)
   claim every slot in slots { slot.ends_at <= result }
+  claim if slots.last() is some(last) { result == last.ends_at } else { result == starts_at }
 
   slots.last()?.ends_at else starts_at
 }

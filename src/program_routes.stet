@@ -23,6 +23,8 @@ fn close(caller: SignedIn<Text>, request: Request, id: Str) -> Response {
   database.write(request, caller, (state, tx) => {
     host = access.writer_for(state, tx, id)
     host.must_be(:host)
+
+    // allow(slow-guard): one pass over the guests and spares is little beside closing.
     if not host.debut.has_program() { closing.close(edit state, id) }
     http.empty(204)
   })

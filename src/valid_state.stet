@@ -54,13 +54,14 @@ spec fn State.has_sound_programs(self) -> Bool {
 }
 
 // No guest or song comes twice, segments and turns are in order, and the debut's stored end, which
-// the celebrant waits for, is no earlier than that of any turn.
+// the celebrant waits for, is the last turn's, and no earlier than any other's.
 pub spec fn is_sound(party: Debut, slots: [Slot]) -> Bool {
   slots.all_distinct(slot => slot.guest)
     and program.has_right_songs(party, slots)
     and (every i in 1..slots.size { slots[i - 1].segment <= slots[i].segment })
     and program.is_in_sequence(slots, party.starts_at)
     and party.ends_at is some(ends_at)
+    and ends_at == (slots.last()?.ends_at else party.starts_at)
     and every slot in slots { slot.ends_at <= ends_at }
 }
 
