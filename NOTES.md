@@ -8,15 +8,17 @@ SPEC.md leaves these open. Each has the answer that the program gives today.
 - **What if all of a dancer's songs go to others?** They get one of the host's spare songs. The host has to list as many different spares as there are dancers, so that closing can't fail.
 - **Are two recordings of one title the same song?** Yes, whoever the artist is. So two unrelated songs with one title are never both played.
 - **Can a guest be in two segments?** No. A dancer may add a speech to their dance.
-- **How far is the host trusted?** To name the right account as the celebrant, and to move a postponed party before its old program ends. A host who is also a guest could test guesses at others' phrases, by closing and reopening.
+- **How far is the host trusted?** To name the right account as the celebrant, to give the real start, and to move a postponed party before its old program ends. A host who is also a guest could test guesses at others' phrases, by closing and reopening.
 
 ## What must always hold
 1. The celebrant can't read any tribute before the party.
 2. An overlap notice never quotes another guest's words.
 3. Every confirmed participant appears exactly once, in their segment.
-4. Every dancer has a song, and no song is used twice.
-5. Nobody is scheduled before they arrive, or during someone else's turn.
+4. Every dancer has a song, which is their own or a spare, and no song is used twice.
+5. Nobody is scheduled before they arrive, or during someone else's turn, and a turn is long enough for its speech.
 6. Only its writer can write a tribute, and no other guest can read it.
+7. Closing always makes a program, whatever the guests have submitted.
+8. A debut that's over can only be deleted.
 
 ## Other rules
 - The celebrant and each guest need an account before the host names them. The host may be a guest, but the celebrant can be neither. She and the segments can't be changed later.
@@ -29,5 +31,6 @@ SPEC.md leaves these open. Each has the answer that the program gives today.
 - The order aims first for the fewest similar speeches side by side, even if the party then waits for a late guest. Then it aims for the earliest end, and then for two turns between similar speeches. A cue card warns of a wait, and of a pair that's still side by side.
 - A turn lasts its segment's `seconds_each` (60 by default), plus 15 seconds for every 30 words or part of that. Segments follow each other without a break.
 - After closing, a writer may reword until the party starts, if the speech still fits their turn. That removes their notice. The new words aren't compared, and the program doesn't change.
+- A notice outlasts a reopening. It goes when its speech changes or is withdrawn, or when another closing includes its writer and replaces it.
 - Any other change after closing needs the host to reopen the debut, which discards the program. That's possible until the party is over, and a host may set times 60 times an hour.
 - A host has at most 50 debuts, each within ten years. A debut has at most 20 segments, 200 guests and 200 spare songs. A tribute has at most 10 songs and 4,000 characters, a name or a title 120, and `seconds_each` is at most 1,800. One account may have 16 requests open at once.

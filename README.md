@@ -57,19 +57,46 @@ as $MARIA GET $D/keepsake   # 403, until the party is over
 | `GET …/keepsake` | celebrant | Every speech and song, once the last turn has ended |
 
 ## How sure it is
-**Proved**
-- The code that fetches a tribute for a caller gives the celebrant none before the program's end, and gives anyone else only their own. No code can open a stored tribute but three functions in src/access.stet, the store's rules and closing. That the other four give no speech away is only tested, and so is signing in.
-- Until the program's end, only the host is given other people's turns. A notice is only given to its owner.
-- The program has each participant that it's given exactly once, in their segment, and nobody else. Segments are in order, turns don't overlap, and no turn begins before the party does or before its guest arrives.
-- Every dancer has a song, and no speaker does.
+The gate is `stet prove --thorough`, and then `stet test --thorough --scripts`.
+
+**Proved of the stored data,** for every route and for the job that closes at the deadline (src/valid_state.stet and `State.rules`)
+- A debut has a program just if it has closed. The program has each confirmed guest exactly once, in their segment, and nobody else.
+- Segments are in order, turns don't overlap, and no turn begins before the party does or before its guest arrives.
+- A turn has its segment's time, and half a second for each word of its speech, even after a rewording.
+- Every dancer has a song, which is one of their own or a spare. No speaker has one, and no song is used twice.
+- The end that the celebrant waits for is the last turn's. After it, the debut can't be edited or reopened, only deleted.
+- A notice is stored under the guest that it belongs to, and its sentence numbers all fall within that guest's stored speech.
+- Only its host changes a debut, and its celebrant never changes. Only its guest writes a tribute, and only they or the host remove it.
+
+**Proved of closing** (src/closing.stet)
+- Whatever the guests have submitted, closing a debut that has no program ends, doesn't panic, and stores one, which the check below never refuses. If the solver for songs were wrong, a dancer would get a spare.
+
+**Proved of what people are shown** (src/access.stet and src/privacy.stet)
+- A debut opens to just its host, its celebrant and its guests.
+- Until the party is over, the celebrant is refused the guest list, the tribute, the notice, the program, the cue cards and the keepsake. The code that fetches a tribute gives her none until every turn has ended.
+- Swapping a stored speech and its songs for any others changes none of those six replies or their refusals, except to its writer, and to the celebrant after the party.
+- Only the celebrant gets the keepsake, and she isn't refused it after the party. It has each turn's name and song, with that guest's own speech.
+- A notice has its writer's stored count and sentence numbers, one of two fixed texts, and nothing else.
+- Until the party is over, only the host is given other people's turns.
+- No code can open a stored tribute, program or notice but three functions in src/access.stet, the store's rules and closing.
+
+**Where the proofs stop**
+- They start from an empty store, so rows that an earlier build saved aren't covered. They trust the store's own code, and don't cover running out of time or memory.
+- They take as given which titles are the same song, what a word and a sentence are, and which segments are dances. A speech of a billion words is left out.
+- The proofs about replies are about the functions that make them. They trust signing in, the clock, and each handler's line that passes on the caller.
+- The swap leaves the stored program and notices as they were. Closing is meant to reveal a little: the chosen song, a turn's length, the order and the overlaps. The swap also doesn't cover a write's reply, or how long a reply takes.
 
 **Checked as it runs**
-- No two dancers get the same song. Closing checks the solver's answer every time, and it's proved that the check can't be skipped.
-- Every change is refused if it would leave a program that doesn't have just the confirmed guests, once each, in their segments and after they arrive. So is one that writes another guest's tribute, or edits another host's debut.
+- A host has at most 50 debuts.
+- The proved rules about who may write, about spare songs and about a debut that's over are also checked at every change. So is the program of any debut that the change touches, apart from the order of its segments and the length of its turns. That covers older rows too.
 
 **Only tested**
-- A notice quotes nobody. What's stored for it is only numbers, and a test compares the replies in two worlds that differ in another guest's words.
-- Which titles are the same song, and which speeches are similar. Both are heuristics.
+- Signing in, that valid requests are accepted and saved as they were sent, that the deadline starts a closing, and that every writer then gets a notice.
+- That a write's reply gives no speech away. Tests compare every route in two worlds, before and after the party.
+- Which titles are the same song, and which speeches are similar. Both are heuristics. Notices are compared with a plain model on generated speeches, and don't change with the words that only other guests used.
 - Dancers get the best songs that they can, and similar speeches are kept apart. Small cases are compared with trying every answer, but the search for an order may miss the best one.
-- The celebrant can't see the guest list, cue cards are right, debuts are kept apart, and data survives crashes and races.
-- The largest debut closes. That takes about a quarter of a second, and other writes wait for it.
+- The program and the cue cards show what's stored, debuts are kept apart on every route, and data survives crashes and races.
+- The largest debut closes. That takes about a fifth of a second, and other writes wait for it.
+- The largest keepsake is sent whole, in about 15 ms. The gate tries it on a simulated clock. The real run takes four minutes, so run it by hand:
+
+      stet build && PROGRAM=$PWD/tmp/main DATA=$(mktemp -d) PORT=8099 URL=http://127.0.0.1:8099 stet run slow/keepsake.stet
