@@ -60,9 +60,9 @@ as $MARIA GET $D/keepsake   # 403, until the party is over
 The gate is `stet prove --thorough`, and then `stet test --thorough --scripts`.
 
 **Proved of the stored data,** for every route and for the job that closes at the deadline (src/valid_state.stet and `State.rules`)
-- A debut has a program just if it has closed. The program has each confirmed guest exactly once, in their segment, and nobody else.
+- A stored program has each confirmed guest exactly once, in their segment, and nobody else.
 - Segments are in order, turns don't overlap, and no turn begins before the party does or before its guest arrives.
-- A turn has its segment's time, and half a second for each word of its speech, even after a rewording.
+- A turn has at least its segment's time, plus half a second for each word of its speech, even after a rewording.
 - Every dancer has a song, which is one of their own or a spare. No speaker has one, and no song is used twice.
 - The end that the celebrant waits for is the last turn's. After it, the debut can't be edited or reopened, only deleted.
 - A notice is stored under the guest that it belongs to, and its sentence numbers all fall within that guest's stored speech.
