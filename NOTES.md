@@ -21,6 +21,7 @@ SPEC.md leaves these open. Each has the answer that the program gives today.
 8. A debut that's over can only be deleted.
 
 ## Other rules
+- An account's name can't be an email address, or have an @ after its first character, since nothing checks whose address it is.
 - The celebrant and each guest need an account before the host names them. The host may be a guest, but the celebrant can be neither. She and the segments can't be changed later.
 - A guest is confirmed while they have a tribute whose arrival is within 12 hours of the start. If the party moves to another day, they keep their text but have to submit a new time. The unconfirmed are left out of the program.
 - A segment needn't have exactly 18 guests. A speaker needs a speech and can't choose songs. A dancer may choose none, and gets a spare.
