@@ -15,6 +15,20 @@ test "a song is the same however it's typed, and whoever sings it" {
   expect count_different([Song { title: "Ikaw", artist: "Yeng" }, Song { title: "Ikaw" }]) == 1
 }
 
+test "a song isn't played again as another version of itself" {
+  (plain, version) = each(
+    ("Perfect", "Perfect (Live (2019))"),
+    ("Perfect", "Perfect (Acoustic)."),
+    ("Perfect", "Perfect (Acoustic) ❤️"),
+    ("Perfect", "“Perfect (Acoustic)”"),
+    ("♥", "♥ (Live)"),
+    ("♥", "♥\u{fe0f}"),
+    ("??", "? ?"),
+  )
+  dancers: List<Choices> = [titled([plain]), titled([version, "Tadhana"])]
+  expect titles_given(dancers, ["Waltz 1", "Waltz 2"]) == [plain, "Tadhana"]
+}
+
 test "different titles are different songs" {
   titles = [
     "Ikaw", "Ikaw Lang", "22", "18", "봄날", "작은 것들", "?", "♥", "(Intro)", "(Outro)", ":)",
