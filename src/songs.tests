@@ -29,6 +29,45 @@ test "a song isn't played again as another version of itself" {
   expect titles_given(dancers, ["Waltz 1", "Waltz 2"]) == [plain, "Tadhana"]
 }
 
+table Original | title: Str {
+  perfect      | "Perfect"
+  longer       | "Perfect Two"
+  note_first   | "(I've Had) The Time of My Life"
+  note_between | "Perfect (For) You"
+  only_a_note  | "(Intro)"
+  frown        | "Perfect :( Day"
+  symbol       | "♥"
+}
+
+data Note { is_square: Bool, has_inner_note: Bool }
+
+table Mark | text: Str {
+  nothing  | ""
+  space    | " "
+  stop     | "."
+  quote    | "”"
+  heart    | " ❤️"
+  smile    | " :)"
+  unseen   | "\u{200b}"
+}
+
+fn Note.written(self) -> Text {
+  inside = if @has_inner_note { "Live (2019) in Manila" } else { "Live" }
+  if @is_square { "[{inside}]" } else { "({inside})" }
+}
+
+type Endings = List<(Note, Mark)> where it.size <= 3
+data Version { original: Original, endings: Endings }
+
+fn Version.key(self) -> Text {
+  key_of(@original.title + @endings.map(((note, mark)) => " {note.written()}{mark.text}").join(""))
+}
+
+test "two versions are the same song just if they have the same original" (a: Version, b: Version) {
+  expect a.key() == key_of(a.original.title)
+  expect (a.key() == b.key()) == (a.original == b.original)
+}
+
 test "different titles are different songs" {
   titles = [
     "Ikaw", "Ikaw Lang", "22", "18", "봄날", "작은 것들", "?", "♥", "(Intro)", "(Outro)", ":)",
