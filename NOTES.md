@@ -25,7 +25,7 @@ SPEC.md leaves these open. Each has the answer that the program gives today.
 - The celebrant and each guest need an account before the host names them. The host may be a guest, but the celebrant can be neither. She and the segments can't be changed later.
 - A guest is confirmed while they have a tribute whose arrival is within 12 hours of the start. If the party moves to another day, they keep their text but have to submit a new time. The unconfirmed are left out of the program.
 - A segment needn't have exactly 18 guests. A speaker needs a speech and can't choose songs. A dancer may choose none, and gets a spare.
-- Titles are compared without case, accents, spaces, punctuation or a note in brackets at the end, and "&" is "and".
+- Titles are compared without case, accents, spaces, punctuation or notes in brackets that no word follows, and "&" is "and". A title with no letters or digits is compared by its symbols.
 - As many dancers as possible get a song of their own, and the sum of those songs' ranks is as low as it can be. Submitting early gives no advantage.
 - Two speeches are similar if they share three telling words with only common ones between them, or four words in a row within a sentence, of which two are telling. A telling word is any but the common English and Filipino ones, birthday greetings and the celebrant's name. A phrase doesn't count if more than half of the speeches have it, and at least six.
 - A notice counts a sentence as ending at the first space after `.`, `?`, `!` or `…`, so "Mr." ends one too.

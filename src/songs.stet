@@ -21,26 +21,38 @@ pub type Choices = List<Song> where it.size <= max_choices, "must have at most 1
 // Two songs are the same if they have the same key. It leaves out the artist, since a cover is
 // still the same song to those who have just heard the original.
 pub fn Song.key(self) -> Text {
-  title = text_search.fold(@title)
-  var key = ""
-  for c in without_version(title).replace("&", "and").chars {
-    if unicode.is_letter(c) or unicode.is_digit(c) { key.push_char(c) }
+  title = without_version(text_search.fold(@title)).replace("&", "and")
+  var letters = "", symbols = ""
+  for c in title.chars {
+    if is_letter_or_digit(c) {
+      letters.push_char(c)
+    } else if not c.is_space() and not unicode.is_default_ignorable(c) {
+      symbols.push_char(c)
+    }
   }
 
-  if key.is_empty() { unicode.trim(title) } else { key }
+  if letters.is_empty() { symbols } else { letters }
 }
 
-// Drops the notes in brackets at the end of a title, as in "Perfect (Acoustic) [Live]".
+fn is_letter_or_digit(c: Char) -> Bool { unicode.is_letter(c) or unicode.is_digit(c) }
+
+// Drops the notes in brackets that no word follows, as in "Perfect (Acoustic) [Live (2019)]!".
+// Brackets that open a title are part of it.
 fn without_version(title: Str) -> Str {
-  var rest = unicode.trim(title)
-  loop {
-    opening: u8 = if rest.ends_with(")") { '(' } else if rest.ends_with("]") { '[' } else { break }
-    (before, note) = rest.cut_last(opening)
-    if note is none or before.is_empty() { break }
-    rest = unicode.trim(before)
+  // `cut` is where the notes begin, if what's been read ends in some. Each open bracket has the cut
+  // that closing it would make.
+  var cut: Size? = none, open_brackets = List<Size>()
+  for (at, c) in unicode.char_indices(title) {
+    if c is '(' | '[' {
+      open_brackets.push(cut else at)
+    } else if c is ')' | ']' and open_brackets.pop() is some(start) {
+      cut = if unicode.trim(title.first_bytes(start)).is_empty() { none } else { start }
+    } else if is_letter_or_digit(c) {
+      cut = none
+    }
   }
 
-  rest
+  title.first_bytes(cut else title.size)
 }
 
 pub fn count_different(songs: [Song]) -> Int {

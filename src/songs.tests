@@ -63,9 +63,14 @@ fn Version.key(self) -> Text {
   key_of(@original.title + @endings.map(((note, mark)) => " {note.written()}{mark.text}").join(""))
 }
 
+// A smile closes the frown's bracket, which leaves "Perfect" and one long note.
+fn Version.song(self) -> Original {
+  if @original is :frown and @endings.any(it => it.1 is :smile) { :perfect } else { @original }
+}
+
 test "two versions are the same song just if they have the same original" (a: Version, b: Version) {
-  expect a.key() == key_of(a.original.title)
-  expect (a.key() == b.key()) == (a.original == b.original)
+  expect a.key() == key_of(a.song().title)
+  expect (a.key() == b.key()) == (a.song() == b.song())
 }
 
 test "different titles are different songs" {
