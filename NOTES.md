@@ -33,5 +33,6 @@ SPEC.md leaves these open. Each has the answer that the program gives today.
 - A turn lasts its segment's `seconds_each` (60 by default), plus 15 seconds for every 30 words or part of that. Segments follow each other without a break.
 - After closing, a writer may reword until the party starts, if the speech still fits their turn. That removes their notice. The new words aren't compared, and the program doesn't change.
 - A notice outlasts a reopening. It goes when its speech changes or is withdrawn, or when another closing includes its writer and replaces it.
+- The host may change the spare songs until there's a program, even past the deadline. So if an upgrade makes two of them one song, and closing fails, they can add another.
 - Any other change after closing needs the host to reopen the debut, which discards the program. That's possible until the party is over, and a host may set times 60 times an hour.
 - A host has at most 50 debuts, each within ten years. A debut has at most 20 segments, 200 guests and 200 spare songs. A tribute has at most 10 songs and 4,000 characters, a name or a title 120, and `seconds_each` is at most 1,800. One account may have 16 requests open at once.

@@ -101,8 +101,13 @@ fn show_spares(caller: SignedIn<Text>, request: Request, id: Str) -> SpareSongs 
 
 fn set_spares(caller: SignedIn<Text>, request: Request, id: Str, new: SpareSongs) -> Response {
   database.write(request, caller, (state, tx) => {
-    var party = debut_to_edit(access.writer_for(state, tx, id))
-    party.spare_songs = new.songs
+    host = access.writer_for(state, tx, id)
+    host.must_be(:host)
+
+    // The deadline alone doesn't stop this. If a new build takes two stored spares for one song,
+    // closing can't succeed until the host has added another.
+    if host.debut.has_program() { host.must_be_in_time() }
+    party = Debut { ..host.debut, spare_songs: new.songs }
     check_spares(party)
     state.debuts.put(id, party)
     http.empty(204)

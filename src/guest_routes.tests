@@ -56,3 +56,14 @@ test "the guest list is fixed at closing" {
     expect party.send_invitation("ana", "Candles").status() == 409
   })
 }
+
+test "only the host sets the spare songs, and only until there's a program" {
+  with_server(() => {
+    party = new_party()
+    (ben, path) = (party.invite("ben", "Roses"), "{party.path}/spare-songs")
+    for other in [ben, party.celebrant] { expect other.put(path, spare_songs(5)).status() == 403 }
+    party.close()
+    expect party.host.put(path, spare_songs(5)).text_at("error") == "closed"
+    expect party.host.get(path).int_at("songs.size") == 3
+  })
+}
