@@ -50,6 +50,12 @@ test "a phrase isn't distinctive once most speeches, and at least six, have it" 
   expect overlaps(speeches)[0].similar.size == if is_distinctive { sharing - 1 } else { 0 }
 }
 
+test "dancers who send only a space or a heart don't turn the party's theme into a story" {
+  theme: Text = "Welcome to the enchanted moonlit garden"
+  nothing_said: Text = each(" ", "❤️")
+  expect overlaps(List.filled(6, theme) + List.filled(18, nothing_said))[0].similar.is_empty()
+}
+
 type Token = the | mango | tree | fell | stop
 
 fn spelled(tokens: [Token]) -> Text {
