@@ -123,4 +123,18 @@ test "notices agree with comparing every phrase of every two speeches" (drafts: 
   }
 }
 
+type Crowd = Int where 0 <= it <= 12
+type Silence = Text where it.size <= 12
+
+test "guests who say nothing change nobody's notice" (
+  sharing: Crowd,
+  others: Crowd,
+  silences: List<Silence>,
+) {
+  theme: Text = "Welcome to the enchanted moonlit garden"
+  spoken = List.filled(sharing, theme) + List.filled_by(others, i => "Story {i}")
+  wordless = silences.filter(text => count_words(text) == 0)
+  expect overlaps(spoken + wordless)[..spoken.size] == overlaps(spoken)
+}
+
 test "any text can be compared" (a: Text, b: Text) { expect are_similar(a, b) == are_similar(b, a) }
