@@ -27,7 +27,7 @@ SPEC.md leaves these open. Each has the answer that the program gives today.
 - A segment needn't have exactly 18 guests. A speaker needs a speech and can't choose songs. A dancer may choose none, and gets a spare.
 - Titles are compared without case, accents, spaces, punctuation or notes in brackets that no word follows, and "&" is "and". A title with no letters or digits is compared by its symbols.
 - As many dancers as possible get a song of their own, and the sum of those songs' ranks is as low as it can be. Submitting early gives no advantage.
-- Two speeches are similar if they share three telling words with only common ones between them, or four words in a row within a sentence, of which two are telling. A telling word is any but the common English and Filipino ones, birthday greetings and the celebrant's name. A phrase doesn't count if more than half of the speeches have it, and at least six.
+- Two speeches are similar if they share three telling words with only common ones between them, or four words in a row within a sentence, of which two are telling. A telling word is any but the common English and Filipino ones, birthday greetings and the celebrant's name. A phrase doesn't count if more than half of the speeches have it, and at least six. One with no words isn't a speech.
 - A notice counts a sentence as ending at the first space after `.`, `?`, `!` or `…`, so "Mr." ends one too.
 - The order aims first for the fewest similar speeches side by side, even if the party then waits for a late guest. Then it aims for the earliest end, and then for two turns between similar speeches. A cue card warns of a wait, and of a pair that's still side by side.
 - A turn lasts its segment's `seconds_each` (60 by default), plus 15 seconds for every 30 words or part of that. Segments follow each other without a break.

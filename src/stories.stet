@@ -32,9 +32,10 @@ pub fn find_overlaps(speeches: [Text], celebrant_name: Str) -> List<Overlap> {
   name = Set.of(words_of(celebrant_name).flat_map(word => [word.text, word.text + "s"]))
   phrase_lists = speeches.map(speech => phrases_of(words_of(speech), name))
   writers = writers_by_phrase(phrase_lists)
+  spoken_count = speeches.count(speech => count_words(speech) > 0)
   List.filled_by(
     speeches.size,
-    writer => overlap_of(writer, phrase_lists[writer], writers, speeches),
+    writer => overlap_of(writer, phrase_lists[writer], writers, speeches.size, spoken_count),
   )
 }
 
@@ -42,28 +43,29 @@ fn overlap_of(
   writer: Int,
   phrases: [Phrase],
   writers: Map<Text, List<Int>>,
-  speeches: [Text],
+  speech_count: Size,
+  spoken_count: Int,
 ) -> Overlap {
   proved require every phrase in phrases { writers.has(phrase.text) }
   proved require every _, known in writers {
-    every other in known { 0 <= other < speeches.size }
+    every other in known { 0 <= other < speech_count }
   }
 
   claim never panics
-  claim every other in result.similar { 0 <= other < speeches.size }
+  claim every other in result.similar { 0 <= other < speech_count }
   claim every sentence in result.sentences { is_in_a_phrase(sentence, phrases) }
 
-  var is_similar = List.filled(speeches.size, false), sentences = Set<Int>()
+  var is_similar = List.filled(speech_count, false), sentences = Set<Int>()
   for phrase in phrases {
     invariant every sentence in sentences { is_in_a_phrase(sentence, phrases) }
 
     sharers = writers.get(phrase.text) else panic("every phrase was recorded")
-    if sharers.size == 1 or is_stock_phrase(sharers.size, speeches) { continue }
+    if sharers.size == 1 or is_stock_phrase(sharers.size, spoken_count) { continue }
     for other in sharers { is_similar[other] = other != writer }
     for sentence in phrase.first_sentence..=phrase.last_sentence { sentences.add(sentence) }
   }
 
-  similar = List.filled_by(speeches.size, i => i).filter(other => is_similar[other])
+  similar = List.filled_by(speech_count, i => i).filter(other => is_similar[other])
   Overlap { similar, sentences: sentences.keys().sorted() }
 }
 
@@ -104,9 +106,10 @@ fn writers_by_phrase(phrase_lists: [List<Phrase>]) -> Map<Text, List<Int>> {
   writers
 }
 
-// A phrase that most of a large party uses, such as its theme, isn't distinctive.
-fn is_stock_phrase(writer_count: Size, speeches: [Text]) -> Bool {
-  writer_count >= 6 and writer_count * 2 > speeches.count(speech => not speech.is_empty())
+// A phrase that most of a large party uses, such as its theme, isn't distinctive. `spoken_count` is
+// the number of speeches that have any words.
+fn is_stock_phrase(writer_count: Size, spoken_count: Int) -> Bool {
+  writer_count >= 6 and writer_count * 2 > spoken_count
 }
 
 data Word { text: Text, sentence: Int }
