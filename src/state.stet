@@ -79,6 +79,21 @@ pub State is saved_state.Stored {
     kept_stays_over = tx.keeps_rule("a debut that's over can only be deleted", stays_over)
     proved require kept_stays_over
 
+    // Nor can what she reads be rewritten, or taken out of her keepsake.
+    tributes_stay = submissions.all_changes(before.submissions, ((id, _), _, _) => {
+      not debuts.has(id) or not before.is_over(id, tx.now)
+    })
+
+    program_stays = programs.all_changes(before.programs, (id, _, _) => {
+      not debuts.has(id) or not before.is_over(id, tx.now)
+    })
+
+    kept_keepsake_stays = tx.keeps_rule(
+      "a debut that's over keeps its tributes and its program",
+      tributes_stay and program_stays,
+    )
+    proved require kept_keepsake_stays
+
     enough_spares =
       debuts.all_changes(before.debuts, (_, _, now) => now?.has_enough_spares() else true)
     tx.guard_rule("a debut has a spare song for each dancer", enough_spares)
@@ -132,6 +147,8 @@ pub State is saved_state.Stored {
     }
   }
 }
+
+fn State.is_over(self, id: Str, now: Moment) -> Bool { @debuts.get(id)?.stage(now) is some(:over) }
 
 // Compares a debut's program with its stored rows. It leaves out whether each speech fits its turn,
 // since counting everyone's words again would hold up other writers.

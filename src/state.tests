@@ -202,6 +202,24 @@ test "a debut that's over can only be deleted" {
   expect is_allowed_at(now, closed, "tita", state => state.remove_debut("d"))
 }
 
+test "a debut that's over keeps its tributes and its program" {
+  var closed = sample_state()
+  save_program(edit closed, [turn_for_ana()])
+  since_end = each(-1s, 0s, 24h)
+  now = Moment.epoch() + 50h + since_end
+  reworded = Submission {
+    ..submission_by("ana"),
+    tribute: Private("ana", Tribute { speech: "Goodbye", songs: [] }),
+  }
+
+  expect is_allowed_at(now, closed, "ana", state => state.submissions.put(("d", "ana"), reworded))
+    == (since_end < 0s)
+
+  other = Private("d", Program { slots: [Slot { ..turn_for_ana(), follows_similar: true }] })
+  expect is_allowed_at(now, closed, "tita", state => state.programs.put("d", other))
+    == (since_end < 0s)
+}
+
 test "a notice belongs to the guest that it's about" {
   owner = each("ana", "bea")
   notice = Private(owner, Notice { similar_speeches: 0, sentences: [] })

@@ -132,5 +132,7 @@ test "a writer may reword within their turn until the party, and learns nothing 
 
     wait(day * 5 + 2h)
     expect cast.ana.put(path, `{"speech":"Too late"}`).contains("started")
+    wait(day)
+    expect cast.ana.put(path, `{"speech":"Too late"}`).contains("started")
   })
 }
