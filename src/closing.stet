@@ -44,6 +44,13 @@ pub fn close(edit state: State, id: Str) fails nothing {
   claim state.programs.row(id) is not none
   claim if (old state).is_valid() { state.is_valid() }
 
+  // It drops or rewrites nobody's tribute, and puts nothing in a debut's plan, which the celebrant
+  // can read, but the time when it ends.
+  claim identical(state.submissions, (old state).submissions)
+  claim every other: Text {
+    identical(plan_in(state.debuts.row(other)), plan_in((old state).debuts.row(other)))
+  }
+
   planned = state.debuts.get(id) else never
   confirmed = confirmed_guests(state, id, planned)
   arranged = program.arrange(planned, confirmed)
@@ -65,6 +72,8 @@ pub fn close(edit state: State, id: Str) fails nothing {
   state.debuts.put(id, party)
   prove identical(slots_in(state.programs.row(id)), some(slots))
 }
+
+spec fn plan_in(row: Debut?) -> Debut? { Debut { ..(try row), ends_at: none } }
 
 type Notices = store.Table<(Text, Text), Private<Notice>>
 
