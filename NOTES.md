@@ -3,12 +3,16 @@
 ## Open questions
 SPEC.md leaves these open. Each has the answer that the program gives today.
 - **When may the celebrant read the tributes?** When the last turn of the program ends. At the party's start, she could still read a speech before it's given.
-- **May the host read the speeches?** No. Cue cards have names, times and songs.
+- **May the host read the speeches?** No route shows them, and cue cards have only names, times and songs. But a host who takes a guest's seat can work one out: their notice says which guessed phrases are someone else's, and each reopening allows another round. The alternative is to give notices only at the first closing.
 - **May a notice quote the shared phrase?** No, since those are the other guest's words too. It gives the numbers of the writer's own sentences, and names nobody.
 - **What if all of a dancer's songs go to others?** They get one of the host's spare songs. The host has to list as many different spares as there are dancers, so that closing can't fail.
-- **Are two recordings of one title the same song?** Yes, whoever the artist is. So two unrelated songs with one title are never both played.
+- **Are two recordings of one title the same song?** Yes, whoever the artist is. So two unrelated songs with one title are never both played. But "Perfect - Acoustic" and "Perfect feat. Beyoncé" are other titles than "Perfect", and so is a title with its subtitle in brackets and without them. The alternative is to let the host mark two titles as one song.
+- **Is a story still distinctive if most guests tell it?** No, it's taken for the party's theme. So if 10 of 18 send the same speech, they may be side by side, and each is told that nobody else tells their story. The alternative is to report every shared phrase.
+- **Is a speech that's reworded after closing compared again?** No, or a guest could test guesses at others' phrases. So it may now echo its neighbor, with no warning.
+- **Which languages count?** English and Filipino. In Chinese, which has no spaces, a whole clause counts as one word, so its turn is too short and a retelling is missed.
 - **Can a guest be in two segments?** No. A dancer may add a speech to their dance.
-- **How far is the host trusted?** To name the right account as the celebrant, to give the real start, and to move a postponed party before its old program ends. A host who is also a guest could test guesses at others' phrases, by closing and reopening.
+- **How far is the host trusted?** To name the right account as the celebrant, to give the real start, and to move a postponed party before its old program ends. The clock alone ends a party, and that can't be undone: after a start that's mistakenly early, the celebrant reads the speeches of those who are still confirmed, and the other tributes can't be used again. The alternative is for the host to say when it's over.
+- **May anyone sign up?** Yes, 600 an hour from one address, and each account can store over 10 MB. So a stranger can fill the server's memory, and then nobody can join or submit. The alternative is to let only chosen accounts host.
 
 ## What must always hold
 1. The celebrant can't read any tribute before the party.
@@ -18,17 +22,17 @@ SPEC.md leaves these open. Each has the answer that the program gives today.
 5. Nobody is scheduled before they arrive, or during someone else's turn, and a turn is long enough for its speech.
 6. Only its writer can write a tribute, and no other guest can read it.
 7. Closing always makes a program, whatever the guests have submitted.
-8. A debut that's over can only be deleted.
+8. A debut that's over can only be deleted, and until then its tributes and program stay as they are.
 
 ## Other rules
 - An account's name can't be an email address, or have an @ after its first character, since nothing checks whose address it is.
 - The celebrant and each guest need an account before the host names them. The host may be a guest, but the celebrant can be neither. She and the segments can't be changed later.
-- A guest is confirmed while they have a tribute whose arrival is within 12 hours of the start. If the party moves to another day, they keep their text but have to submit a new time. The unconfirmed are left out of the program.
+- A guest is confirmed while they have a tribute whose arrival is within 12 hours of the start. If the party moves further than that from their arrival, they keep their text but have to submit a new time. Otherwise their old time stands, even if it's now on another day. The unconfirmed are left out of the program.
 - A segment needn't have exactly 18 guests. A speaker needs a speech and can't choose songs. A dancer may choose none, and gets a spare.
 - Titles are compared without case, accents, spaces, punctuation or notes in brackets that no word follows, and "&" is "and". A title with no letters or digits is compared by its symbols.
 - As many dancers as possible get a song of their own, and the sum of those songs' ranks is as low as it can be. Submitting early gives no advantage.
 - Two speeches are similar if they share three telling words with only common ones between them, or four words in a row within a sentence, of which two are telling. A telling word is any but the common English and Filipino ones, birthday greetings and the celebrant's name. A phrase doesn't count if more than half of the speeches have it, and at least six. One with no words isn't a speech.
-- A notice counts a sentence as ending at the first space after `.`, `?`, `!` or `…`, so "Mr." ends one too.
+- A notice counts a sentence as ending at a space that follows `.`, `?`, `!` or `…` with no letter or digit in between, so "Mr." ends one and "2.50" doesn't. One with no words isn't counted.
 - The order aims first for the fewest similar speeches side by side, even if the party then waits for a late guest. Then it aims for the earliest end, and then for two turns between similar speeches. A cue card warns of a wait, and of a pair that's still side by side.
 - A turn lasts its segment's `seconds_each` (60 by default), plus 15 seconds for every 30 words or part of that. Segments follow each other without a break.
 - After closing, a writer may reword until the party starts, if the speech still fits their turn. That removes their notice. The new words aren't compared, and the program doesn't change.

@@ -36,7 +36,7 @@ as $MARIA GET $D/keepsake   # 403, until the party is over
 ```
 
 ## Routes
-`POST /join` and `POST /login` take a `name` and a `password`, and return the bearer `token` that the others need. `POST /logout` ends it. Times are RFC 3339. A refusal is `{"error": code, "message": …}`, and a debut that you have no part in is 404.
+`POST /join` and `POST /login` take a `name` and a `password`, and return the bearer `token` that the others need. `POST /logout` ends it. A name can't be an email address. Times are RFC 3339. A refusal is `{"error": code, "message": …}`, and a debut that you have no part in is 404.
 
 | Route | Who | What it does |
 |-|-|-|
@@ -64,12 +64,13 @@ The gate is `stet prove --thorough`, and then `stet test --thorough --scripts`.
 - Segments are in order, turns don't overlap, and no turn begins before the party does or before its guest arrives.
 - A turn has at least its segment's time, plus half a second for each word of its speech, even after a rewording.
 - Every dancer has a song, which is one of their own or a spare. No speaker has one, and no song is used twice.
-- The end that the celebrant waits for is the last turn's. After it, the debut can't be edited or reopened, only deleted.
+- The end that the celebrant waits for is the last turn's. After it, the debut can't be reopened, and it, its tributes and its program can't be edited, only deleted together.
 - A notice is stored under the guest that it belongs to, and its sentence numbers all fall within that guest's stored speech.
 - Only its host changes a debut, and its celebrant never changes. Only its guest writes a tribute, and only they or the host remove it.
 
 **Proved of closing** (src/closing.stet)
 - Whatever the guests have submitted, closing a debut that has no program ends, doesn't panic, and stores one, which the check below never refuses. If the solver for songs were wrong, a dancer would get a spare.
+- It leaves every tribute as it was, and changes nothing in the debut's plan but when it ends.
 
 **Proved of what people are shown** (src/access.stet and src/privacy.stet)
 - A debut opens to just its host, its celebrant and its guests.
@@ -91,12 +92,12 @@ The gate is `stet prove --thorough`, and then `stet test --thorough --scripts`.
 - The proved rules about who may write, about spare songs and about a debut that's over are also checked at every change. So is the program of any debut that the change touches, apart from the order of its segments and the length of its turns. That covers older rows too.
 
 **Only tested**
-- Signing in, that valid requests are accepted and saved as they were sent, that the deadline starts a closing, and that every writer then gets a notice.
+- Signing in, that whoever can join can be invited, that valid requests are accepted and saved as they were sent, that the deadline starts a closing, and that every writer then gets a notice.
 - That a write's reply gives no speech away. Tests compare every route in two worlds, before and after the party.
 - Which titles are the same song, and which speeches are similar. Both are heuristics. Notices are compared with a plain model on generated speeches, and don't change with the words that only other guests used.
-- Dancers get the best songs that they can, and similar speeches are kept apart. Small cases are compared with trying every answer, but the search for an order may miss the best one.
+- Dancers get the best songs that they can, and similar speeches are kept apart. On small cases, the songs and the number of similar neighbors are compared with trying every answer. The search for an order may miss the best one, and how early it ends isn't compared.
 - The program and the cue cards show what's stored, debuts are kept apart on every route, and data survives crashes and races.
-- The largest debut closes. That takes about a fifth of a second, and other writes wait for it.
+- The largest debut closes. That takes about a fifth of a second, and other writes wait for it. Speeches that were made up to be costly took 0.4 to 0.6 s and 160 MB by hand, and a closing may use 1 s and 256 MiB.
 - The largest keepsake is sent whole, in about 15 ms. The gate tries it on a simulated clock. The real run takes four minutes, so run it by hand:
 
       stet build && PROGRAM=$PWD/tmp/main DATA=$(mktemp -d) PORT=8099 URL=http://127.0.0.1:8099 stet run slow/keepsake.stet

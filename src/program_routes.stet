@@ -12,7 +12,7 @@ import ./songs { Song }
 import ./state { State, database, slots_in, tribute_in }
 
 pub fn add_routes(edit router: http.Router<Text>) {
-  // The largest debut takes about a quarter of a second.
+  // The largest debut takes about half a second at worst.
   router.with(http.Options { cpu: 1s }, group => group.write("POST /debuts/:id/close", close))
   router.read("GET /debuts/:id/program", show)
   router.read("GET /debuts/:id/cue-cards", show_cue_cards)
