@@ -1,6 +1,6 @@
 import time
-import server/scenarios { checkpoint, day, kill, start, wait }
-import ./scenes { new_cast, new_party, spare_songs, submission, with_server }
+import server/scenarios { TestClient, checkpoint, day, kill, start, wait }
+import ./scenes { Party, new_cast, new_party, sign_up, spare_songs, submission, with_server }
 
 with scenarios
 
@@ -82,6 +82,43 @@ test "the celebrant reads the tributes once the last turn has ended, and not bef
     expect keepsake.text_at("tributes.2.speech") == "Hi! We got lost in Baguio."
     expect party.celebrant.get("{party.path}/program").int_at("turns.size") == 5
     expect party.host.get(path).status() == 403 and cast.ben.get(path).status() == 403
+  })
+}
+
+fn start_of(party: Party) -> Moment {
+  time.parse(party.host.get(party.path).text_at("starts_at")) else panic("it's a time")
+}
+
+// A debut whose only turn is this guest's, and lasts 16 seconds.
+fn short_party() -> (Party, TestClient) {
+  (host, celebrant) = (sign_up("tita"), sign_up("maria"))
+  short_plan = """
+    \{"celebrant": "maria", "celebrant_name": "Maria",
+     "closes_at": "2027-03-03T12:00:00+08:00", "starts_at": "2027-03-06T19:00:00+08:00",
+     "segments": [\{"name": "Candles", "kind": "speech", "seconds_each": 1}]}
+    """
+  party = Party {
+    host,
+    celebrant,
+    path: "/debuts/{host.post("/debuts", short_plan).text_at("id")}",
+  }
+
+  (party, party.confirm("ana", "Candles", submission("18:00", "A secret.")))
+}
+
+const next_week =
+  `{"closes_at":"2027-03-10T12:00:00+08:00","starts_at":"2027-03-13T19:00:00+08:00"}`
+
+test "a party that's past its planned end is still a surprise, and can be moved" {
+  with_server(() => {
+    (party, ana) = short_party()
+    wait_until(start_of(party) + 1h)
+    expect party.celebrant.get("{party.path}/keepsake").status() == 403
+
+    moved = party.host.put("{party.path}/times", next_week)
+    expect moved.status() == 200 and moved.text_at("stage") == "open"
+    expect ana.get("{party.path}/tribute").text_at("speech") == "A secret."
+    expect party.celebrant.get("{party.path}/keepsake").status() == 403
   })
 }
 
