@@ -1,5 +1,5 @@
 import time
-import server/scenarios { TestClient, checkpoint, day, kill, start, wait }
+import server/scenarios { TestClient, checkpoint, day, kill, move_clock, start, wait }
 import ./scenes { Party, new_cast, new_party, sign_up, spare_songs, submission, with_server }
 
 with scenarios
@@ -119,6 +119,58 @@ test "a party that's past its planned end is still a surprise, and can be moved"
     expect moved.status() == 200 and moved.text_at("stage") == "open"
     expect ana.get("{party.path}/tribute").text_at("speech") == "A secret."
     expect party.celebrant.get("{party.path}/keepsake").status() == 403
+  })
+}
+
+table Span | length: Duration {
+  seconds  | 10s
+  minutes  | 10m
+  days     | day * 2
+}
+
+type Person = host | celebrant | guest
+type Event = time_passes(Span) | closing | postponement | restart | finish(Person)
+type Events = List<Event> where it.size <= 10
+
+fn postpone(party: Party) -> scenarios.Reply {
+  soon = Moment.from_ms(checkpoint().at) + 15s
+  times = json.object().put("closes_at", soon).put("starts_at", soon)
+  party.host.put("{party.path}/times", times.finish())
+}
+
+test "whatever happens, a party is a surprise and can be moved until its host finishes it" (
+  events: Events,
+) {
+  with_server(() => {
+    (party, ana) = short_party()
+    move_clock(start_of(party) - 15s - Moment.from_ms(checkpoint().at))
+    var is_finished = false
+    for event in events {
+      match event {
+        :time_passes(span) => move_clock(span.length)
+        :closing => party.close()
+        :postponement => expect postpone(party).status() == if is_finished { 409 } else { 200 }
+        :restart => start([])
+        :finish(person) => {
+          client = match person {
+            :host => party.host
+            :celebrant => party.celebrant
+            :guest => ana
+          }
+
+          if client.post("{party.path}/finish", "").status() == 204 {
+            expect person is :host
+            is_finished = true
+          }
+        }
+      }
+
+      wait(2s)  // so that the job sees a deadline that has passed
+      for secret in ["keepsake", "program"] {
+        expect party.celebrant.get("{party.path}/{secret}").status()
+          == if is_finished { 200 } else { 403 }
+      }
+    }
   })
 }
 
