@@ -2,7 +2,7 @@
 
 ## Open questions
 SPEC.md leaves these open. Each has the answer that the program gives today.
-- **When may the celebrant read the tributes?** When the last turn of the program ends. At the party's start, she could still read a speech before it's given.
+- **When may the celebrant read the tributes?** Once the host has finished the debut.
 - **May the host read the speeches?** No route shows them, and cue cards have only names, times and songs. But a host who takes a guest's seat can work one out: their notice says which guessed phrases are someone else's, and each reopening allows another round. The alternative is to give notices only at the first closing.
 - **May a notice quote the shared phrase?** No, since those are the other guest's words too. It gives the numbers of the writer's own sentences, and names nobody.
 - **What if all of a dancer's songs go to others?** They get one of the host's spare songs. The host has to list as many different spares as there are dancers, so that closing can't fail.
@@ -11,18 +11,18 @@ SPEC.md leaves these open. Each has the answer that the program gives today.
 - **Is a speech that's reworded after closing compared again?** No, or a guest could test guesses at others' phrases. So it may now echo its neighbor, with no warning.
 - **Which languages count?** English and Filipino. In Chinese, which has no spaces, a whole clause counts as one word, so its turn is too short and a retelling is missed.
 - **Can a guest be in two segments?** No. A dancer may add a speech to their dance.
-- **How far is the host trusted?** To name the right account as the celebrant, to give the real start, and to move a postponed party before its old program ends. The clock alone ends a party, and that can't be undone: after a start that's mistakenly early, the celebrant reads the speeches of those who are still confirmed, and the other tributes can't be used again. The alternative is for the host to say when it's over.
+- **How far is the host trusted?** To name the right account as the celebrant, and to give the real start.
 - **May anyone sign up?** Yes, 600 an hour from one address, and each account can store over 10 MB. So a stranger can fill the server's memory, and then nobody can join or submit. The alternative is to let only chosen accounts host.
 
 ## What must always hold
-1. The celebrant can't read any tribute before the party.
+1. The celebrant can't read any tribute until the host has finished the debut and its last turn's time has passed. A program that was stored before hosts could finish needs only the second.
 2. An overlap notice never quotes another guest's words.
 3. Every confirmed participant appears exactly once, in their segment.
 4. Every dancer has a song, which is their own or a spare, and no song is used twice.
 5. Nobody is scheduled before they arrive, or during someone else's turn, and a turn is long enough for its speech.
 6. Only its writer can write a tribute, and no other guest can read it.
 7. Closing always makes a program, whatever the guests have submitted.
-8. A debut that's over can only be deleted, and until then its tributes and program stay as they are.
+8. Only the host can finish a debut. One that's over can only be deleted, and until then its tributes and program stay as they are.
 
 ## Other rules
 - An account's name can't be an email address, or have an @ after its first character, since nothing checks whose address it is.
@@ -38,5 +38,7 @@ SPEC.md leaves these open. Each has the answer that the program gives today.
 - After closing, a writer may reword until the party starts, if the speech still fits their turn. That removes their notice. The new words aren't compared, and the program doesn't change.
 - A notice outlasts a reopening. It goes when its speech changes or is withdrawn, or when another closing includes its writer and replaces it.
 - The host may change the spare songs until there's a program, even past the deadline. So if an upgrade makes two of them one song, and closing fails, they can add another.
-- Any other change after closing needs the host to reopen the debut, which discards the program. That's possible until the party is over, and a host may set times 60 times an hour.
+- Any other change after closing needs the host to reopen the debut, which discards the program. That's possible until the debut is over, and a host may set times 60 times an hour.
+- A program that was stored before hosts could finish makes its debut over at its planned end. If the host reopens that debut first, its next program waits for them.
+- If the clock is set back, a finished debut stays over, but it's secret again until its planned end.
 - A host has at most 50 debuts, each within ten years. A debut has at most 20 segments, 200 guests and 200 spare songs. A tribute has at most 10 songs and 4,000 characters, a name or a title 120, and `seconds_each` is at most 1,800. One account may have 16 requests open at once.

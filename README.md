@@ -2,7 +2,7 @@
 
 An HTTP service that keeps guests' tributes for a Filipino debut secret, and arranges them into a program.
 
-Guests privately submit a speech, ranked songs and an arrival time. At closing, each dancer gets a different song, speeches that share a distinctive phrase are placed apart, writers get overlap notices, and the host gets cue cards. The celebrant reads everything once the party is over. NOTES.md has the decisions that the spec left open.
+Guests privately submit a speech, ranked songs and an arrival time. At closing, each dancer gets a different song, speeches that share a distinctive phrase are placed apart, writers get overlap notices, and the host gets cue cards. The celebrant reads everything once the host says that the party is over. NOTES.md has the decisions that the spec left open.
 
 ## Running it
 
@@ -32,7 +32,8 @@ as $ANA PUT $D/tribute '{"arrives_at":"2030-03-09T19:10:00+08:00",
 as $TITA POST $D/close
 as $ANA GET $D/notice       # her sentence 2 overlaps with one other speech
 as $TITA GET $D/cue-cards
-as $MARIA GET $D/keepsake   # 403, until the party is over
+as $MARIA GET $D/keepsake   # 403, until the host has finished the debut
+as $TITA POST $D/finish     # 409, until the program's planned end
 ```
 
 ## Routes
@@ -44,7 +45,7 @@ as $MARIA GET $D/keepsake   # 403, until the party is over
 | `GET /debuts` | anyone | Lists your debuts. Pass `limit`, and the reply's `next` as `from` |
 | `GET /debuts/:id` | its people | Its times, segments and `stage`, and your part in it |
 | `DELETE /debuts/:id` | host | Deletes it, with its tributes |
-| `PUT …/times` | host | Sets `closes_at` and `starts_at`, and reopens it if it had closed |
+| `PUT …/times` | host | Sets `closes_at` and `starts_at`, and reopens it if it had closed, until it's finished |
 | `GET`, `PUT …/spare-songs` | host | The songs for dancers whose choices are all taken. List one for each dancer before inviting them |
 | `GET`, `POST …/guests` | host | Shows who has confirmed and when they arrive, or invites an account |
 | `DELETE …/guests/:guest_id` | host | Removes a guest, with their tribute |
@@ -52,9 +53,10 @@ as $MARIA GET $D/keepsake   # 403, until the party is over
 | `POST …/close` | host | Closes it now. Otherwise it closes by itself at `closes_at` |
 | `GET …/notice` | guest | Which of your sentences overlap with another speech |
 | `PUT …/tribute/speech` | guest | Rewords your `speech`, even after closing |
-| `GET …/program` | its people | The host sees every turn, and a guest their own. After the party, everyone sees them all |
+| `GET …/program` | its people | The host sees every turn, and a guest their own. Once it's finished, everyone sees them all |
 | `GET …/cue-cards` | host | A card for each turn, with what to say and who is next |
-| `GET …/keepsake` | celebrant | Every speech and song, once the last turn has ended |
+| `POST …/finish` | host | Says for good that the party is over, once its program's planned end has come. Until then its `stage` stays `under_way` |
+| `GET …/keepsake` | celebrant | Every speech and song, once the host has finished the debut |
 
 ## How sure it is
 The gate is `stet prove --thorough`, and then `stet test --thorough --scripts`.

@@ -46,6 +46,10 @@ fn main() {
   }
 
   _ = tasks.sleep(ends_at + 1s - Clock.now())
+  finishing_began = Clock.monotonic()
+  _ = host.post("/debuts/{id}/finish", :empty)
+  Console.print("finishing took {Clock.monotonic() - finishing_began}")
+
   began = Clock.monotonic()
   kept = celebrant.get_json<Keepsake>("/debuts/{id}/keepsake").tributes
   Console.print("the keepsake took {Clock.monotonic() - began}")

@@ -88,16 +88,26 @@ pub fn Viewer.must_be_in_time(self) {
   }
 }
 
+// Being over isn't enough, since the clock may have been wrong when the host finished.
+fn Viewer.is_surprise_over(self) -> Bool {
+  @stage() is :over and @debut.has_reached_planned_end(@now)
+}
+
 // Refuses the celebrant until the party is over. The functions below would show her nothing anyway.
 pub fn Viewer.must_not_peek(self) {
-  if @is_a(:celebrant) and @stage() is not :over {
+  if @is_a(:celebrant) and not @is_surprise_over() {
     fail error.forbidden("It's a surprise until the party is over.", code: "surprise")
   }
 }
 
-// Whether the last turn has ended. The code asks `stage`, and the claims ask this.
+// Whether the host has finished the debut, and its last turn's time has passed. A program that an
+// earlier build stored only needs the second. The code asks `is_surprise_over`, and claims ask
+// this.
 pub spec fn is_after_party(viewer: Viewer) -> Bool {
-  viewer.now >= viewer.debut.starts_at and viewer.debut.ends_at is some(end) and viewer.now >= end
+  viewer.debut.ending is :finished | :by_clock
+    and viewer.now >= viewer.debut.starts_at
+    and viewer.debut.ends_at is some(end)
+    and viewer.now >= end
 }
 
 // The turns that the viewer may see. Until the party is over, only the host sees other people's.
@@ -121,7 +131,7 @@ pub fn read_slots(state: State, viewer: Viewer) -> List<Slot> {
 
   stored = state.programs.get(viewer.debut_id) else return []
   whole = stored.read(private_rows.read_as(viewer.debut_id)) else panic("it belongs to its debut")
-  sees_all = viewer.is_a(:host) or viewer.stage() is :over
+  sees_all = viewer.is_a(:host) or viewer.is_surprise_over()
   whole.slots.filter(slot => sees_all or slot.guest == viewer.id)
 }
 
@@ -161,7 +171,7 @@ pub fn read_tribute(state: State, viewer: Viewer, guest_id: Str) -> Tribute? {
 
   stored = try state.submissions.get((viewer.debut_id, guest_id))
   if not viewer.is_a(:celebrant) { return stored.tribute.read(private_rows.read_as(viewer.id)) }
-  if viewer.stage() is not :over { return none }
+  if not viewer.is_surprise_over() { return none }
   stored.tribute.read(private_rows.read_as(stored.tribute.owner))
 }
 

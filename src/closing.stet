@@ -42,10 +42,11 @@ pub fn close(edit state: State, id: Str) fails nothing {
   claim never panics except [store.panic_key_has_wrong_type]  // That's a check inside the store.
   claim terminates
   claim state.programs.row(id) is not none
+  claim state.debuts.row(id)?.ending is some(:by_host)
   claim if (old state).is_valid() { state.is_valid() }
 
   // It drops or rewrites nobody's tribute, and puts nothing in a debut's plan, which the celebrant
-  // can read, but the time when it ends.
+  // can read, but when and how it ends.
   claim identical(state.submissions, (old state).submissions)
   claim every other: Text {
     identical(plan_in(state.debuts.row(other)), plan_in((old state).debuts.row(other)))
@@ -56,7 +57,7 @@ pub fn close(edit state: State, id: Str) fails nothing {
   arranged = program.arrange(planned, confirmed)
   save_notices(edit state.notices, id, confirmed, arranged.notices)
 
-  party = Debut { ..planned, ends_at: end_of(arranged.slots, planned.starts_at) }
+  party = Debut { ..planned, ends_at: end_of(arranged.slots, planned.starts_at), ending: :by_host }
   prove is_sound(party, arranged.slots)
   prove every guest_id: Text {
     has_right_turn(
@@ -73,7 +74,7 @@ pub fn close(edit state: State, id: Str) fails nothing {
   prove identical(slots_in(state.programs.row(id)), some(slots))
 }
 
-spec fn plan_in(row: Debut?) -> Debut? { Debut { ..(try row), ends_at: none } }
+spec fn plan_in(row: Debut?) -> Debut? { Debut { ..(try row), ends_at: none, ending: :by_host } }
 
 type Notices = store.Table<(Text, Text), Private<Notice>>
 

@@ -25,6 +25,10 @@ pub type Spares = List<Song> where it.size <= max_guests, "must have at most 200
 // `segment` is a position in the debut's segments.
 pub data Guest { name: Name, segment: Size }
 
+// What a debut's program is waiting for. Closing sets `by_host`, and the host then sets `finished`.
+// Only the programs that an earlier build stored end `by_clock`, at their planned end.
+pub type Ending = by_clock | by_host | finished
+
 // `host`, `celebrant` and the keys of `guests` are members' ids. Guests are in the order that they
 // were invited.
 pub data Debut {
@@ -37,7 +41,8 @@ pub data Debut {
   utc_offset_minutes: time.Offset = philippine_time,
   guests: Map<Text, Guest> = Map(),
   spare_songs: Spares = [],
-  ends_at: Moment? = none,  // when the last turn ends, once closing has made the program
+  ends_at: Moment? = none,     // when the last turn is to end, once closing has made the program
+  ending: Ending = :by_clock,  // It means nothing until then.
 } where host != celebrant and not guests.has(celebrant) and closes_at <= starts_at
 
 pub fn Debut.has_program(self) -> Bool { @ends_at is not none }
@@ -45,10 +50,22 @@ pub fn Debut.has_program(self) -> Bool { @ends_at is not none }
 pub type Stage = open | closed | under_way | over
 pub Stage is Json
 
-// The deadline counts even if the job that makes the program is late.
+pub fn Debut.has_reached_planned_end(self, now: Moment) -> Bool {
+  now >= @starts_at and @ends_at is some(end) and now >= end
+}
+
+// The deadline counts even if the job that makes the program is late. A finished debut stays over
+// even if the clock is set back.
 pub fn Debut.stage(self, now: Moment) -> Stage {
-  ends_at = @ends_at else return if now < @closes_at { :open } else { :closed }
-  if now < @starts_at { :closed } else if now < ends_at { :under_way } else { :over }
+  if not @has_program() {
+    return if now < @closes_at { :open } else { :closed }
+  }
+
+  match @ending {
+    :finished => :over
+    :by_clock if @has_reached_planned_end(now) => :over
+    else => if now < @starts_at { :closed } else { :under_way }
+  }
 }
 
 // A guest is confirmed once they've submitted a time that passes this test. It keeps a mistyped

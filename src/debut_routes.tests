@@ -83,6 +83,7 @@ test "a host reopens a debut for a guest who drops out, and another who is delay
     expect cast.ana.get("{party.path}/notice").int_at("similar_speeches") == 0
 
     wait(day * 2)
+    party.finish()
     expect move(party, "20T12:00", "27T19:00").contains("over")
   })
 }
@@ -109,6 +110,7 @@ test "a host can't unlock the tributes early by moving the party to today" {
     party = new_cast().party
     expect move(party, "01T17:30", "01T17:30").status() == 200
     wait(day)
+    party.finish()
     expect party.celebrant.get("{party.path}/keepsake").json_at("tributes") == "[]"
   })
 }

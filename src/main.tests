@@ -49,10 +49,10 @@ test "no sequence of requests breaks a rule" (seed: request_search.Seed) with sc
 
 // The next two tests play a scene in two worlds that differ in one secret. The outsiders then try
 // every route, and must be sent the same bytes in both.
-test "before the party, the celebrant can't tell what a guest has submitted, or whether they did"
+test "until the finish, the celebrant can't tell what a guest has submitted, or whether they did"
     with scenarios {
   set_time_limit(5m)
-  has_started = each(false, true)
+  delay = each(0s, day * 5 + 2h + 10m, day * 6)  // It's open, under way, or past its planned end.
   two_worlds.run(with_server, worlds => {
     party = new_party()
     _ = party.confirm("carlo", "Roses", submission("20:00", "We got lost in Baguio.", ["Ikaw"]))
@@ -64,9 +64,10 @@ test "before the party, the celebrant can't tell what a guest has submitted, or 
         "Ikaw",
       ])),
     )
-    if has_started { wait(day * 5 + 2h + 10m) }
+    wait(delay)
     _ = party.celebrant.put("{party.path}/tribute/speech", `{"speech":"We got lost in Baguio."}`)
     _ = party.celebrant.delete("{party.path}/tribute")
+    _ = party.celebrant.post("{party.path}/finish", "")
   })
 }
 
@@ -84,6 +85,9 @@ test "neither a notice nor a cue card depends on another guest's own words" with
     cast.party.close()
     bea_id = cast.party.host.get("{cast.party.path}/guests").text_at("guests.3.id")
     _ = (cast.ana.delete(path), cast.party.host.delete("{cast.party.path}/guests/{bea_id}"))
+    for outsider in [cast.ana, cast.party.host] {
+      _ = outsider.post("{cast.party.path}/finish", "")
+    }
   })
 }
 
@@ -99,6 +103,7 @@ test "even after the party, only the celebrant can tell what a guest said" with 
       () => cast.cora.put(path, submission("18:00", "Your violin recital moved me.")),
     )
     wait(day * 6)
+    cast.party.finish()
 
     // These are refused now, so the test wouldn't find them by itself.
     (host, debut) = (cast.party.host, cast.party.path)

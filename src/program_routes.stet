@@ -1,4 +1,4 @@
-// The routes for closing a debut, and for what comes of that.
+// The routes for closing a debut, for what comes of that, and for finishing it.
 import error
 import json { Json }
 import server/http { Request, Response, SignedIn }
@@ -16,6 +16,7 @@ pub fn add_routes(edit router: http.Router<Text>) {
   router.with(http.Options { cpu: 1s }, group => group.write("POST /debuts/:id/close", close))
   router.read("GET /debuts/:id/program", show)
   router.read("GET /debuts/:id/cue-cards", show_cue_cards)
+  router.write("POST /debuts/:id/finish", finish)
   router.read("GET /debuts/:id/keepsake", show_keepsake)
 }
 
@@ -74,6 +75,23 @@ fn show_cue_cards(caller: SignedIn<Text>, request: Request, id: Str) -> CueCards
 pub fn cue_cards_for(state: State, host: Viewer) -> CueCards {
   host.must_be(:host)
   CueCards { cards: cue_cards.write(host.debut, visible_slots(state, host)) }
+}
+
+fn finish(caller: SignedIn<Text>, request: Request, id: Str) -> Response {
+  database.write(request, caller, (state, tx) => {
+    host = access.writer_for(state, tx, id)
+    host.must_be(:host)
+    if host.stage() is :over { return http.empty(204) }
+    if not host.debut.has_reached_planned_end(host.now) {
+      fail error.conflict(
+        "A debut can't be finished before its program's planned end.",
+        code: "too_early",
+      )
+    }
+
+    state.debuts.put(id, Debut { ..host.debut, ending: :finished })
+    http.empty(204)
+  })
 }
 
 pub data KeptTribute is Json { segment: Text, name: Text, song: Song?, speech: Text }

@@ -1,6 +1,9 @@
+import tasks
 import time
-import server/scenarios { TestClient, checkpoint, day, kill, move_clock, start, wait }
-import ./scenes { Party, new_cast, new_party, sign_up, spare_songs, submission, with_server }
+import server/scenarios { TestClient, checkpoint, day, kill, move_clock, power_loss, start, wait }
+import ./scenes {
+  Party, log_in, new_cast, new_party, sign_up, spare_songs, submission, with_server,
+}
 
 with scenarios
 
@@ -62,7 +65,7 @@ test "a debut that nobody has answered closes with an empty program" {
 
 fn wait_until(moment: Moment) { wait(moment - Moment.from_ms(checkpoint().at)) }
 
-test "the celebrant reads the tributes once the last turn has ended, and not before" {
+test "the celebrant reads the tributes once the host has finished, and not before" {
   with_server(() => {
     cast = new_cast()
     (party, path) = (cast.party, "{cast.party.path}/keepsake")
@@ -76,6 +79,8 @@ test "the celebrant reads the tributes once the last turn has ended, and not bef
     expect party.celebrant.get(path).status() == 403
 
     wait(2s)
+    expect party.celebrant.get(path).status() == 403
+    party.finish()
     keepsake = party.celebrant.get(path)
     expect keepsake.int_at("tributes.size") == 5
       and keepsake.text_at("tributes.0.song.title") == "Tadhana"
@@ -87,6 +92,14 @@ test "the celebrant reads the tributes once the last turn has ended, and not bef
 
 fn start_of(party: Party) -> Moment {
   time.parse(party.host.get(party.path).text_at("starts_at")) else panic("it's a time")
+}
+
+fn stage_of(party: Party) -> Text { party.host.get(party.path).text_at("stage") }
+
+fn refusal(reply: scenarios.Reply) -> (Int, Text) { (reply.status(), reply.text_at("error")) }
+
+fn is_too_early(party: Party) -> Bool {
+  refusal(party.host.post("{party.path}/finish", "")) == (409, "too_early")
 }
 
 // A debut whose only turn is this guest's, and lasts 16 seconds.
@@ -119,6 +132,111 @@ test "a party that's past its planned end is still a surprise, and can be moved"
     expect moved.status() == 200 and moved.text_at("stage") == "open"
     expect ana.get("{party.path}/tribute").text_at("speech") == "A secret."
     expect party.celebrant.get("{party.path}/keepsake").status() == 403
+    expect is_too_early(party)
+  })
+}
+
+test "the host can finish once the planned end has come, and that's final" {
+  with_server(() => {
+    (party, _) = short_party()
+    expect is_too_early(party)
+    party.close()
+    expect is_too_early(party)
+    wait_until(start_of(party) + 15s)
+    expect is_too_early(party)
+    wait_until(start_of(party) + 16s)
+    party.finish()
+
+    for _ in 0..2 {
+      expect stage_of(party) == "over"
+      expect party.celebrant.get("{party.path}/keepsake").text_at("tributes.0.speech")
+        == "A secret."
+      party.finish()
+      expect refusal(party.host.put("{party.path}/times", next_week)) == (409, "over")
+      power_loss()
+      start([])
+    }
+  })
+}
+
+test "a party is under way until it's finished, which only its host can do" {
+  with_server(() => {
+    (planned, _) = short_party()
+    wait_until(start_of(planned) + day * 30)
+
+    // Their sessions have ended by now.
+    party = Party { ..planned, host: log_in("tita"), celebrant: log_in("maria") }
+    for other in [log_in("ana"), party.celebrant] {
+      expect refusal(other.post("{party.path}/finish", "")) == (403, "not_host")
+    }
+
+    expect sign_up("stranger").post("{party.path}/finish", "").status() == 404
+    expect stage_of(party) == "under_way"
+    for secret in ["keepsake", "program"] {
+      expect refusal(party.celebrant.get("{party.path}/{secret}")) == (403, "surprise")
+    }
+
+    party.finish()
+  })
+}
+
+test "a guest sees other people's turns only after the finish" {
+  with_server(() => {
+    cast = new_cast()
+    wait(day * 6)
+    expect cast.ben.get("{cast.party.path}/program").int_at("turns.size") == 1
+    cast.party.finish()
+    expect cast.ben.get("{cast.party.path}/program").int_at("turns.size") == 5
+  })
+}
+
+test "once an empty program has started, the host can move it or finish it" {
+  is_moved = each(false, true)
+  with_server(() => {
+    party = new_party()
+    wait_until(start_of(party) - 1s)
+    expect is_too_early(party)
+    wait(1s)
+    expect stage_of(party) == "under_way"
+    if is_moved {
+      expect party.host.put("{party.path}/times", next_week).text_at("stage") == "open"
+    } else {
+      party.finish()
+      expect party.celebrant.get("{party.path}/keepsake").json_at("tributes") == "[]"
+    }
+  })
+}
+
+test "if the clock is set back, a finished debut stays over, and the keepsake waits" {
+  with_server(() => {
+    (party, ana) = short_party()
+    wait_until(start_of(party) + 1m)
+    party.finish()
+    move_clock(-1h)
+    expect stage_of(party) == "over"
+    expect refusal(party.host.put("{party.path}/times", next_week)) == (409, "over")
+    expect refusal(ana.put("{party.path}/tribute/speech", `{"speech":"Hi"}`)) == (409, "started")
+    expect refusal(party.celebrant.get("{party.path}/keepsake")) == (403, "surprise")
+    move_clock(1h)
+    expect party.celebrant.get("{party.path}/keepsake").status() == 200
+  })
+}
+
+// `simulate(only: [], …)` tries many orders of the server's tasks, with no faults.
+test "of a finish and a move that race, just one succeeds" {
+  with_server(() => {
+    (party, _) = short_party()
+    wait_until(start_of(party) + 1m)
+    (finished, moved) = simulate(
+      only: [],
+      () => tasks.all(
+        () => party.host.post("{party.path}/finish", "").status(),
+        () => party.host.put("{party.path}/times", next_week).status(),
+      ),
+    )
+
+    keepsake = party.celebrant.get("{party.path}/keepsake").status()
+    expect (finished, moved, keepsake) is (204, 409, 200) | (409, 200, 403)
   })
 }
 
@@ -186,6 +304,7 @@ test "the largest keepsake has every speech, whole" {
     }
 
     wait(day * 7)
+    party.finish()
     kept = json.decode<Keepsake>(party.celebrant.get("{party.path}/keepsake").body).tributes
     expect kept.size == 200
     for i, speech in speeches {

@@ -75,8 +75,10 @@ pub fn Party.confirm(self, account: Str, segment: Str, body: Str) -> TestClient 
 
 pub fn Party.close(self) { expect @host.post("{@path}/close", "").status() == 204 }
 
+pub fn Party.finish(self) { expect @host.post("{@path}/finish", "").status() == 204 }
+
 // Moves a debut that has no guests yet to a few seconds from now. This guest is its only speaker,
-// and it's over when this returns.
+// and the host has finished it when this returns.
 pub fn Party.hold_now(self, guest: TestClient, account: Str, speech: Str) {
   soon = Moment.from_ms(checkpoint().at) + 10s
   times = json.object().put("closes_at", soon).put("starts_at", soon)
@@ -85,6 +87,7 @@ pub fn Party.hold_now(self, guest: TestClient, account: Str, speech: Str) {
   tribute = json.object().put("arrives_at", soon).put("speech", speech)
   expect guest.put("{@path}/tribute", tribute.finish()).status() == 204
   wait(1m)
+  @finish()
 }
 
 pub data Cast { party: Party, ben: TestClient, ana: TestClient, bea: TestClient, cora: TestClient }

@@ -134,5 +134,7 @@ test "a writer may reword within their turn until the party, and learns nothing 
     expect cast.ana.put(path, `{"speech":"Too late"}`).contains("started")
     wait(day)
     expect cast.ana.put(path, `{"speech":"Too late"}`).contains("started")
+    party.finish()
+    expect cast.ana.put(path, `{"speech":"Too late"}`).contains("started")
   })
 }
