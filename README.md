@@ -54,7 +54,7 @@ as $TITA POST $D/finish     # 409, until the program's planned end
 | `GET …/notice` | guest | Which of your sentences overlap with another speech |
 | `PUT …/tribute/speech` | guest | Rewords your `speech`, even after closing |
 | `GET …/program` | its people | The host sees every turn, and a guest their own. Once it's finished, everyone sees them all |
-| `GET …/cue-cards` | host | A card for each turn, with what to say and who is next |
+| `GET …/cue-cards` | host | A card for each turn, with what to say and who is next. The last one reminds the host to finish |
 | `POST …/finish` | host | Says for good that the party is over, once its program's planned end has come. Until then its `stage` stays `under_way` |
 | `GET …/keepsake` | celebrant | Every speech and song, once the host has finished the debut |
 

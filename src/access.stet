@@ -96,7 +96,10 @@ fn Viewer.is_surprise_over(self) -> Bool {
 // Refuses the celebrant until the party is over. The functions below would show her nothing anyway.
 pub fn Viewer.must_not_peek(self) {
   if @is_a(:celebrant) and not @is_surprise_over() {
-    fail error.forbidden("It's a surprise until the party is over.", code: "surprise")
+    fail error.forbidden(
+      "It's a surprise until the host opens the keepsake, after the party.",
+      code: "surprise",
+    )
   }
 }
 

@@ -83,5 +83,9 @@ fn notes_for(party: Debut, slots: [Slot], at: Int) -> List<Text> {
     notes.push("This speech may echo the last one, so chat a little between them.")
   }
 
+  if at == slots.size - 1 {
+    notes.push("When the party is over, finish the debut to open the keepsake.")
+  }
+
   notes
 }

@@ -23,6 +23,9 @@ test "the host gets a card for each turn, without any speech" with scenarios {
     expect cards.text_at("cards.3.say").starts_with("Next in the Candles")
     expect cards.text_at("cards.4.say")
       == "To close the Candles, please welcome BEA, with a few words for Maria Clara Santos."
+    expect cards.json_at("cards.3.notes") == "[]"
+    expect cards.json_at("cards.4.notes")
+      == `["When the party is over, finish the debut to open the keepsake."]`
     expect not cards.contains("Baguio") and not cards.contains("adobo")
     expect party.celebrant.get(path).status() == 403 and cast.ben.get(path).status() == 403
   })

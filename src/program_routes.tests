@@ -79,7 +79,8 @@ test "the celebrant reads the tributes once the host has finished, and not befor
     expect party.celebrant.get(path).status() == 403
 
     wait(2s)
-    expect party.celebrant.get(path).status() == 403
+    expect party.celebrant.get(path).text_at("message")
+      == "It's a surprise until the host opens the keepsake, after the party."
     party.finish()
     keepsake = party.celebrant.get(path)
     expect keepsake.int_at("tributes.size") == 5
