@@ -143,12 +143,13 @@ pub fn read_tribute(state: State, viewer: Viewer, guest_id: Str) -> Tribute? {
   // Before the party is over, the celebrant reads nothing, even a row that's stored as hers.
   claim if viewer.id == viewer.debut.celebrant and not is_after_party(viewer) { result is none }
 
-  // So by the time that she reads any, there's a program, and each of its turns has ended.
+  // So by the time that she reads any, the host has finished, and each turn's time has passed.
   claim if state.is_valid()
       and is_from(state, viewer.debut_id, viewer)
       and viewer.id == viewer.debut.celebrant
       and result is not none {
-    slots_in(state.programs.row(viewer.debut_id)) is some(slots)
+    viewer.debut.ending is :finished
+      and slots_in(state.programs.row(viewer.debut_id)) is some(slots)
       and every slot in slots { slot.ends_at <= viewer.now }
   }
 

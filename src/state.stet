@@ -71,6 +71,22 @@ pub State is saved_state.Stored {
     kept_same_celebrant = tx.keeps_rule("a debut's celebrant never changes", same_celebrant)
     proved require kept_same_celebrant
 
+    // Only the host can make these changes, by the first rule.
+    waits_for_host = debuts.all_changes(before.debuts, (_, was, now) => {
+      party = now else return true
+      not party.has_program() or match party.ending {
+        :by_clock => false
+        :by_host => true
+        :finished => party.has_reached_planned_end(tx.now) and was?.ends_at == party.ends_at
+      }
+    })
+
+    kept_waits_for_host = tx.keeps_rule(
+      "a new program waits for its host, who can't finish before its planned end",
+      waits_for_host,
+    )
+    proved require kept_waits_for_host
+
     // The celebrant may have read the tributes by then, so there can't be another party.
     stays_over = debuts.all_changes(before.debuts, (_, was, now) => {
       now is none or was?.stage(tx.now) is not some(:over)

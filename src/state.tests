@@ -1,7 +1,7 @@
 // These tests break each rule in `State.rules` on purpose. The routes never do, so nothing else
 // would notice if a rule were weakened or removed.
 import server/private_rows { Private }
-import ./debut { Guest, Segment }
+import ./debut { Ending, Guest, Segment }
 import ./songs { Song }
 import ./tribute { Tribute }
 
@@ -87,8 +87,10 @@ test "only its guest or the host removes a tribute" {
     == (user is "ana" | "tita")
 }
 
-fn save_program(edit state: State, take slots: List<Slot>) {
-  state.debuts.put("d", Debut { ..sample_debut(), ends_at: Moment.epoch() + 50h })
+const planned_end = Moment.epoch() + 50h
+
+fn save_program(edit state: State, take slots: List<Slot>, ending: Ending = :by_host) {
+  state.debuts.put("d", Debut { ..sample_debut(), ends_at: planned_end, ending })
   state.programs.put("d", Private("d", Program { slots }))
 }
 
@@ -139,7 +141,7 @@ fn state_with_dancers() -> (State, Debut) {
 fn can_close_with(slots: List<Slot>) -> Bool {
   (open, party) = state_with_dancers()
   is_allowed(open, "tita", state => {
-    state.debuts.put("d", Debut { ..party, ends_at: Moment.epoch() + 50h })
+    state.debuts.put("d", Debut { ..party, ends_at: planned_end, ending: :by_host })
     state.programs.put("d", Private("d", Program { slots }))
   })
 }
@@ -188,36 +190,61 @@ test "a later change can't leave a program out of date" {
   expect is_allowed(closed, "tita", state => state.remove_debut("d"))
 }
 
+fn closed_state(ending: Ending) -> State {
+  var state = sample_state()
+  save_program(edit state, [turn_for_ana()], ending)
+  state
+}
+
+test "a new program waits for its host" {
+  ending = each(Ending.all)
+  expect is_allowed_at(
+    planned_end,
+    sample_state(),
+    "tita",
+    state => save_program(edit state, [turn_for_ana()], ending),
+  ) == (ending is :by_host)
+}
+
+test "only its host finishes a debut, and not before its planned end" {
+  (user, since_end) = (each("tita", "maria", "ana", ""), each(-1s, 0s, 24h))
+  expect is_allowed_at(planned_end + since_end, closed_state(:by_host), user, state => {
+    _ = state.debuts.update("d", party => { party.ending = :finished })
+  }) == (user == "tita" and since_end >= 0s)
+}
+
+table is_over(ending: Ending, has_end_come: Bool) -> Bool {
+  :finished | _    => true
+  :by_clock | true => true
+  _         | _    => false
+}
+
 test "a debut that's over can only be deleted" {
-  var closed = sample_state()
-  save_program(edit closed, [turn_for_ana()])
-  since_end = each(-1s, 0s, 24h)
-  now = Moment.epoch() + 50h + since_end
+  (ending, since_end) = (each(Ending.all), each(-1s, 0s, 24h))
+  (closed, now) = (closed_state(ending), planned_end + since_end)
   can_reopen = is_allowed_at(now, closed, "tita", state => {
     state.programs.remove("d")
     state.debuts.put("d", sample_debut())
   })
 
-  expect can_reopen == (since_end < 0s)
+  expect can_reopen != is_over(ending, since_end >= 0s)
   expect is_allowed_at(now, closed, "tita", state => state.remove_debut("d"))
 }
 
 test "a debut that's over keeps its tributes and its program" {
-  var closed = sample_state()
-  save_program(edit closed, [turn_for_ana()])
-  since_end = each(-1s, 0s, 24h)
-  now = Moment.epoch() + 50h + since_end
+  (ending, since_end) = (each(Ending.all), each(-1s, 0s, 24h))
+  (closed, now) = (closed_state(ending), planned_end + since_end)
   reworded = Submission {
     ..submission_by("ana"),
     tribute: Private("ana", Tribute { speech: "Goodbye", songs: [] }),
   }
 
   expect is_allowed_at(now, closed, "ana", state => state.submissions.put(("d", "ana"), reworded))
-    == (since_end < 0s)
+    != is_over(ending, since_end >= 0s)
 
   other = Private("d", Program { slots: [Slot { ..turn_for_ana(), follows_similar: true }] })
   expect is_allowed_at(now, closed, "tita", state => state.programs.put("d", other))
-    == (since_end < 0s)
+    != is_over(ending, since_end >= 0s)
 }
 
 test "a notice belongs to the guest that it's about" {

@@ -8,6 +8,7 @@ pub spec fn State.is_valid(self) -> Bool {
   @has_plans_that_can_close()
     and @has_tributes_by_their_guests()
     and @has_programs_for_closed_debuts()
+    and @has_no_program_that_ends_by_clock()
     and @has_sound_programs()
     and @has_right_turns()
     and @has_notices_about_own_speeches()
@@ -41,6 +42,14 @@ spec fn State.has_programs_for_closed_debuts(self) -> Bool {
       @programs.row(id)?.owner == id
     } else {
       @programs.row(id) is none
+    }
+  }
+}
+
+spec fn State.has_no_program_that_ends_by_clock(self) -> Bool {
+  every id: Text {
+    if @debuts.row(id) is some(party) and party.ends_at is not none {
+      party.ending is not :by_clock
     }
   }
 }
