@@ -38,10 +38,14 @@ test "the host may be a guest, but the celebrant may not, and nobody is invited 
 }
 
 test "there's always a different spare song for each dancer" {
+  same_song = each(
+    `{"songs":[{"title":"Ikaw"},{"title":"ikaw!"}]}`,
+    `{"songs":[{"title":"Anak"},{"title":"Anak - Remastered"}]}`,
+  )
   with_server(() => {
     party = new_party()
     path = "{party.path}/spare-songs"
-    expect party.host.put(path, `{"songs":[{"title":"Ikaw"},{"title":"ikaw!"}]}`).status() == 204
+    expect party.host.put(path, same_song).status() == 204
     _ = (party.invite("ben", "Roses"), sign_up("carlo"))
     expect party.send_invitation("carlo", "Roses").contains("too_few_spare_songs")
     expect party.host.put(path, spare_songs(0)).contains("too_few_spare_songs")

@@ -55,6 +55,28 @@ test "only the host closes early, and then a guest sees just their own turn" {
   })
 }
 
+test "of five dancers who copy one song from different music apps, just one gets it" {
+  titles = [
+    "Perfect",
+    "Perfect - Acoustic",
+    "Perfect – Ed Sheeran",
+    "Perfect feat. Beyoncé",
+    "Perfect ft. Beyoncé",
+  ]
+  with_server(() => {
+    party = new_party()
+    expect party.host.put("{party.path}/spare-songs", spare_songs(5)).status() == 204
+    guests = List.filled_by(5, i => {
+      party.confirm("guest{i}", "Roses", submission("18:00", "", [titles[i]]))
+    })
+
+    party.close()
+    given = guests.map(guest => guest.get("{party.path}/program").text_at("turns.0.song.title"))
+    expect List.filled_by(5, i => given[i] == titles[i]).count(it => it) == 1
+    expect Set.of(given.filter(title => title.starts_with("Waltz "))).size == 4
+  })
+}
+
 test "a debut that nobody has answered closes with an empty program" {
   with_server(() => {
     party = new_party()

@@ -21,6 +21,9 @@ test "a song isn't played again as another version of itself" {
     ("Perfect", "Perfect (Acoustic)."),
     ("Perfect", "Perfect (Acoustic) ❤️"),
     ("Perfect", "“Perfect (Acoustic)”"),
+    ("Perfect", "Perfect (Live - 2019)"),
+    ("Perfect", "Perfect (Acoustic) — Live"),
+    ("Ikaw", "IKAW Featuring Yeng"),
     ("♥", "♥ (Live)"),
     ("♥", "♥\u{fe0f}"),
     ("??", "? ?"),
@@ -76,9 +79,12 @@ test "two versions are the same song just if they have the same original" (a: Ve
 test "different titles are different songs" {
   titles = [
     "Ikaw", "Ikaw Lang", "22", "18", "봄날", "작은 것들", "?", "♥", "(Intro)", "(Outro)", ":)",
+    "Light as a", "Light as a Feather", "Ft. Worth Blues", "Ft. Lauderdale",
   ]
   expect count_different(titled(titles)) == titles.size
 }
+
+expect key_of("Ikaw") != key_of("Ikaw-Lang")
 
 test "a dancer gives up a favorite that's another's only choice" {
   dancers: List<Choices> = [titled(["Perfect", "Tadhana"]), titled(["perfect"])]
