@@ -40,6 +40,14 @@ table Original | title: Str {
   only_a_note  | "(Intro)"
   frown        | "Perfect :( Day"
   symbol       | "♥"
+  hyphenated   | "Perfect-Night"
+  space_before | "Perfect -ish"
+  space_after  | "Perfect- Enough"
+  dash_first   | "♥ - Perfect Heart"
+  feat_first   | "Ft. Worth Blues"
+  feat_inside  | "Perfect Defeat, 6ft Feather"
+  accented     | "Perfect De\u{301}feat of Mine"
+  in_brackets  | "Perfect [Live - (2019) feat. Me] Again"
 }
 
 data Note { is_square: Bool, has_inner_note: Bool }
@@ -55,15 +63,32 @@ table Mark | text: Str {
 }
 
 fn Note.written(self) -> Text {
-  inside = if @has_inner_note { "Live (2019) in Manila" } else { "Live" }
+  inside = if @has_inner_note { "Live (2019) - in Manila ft. Yeng" } else { "Live" }
   if @is_square { "[{inside}]" } else { "({inside})" }
 }
 
 type Endings = List<(Note, Mark)> where it.size <= 3
-data Version { original: Original, endings: Endings }
+
+table Credit | text: Str {
+  hyphen     | " - Acoustic"
+  en_dash    | " – Ed Sheeran"
+  em_dash    | " — Live (2019) in Manila"
+  no_break   | "\u{a0}-\u{a0}Remastered"
+  feat       | " feat. Beyoncé"
+  ft         | ", FT.Beyoncé"
+  featuring  | " Featuring Yeng"
+  cut_off    | " ft"
+}
+
+type Credits = List<Credit> where it.size <= 2
+data Version { original: Original, endings: Endings, credits: Credits }
 
 fn Version.key(self) -> Text {
-  key_of(@original.title + @endings.map(((note, mark)) => " {note.written()}{mark.text}").join(""))
+  notes = @endings.map(((note, mark)) => " {note.written()}{mark.text}").join("")
+
+  // With no letter before it, a credit would be part of the title.
+  if @original is :symbol and notes.is_empty() { return key_of(@original.title) }
+  key_of(@original.title + notes + @credits.map(credit => credit.text).join(""))
 }
 
 // A smile closes the frown's bracket, which leaves "Perfect" and one long note.
