@@ -6,7 +6,7 @@ SPEC.md leaves these open. Each has the answer that the program gives today.
 - **May the host read the speeches?** No route shows them, and cue cards have only names, times and songs. But a host who takes a guest's seat can work one out: their notice says which guessed phrases are someone else's, and each reopening allows another round. The alternative is to give notices only at the first closing.
 - **May a notice quote the shared phrase?** No, since those are the other guest's words too. It gives the numbers of the writer's own sentences, and names nobody.
 - **What if all of a dancer's songs go to others?** They get one of the host's spare songs. The host has to list as many different spares as there are dancers, so that closing can't fail.
-- **Are two recordings of one title the same song?** Yes, whoever the artist is. So two unrelated songs with one title are never both played. But "Perfect - Acoustic" and "Perfect feat. Beyoncé" are other titles than "Perfect", and so is a title with its subtitle in brackets and without them. The alternative is to let the host mark two titles as one song.
+- **Are two recordings of one title the same song?** Yes, whoever the artist is. So two unrelated songs with one title are never both played. But a title with its subtitle in brackets is another song than the same words without them.
 - **Is a story still distinctive if most guests tell it?** No, it's taken for the party's theme. So if 10 of 18 send the same speech, they may be side by side, and each is told that nobody else tells their story. The alternative is to report every shared phrase.
 - **Is a speech that's reworded after closing compared again?** No, or a guest could test guesses at others' phrases. So it may now echo its neighbor, with no warning.
 - **Which languages count?** English and Filipino. In Chinese, which has no spaces, a whole clause counts as one word, so its turn is too short and a retelling is missed.
@@ -29,7 +29,8 @@ SPEC.md leaves these open. Each has the answer that the program gives today.
 - The celebrant and each guest need an account before the host names them. The host may be a guest, but the celebrant can be neither. She and the segments can't be changed later.
 - A guest is confirmed while they have a tribute whose arrival is within 12 hours of the start. If the party moves further than that from their arrival, they keep their text but have to submit a new time. Otherwise their old time stands, even if it's now on another day. The unconfirmed are left out of the program.
 - A segment needn't have exactly 18 guests. A speaker needs a speech and can't choose songs. A dancer may choose none, and gets a spare.
-- Titles are compared without case, accents, spaces, punctuation or notes in brackets that no word follows, and "&" is "and". A title with no letters or digits is compared by its symbols.
+- In finding where a title stops (README.md), accents are ignored, any kind of space counts, and so do lookalikes of "-" such as the minus sign. A word ends at anything but a letter or digit. A bracket that's never closed doesn't count as one.
+- What's left of a title is compared without case, accents, spaces, punctuation or notes in brackets that no word follows, and "&" is "and". A title with no letters or digits is compared by its symbols.
 - As many dancers as possible get a song of their own, and the sum of those songs' ranks is as low as it can be. Submitting early gives no advantage.
 - Two speeches are similar if they share three telling words with only common ones between them, or four words in a row within a sentence, of which two are telling. A telling word is any but the common English and Filipino ones, birthday greetings and the celebrant's name. A phrase doesn't count if more than half of the speeches have it, and at least six. One with no words isn't a speech.
 - A notice counts a sentence as ending at a space that follows `.`, `?`, `!` or `…` with no letter or digit in between, so "Mr." ends one and "2.50" doesn't. One with no words isn't counted.

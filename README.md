@@ -58,6 +58,9 @@ as $TITA POST $D/finish     # 409, until the program's planned end
 | `POST …/finish` | host | Says for good that the party is over, once its program's planned end has come. Until then its `stage` stays `under_way` |
 | `GET …/keepsake` | celebrant | Every speech and song, once the host has finished the debut |
 
+## Which titles are one song
+For comparing, a title stops at the first dash (-, – or —) with a space on each side, or the first whole word "feat", "ft" or "featuring". That has to be outside brackets, and have a letter or digit somewhere before it. So "Perfect - Acoustic" and "Perfect ft. Beyoncé" are both "Perfect", though each is shown as it was typed. The title has to come first: "Ed Sheeran - Perfect" is taken for a song called "Ed Sheeran". NOTES.md has the rest of the rule.
+
 ## How sure it is
 The gate is `stet prove --thorough`, and then `stet test --thorough --scripts`.
 

@@ -21,7 +21,7 @@ pub type Choices = List<Song> where it.size <= max_choices, "must have at most 1
 // Two songs are the same if they have the same key. It leaves out the artist, since a cover is
 // still the same song to those who have just heard the original.
 pub fn Song.key(self) -> Text {
-  title = without_version(text_search.fold(@title)).replace("&", "and")
+  title = without_version(without_credits(text_search.fold(@title))).replace("&", "and")
   var letters = "", symbols = ""
   for c in title.chars {
     if is_letter_or_digit(c) {
@@ -35,6 +35,41 @@ pub fn Song.key(self) -> Text {
 }
 
 fn is_letter_or_digit(c: Char) -> Bool { unicode.is_letter(c) or unicode.is_digit(c) }
+
+// Drops what a music app adds to a title, as in "perfect - acoustic" or "perfect ft. beyonce". That
+// begins outside brackets, and after a letter or a digit.
+fn without_credits(title: Str) -> Str {
+  // `cut` is where the credits begin. Each open bracket has the cut that closing it would put back,
+  // so one that's never closed hides nothing.
+  var cut: Size? = none, open_brackets = List<Size?>(), has_word = false, previous = ' '
+  for (at, c) in unicode.char_indices(title) {
+    if c is '(' | '[' {
+      open_brackets.push(cut)
+    } else if c is ')' | ']' and open_brackets.pop() is some(earlier) {
+      cut = earlier
+    } else if cut is none
+        and has_word
+        and begins_credit(previous, title.last_bytes(title.size - at)) {
+      cut = at
+    }
+
+    if is_letter_or_digit(c) { has_word = true }
+    previous = c
+  }
+
+  title.first_bytes(cut else title.size)
+}
+
+// The title has been folded, so it's in lower case and "–" and "—" are "-".
+fn begins_credit(previous: Char, rest: Str) -> Bool {
+  if rest.strip_prefix("-") is some(after) {
+    return previous.is_space()
+      and not unicode.split_prefix_where(after, c => c.is_space()).0.is_empty()
+  }
+
+  not is_letter_or_digit(previous)
+    and unicode.split_prefix_where(rest, is_letter_or_digit).0 is "feat" | "ft" | "featuring"
+}
 
 // Drops the notes in brackets that no word follows, as in "Perfect (Acoustic) [Live (2019)]!".
 // Brackets that open a title are part of it.

@@ -63,7 +63,7 @@ table Mark | text: Str {
 }
 
 fn Note.written(self) -> Text {
-  inside = if @has_inner_note { "Live (2019) - in Manila ft. Yeng" } else { "Live" }
+  inside = if @has_inner_note { "Live (2019) - ft. Ely" } else { "Live" }
   if @is_square { "[{inside}]" } else { "({inside})" }
 }
 
@@ -83,12 +83,13 @@ table Credit | text: Str {
 type Credits = List<Credit> where it.size <= 2
 data Version { original: Original, endings: Endings, credits: Credits }
 
-fn Version.key(self) -> Text {
+// This is none if it's too long to be a title.
+fn Version.title(self) -> Title? {
   notes = @endings.map(((note, mark)) => " {note.written()}{mark.text}").join("")
 
   // With no letter before it, a credit would be part of the title.
-  if @original is :symbol and notes.is_empty() { return key_of(@original.title) }
-  key_of(@original.title + notes + @credits.map(credit => credit.text).join(""))
+  if @original is :symbol and notes.is_empty() { return Title.of(@original.title) }
+  Title.of(@original.title + notes + @credits.map(credit => credit.text).join(""))
 }
 
 // A smile closes the frown's bracket, which leaves "Perfect" and one long note.
@@ -97,8 +98,9 @@ fn Version.song(self) -> Original {
 }
 
 test "two versions are the same song just if they have the same original" (a: Version, b: Version) {
-  expect a.key() == key_of(a.song().title)
-  expect (a.key() == b.key()) == (a.song() == b.song())
+  key = key_of(a.title() else return)
+  expect key == key_of(a.song().title)
+  expect (key == key_of(b.title() else return)) == (a.song() == b.song())
 }
 
 test "different titles are different songs" {
