@@ -73,3 +73,27 @@ test "an old debut that closes now waits for its host" {
   closing.close(edit state, "d")
   expect viewer(state, "maria", ends_at + 24h).stage() is :under_way
 }
+
+// The earlier build took these for two songs.
+const one_song: [Str; 2] = ["Anak", "Anak - Remastered"]
+
+fn is_allowed(before: State, user_id: Str, make_edit: fn(edit State)) -> Bool {
+  var after = copy before, tx = saved_state.fake_tx(user_id, Moment.epoch())
+  make_edit(edit after)
+  saved_state.run_rules(before, after, edit tx)
+  tx.broken_rule is none
+}
+
+test "a host can reopen a debut whose spares have become one song" {
+  expect is_allowed(old_program(one_song), "tita", state => {
+    state.programs.remove("d")
+    _ = state.debuts.update("d", party => { party.ends_at = none })
+  })
+}
+
+test "a guest can reword, though two songs in the program have become one" {
+  tribute = Private("ben", Tribute { speech: "!", songs: [] })
+  expect is_allowed(old_program(one_song), "ben", state => {
+    state.submissions.put(("d", "ben"), Submission { arrives_at: starts_at, tribute })
+  })
+}
