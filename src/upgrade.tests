@@ -12,11 +12,11 @@ import ./state { State }
 import ./tribute { Submission, Tribute }
 
 const starts_at = Moment.epoch() + 48h
-const ends_at = starts_at + 2m
-const dancers: List<Text> = ["ben", "carlo"]
+const ends_at = starts_at + 2m  // with two dancers
+const dancers: List<Text> = ["ben", "carlo", "dan", "eli"]
 
-// Two dancers have confirmed, and chosen no songs. The debut has no `ending`, which is newer.
-fn old_debut(spares: [Str; 2]) -> State {
+// A dancer for each spare has confirmed, and chosen no songs. It has no `ending`, which is newer.
+fn old_debut(spares: [Str]) -> State {
   var state = State {}
   state.debuts.put("d", Debut {
     host: "tita",
@@ -25,11 +25,11 @@ fn old_debut(spares: [Str; 2]) -> State {
     closes_at: starts_at,
     starts_at,
     segments: [Segment { name: "Roses", kind: :dance }],
-    guests: Map.of(dancers, id => (id, Guest { name: id, segment: 0 })),
+    guests: Map.of(dancers[..spares.size], id => (id, Guest { name: id, segment: 0 })),
     spare_songs: spares.map(title => Song { title }),
   })
 
-  for id in dancers {
+  for id in dancers[..spares.size] {
     tribute = Private(id, Tribute { speech: "", songs: [] })
     state.submissions.put(("d", id), Submission { arrives_at: starts_at, tribute })
   }
@@ -38,9 +38,9 @@ fn old_debut(spares: [Str; 2]) -> State {
 }
 
 // The same debut, once the earlier build has closed it.
-fn old_program(spares: [Str; 2]) -> State {
+fn old_program(spares: [Str]) -> State {
   var state = old_debut(spares)
-  slots = List.filled_by(2, i => Slot {
+  slots = List.filled_by(spares.size, i => Slot {
     guest: dancers[i],
     segment: 0,
     starts_at: starts_at + 1m * i,
@@ -50,7 +50,7 @@ fn old_program(spares: [Str; 2]) -> State {
   })
 
   state.programs.put("d", Private("d", Program { slots }))
-  _ = state.debuts.update("d", party => { party.ends_at = ends_at })
+  _ = state.debuts.update("d", party => { party.ends_at = starts_at + 1m * spares.size })
   state
 }
 
@@ -95,5 +95,37 @@ test "a guest can reword, though two songs in the program have become one" {
   tribute = Private("ben", Tribute { speech: "!", songs: [] })
   expect is_allowed(old_program(one_song), "ben", state => {
     state.submissions.put(("d", "ben"), Submission { arrives_at: starts_at, tribute })
+  })
+}
+
+table OldTitle | text: Str {
+  anak         | "Anak"
+  remastered   | "Anak - Remastered"
+  duet         | "Anak ft. Yeng"
+  ikaw         | "Ikaw"
+}
+
+type OldTitles = List<OldTitle> where 1 <= it.size <= 4
+type Change = postponement | removal | rewording
+
+test "whichever stored titles are now one song, the rules allow a change that adds no song" (
+  titles: OldTitles,
+  was_closed: Bool,
+  change: Change,
+) {
+  spares = titles.map(title => title.text)
+  before = if was_closed { old_program(spares) } else { old_debut(spares) }
+  expect is_allowed(before, if change is :rewording { "ben" } else { "tita" }, state => {
+    if change is :rewording {
+      tribute = Private("ben", Tribute { speech: "!", songs: [] })
+      return state.submissions.put(("d", "ben"), Submission { arrives_at: starts_at, tribute })
+    }
+
+    state.programs.remove("d")
+    if change is :removal { state.remove_submission("d", "ben") }
+    _ = state.debuts.update("d", party => {
+      party.ends_at = none
+      if change is :removal { _ = party.guests.swap_remove("ben") } else { party.starts_at += 24h }
+    })
   })
 }
