@@ -38,7 +38,7 @@ SPEC.md leaves these open. Each has the answer that the program gives today.
 - A turn lasts its segment's `seconds_each` (60 by default), plus 15 seconds for every 30 words or part of that. Segments follow each other without a break.
 - After closing, a writer may reword until the party starts, if the speech still fits their turn. That removes their notice. The new words aren't compared, and the program doesn't change.
 - A notice outlasts a reopening. It goes when its speech changes or is withdrawn, or when another closing includes its writer and replaces it.
-- The host may change the spare songs until there's a program, even past the deadline. So if an upgrade makes two of them one song, and closing fails, they can add another.
+- The host may change the spare songs until there's a program, even past the deadline. If an upgrade makes two of them one song, and leaves too few, the debut doesn't close until the host adds another. Closing it by hand gets 409 `too_few_spare_songs`.
 - Any other change after closing needs the host to reopen the debut, which discards the program. That's possible until the debut is over, and a host may set times 60 times an hour.
 - A program that was stored before hosts could finish makes its debut over at its planned end. If the host reopens that debut first, its next program waits for them.
 - If the clock is set back, a finished debut stays over, but it's secret again until its planned end.

@@ -120,7 +120,7 @@ fn debut_to_edit(host: Viewer) -> Debut {
   host.debut
 }
 
-fn check_spares(party: Debut) {
+pub fn check_spares(party: Debut) {
   if not party.has_enough_spares() {
     fail error.conflict(
       "List a different spare song for each dancer, in case their own choices are taken.",

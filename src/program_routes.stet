@@ -7,6 +7,7 @@ import ./access { Viewer }
 import ./closing
 import ./cue_cards { CueCard }
 import ./debut { Debut }
+import ./guest_routes
 import ./program { Slot }
 import ./songs { Song }
 import ./state { State, database, slots_in, tribute_in }
@@ -22,13 +23,20 @@ pub fn add_routes(edit router: http.Router<Text>) {
 
 fn close(caller: SignedIn<Text>, request: Request, id: Str) -> Response {
   database.write(request, caller, (state, tx) => {
-    host = access.writer_for(state, tx, id)
-    host.must_be(:host)
-
-    // allow(slow-guard): one pass over the guests and spares is little beside closing.
-    if not host.debut.has_program() { closing.close(edit state, id) }
+    close_now(edit state, access.writer_for(state, tx, id))
     http.empty(204)
   })
+}
+
+pub fn close_now(edit state: State, host: Viewer) {
+  host.must_be(:host)
+  if host.debut.has_program() { return }
+
+  // There are too few only if this build takes two that an earlier one stored for one song.
+  guest_routes.check_spares(host.debut)
+
+  // allow(slow-guard): one pass over the guests and spares is little beside closing.
+  closing.close(edit state, host.debut_id)
 }
 
 pub data TurnView is Json {

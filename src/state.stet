@@ -110,8 +110,12 @@ pub State is saved_state.Stored {
     )
     proved require kept_keepsake_stays
 
-    enough_spares =
-      debuts.all_changes(before.debuts, (_, _, now) => now?.has_enough_spares() else true)
+    // A new build may take two stored spares for one song. The host has to be able to reopen that
+    // debut, in order to add another.
+    enough_spares = debuts.all_changes(before.debuts, (_, was, now) => {
+      (now?.has_enough_spares() else true) or was?.has_enough_spares() is some(false)
+    })
+
     tx.guard_rule("a debut has a spare song for each dancer", enough_spares)
 
     only_writer = submissions.all_changes(before.submissions, ((debut_id, guest_id), _, now) => {
@@ -140,7 +144,10 @@ pub State is saved_state.Stored {
 
     programs_fit = debuts.all_changes(before.debuts, (id, _, _) => after.program_fits(id))
       and submissions.all_changes(before.submissions, ((id, _), _, _) => after.program_fits(id))
-      and programs.all_changes(before.programs, (id, _, _) => after.program_fits(id))
+      and programs.all_changes(before.programs, (id, _, _) => {
+        after.program_fits(id) and not after.repeats_a_song(id)
+      })
+
     tx.guard_rule("a program has the right guests, times and songs", programs_fit)
 
     within_quota = debuts.all_new_values(
@@ -193,7 +200,6 @@ fn State.program_fits(self, id: Str) -> Bool {
   slots.all(slot => slot.ends_at <= ends_at and @slot_fits(id, party, slot))
     and party.guests.all((guest_id, _) => @has_turns_due(id, party, slots, guest_id))
     and follow_each_other(slots, party.starts_at)
-    and not repeats_a_song(slots)
 }
 
 // A confirmed guest is due one turn, and any other none.
@@ -229,9 +235,13 @@ fn follow_each_other(slots: [Slot], starts_at: Moment) -> Bool {
     and every i in 1..slots.size { slots[i - 1].ends_at <= slots[i].starts_at }
 }
 
-fn repeats_a_song(slots: [Slot]) -> Bool {
-  claim if songs.are_different(slots.filter_map(slot => slot.song)) { not result }
+// This is only asked of a program as it's stored, since a later build may take two of its songs for
+// one, and that shouldn't stop a guest from rewording.
+fn State.repeats_a_song(self, id: Str) -> Bool {
+  claim if @is_valid() { not result }
 
+  slots = @programs.get(id)?.read(private_rows.read_as(id))?.slots else return false
+  prove if @is_valid() { songs.are_different(slots.filter_map(slot => slot.song)) }
   played = slots.filter_map(slot => slot.song)
   keys = played.map(song => song.key())
   prove every song in played { song.key() returns _ }

@@ -129,3 +129,15 @@ test "whichever stored titles are now one song, the rules allow a change that ad
     })
   })
 }
+
+test "if its spares have become one song, a debut closes once the host has added another" {
+  var state = old_debut(one_song)
+  expect program_routes.close_now(edit state, viewer(state, "tita", starts_at)) fails e
+    and e.status == 409
+    and e.code == "too_few_spare_songs"
+
+  _ = state.debuts.update("d", party => party.spare_songs.push(Song { title: "Ikaw" }))
+  program_routes.close_now(edit state, viewer(state, "tita", starts_at))
+  turns = program_routes.program_for(state, viewer(state, "tita", starts_at)).turns
+  expect turns.filter_map(turn => turn.song?.title).sorted() == ["Anak", "Ikaw"]
+}
