@@ -92,6 +92,24 @@ test "at closing, each writer is told which of their own sentences overlap" {
   })
 }
 
+test "a writer whose story is the party's theme isn't told that nobody else tells it" {
+  with_server(() => {
+    party = new_party()
+    guests = List.filled_by(18, i => {
+      speech = if i < 10 { "We got lost in Baguio." } else { "Hello." }
+      party.confirm("guest{i}", "Candles", submission("18:00", speech))
+    })
+
+    party.close()
+    for guest in guests {
+      notice = guest.get("{party.path}/notice")
+      expect notice.int_at("similar_speeches") == 0 and notice.json_at("sentences") == "[]"
+      expect notice.text_at("advice")
+        == "We found no distinctive phrase of yours in another speech. We don't count phrases that most guests use, and can't spot a story told in other words."
+    }
+  })
+}
+
 type Aside = Text where it.char_count() <= 1_000
 
 test "whatever else another guest says, a writer is sent the same notice" (
