@@ -110,6 +110,38 @@ test "a writer whose story is the party's theme isn't told that nobody else tell
   })
 }
 
+type GuestCount = Int where 0 <= it <= 7
+
+test "a writer whose story others tell is either warned, or told why we may have missed it" (
+  copies: GuestCount,
+  is_retold: Bool,
+  others: GuestCount,
+) {
+  speeches = List.filled(copies, "We got lost in Baguio.")
+    + List.filled(if is_retold { 1 } else { 0 }, "Up in the mountains, we took a wrong turn.")
+    + List.filled(others, "Hello.")
+  with_server(() => {
+    party = new_party()
+    ana = party.confirm("ana", "Candles", submission("18:00", "We got lost in Baguio."))
+    for i, speech in speeches {
+      _ = party.confirm("guest{i}", "Candles", submission("18:00", speech))
+    }
+
+    party.close()
+    notice = ana.get("{party.path}/notice")
+    advice = notice.text_at("advice")
+    if notice.int_at("similar_speeches") > 0 {
+      expect notice.int_at("similar_speeches") == copies and advice.contains("share a phrase")
+    } else {
+      if copies > 0 {
+        expect copies + 1 > speeches.size - copies and advice.contains("most guests")
+      }
+
+      if is_retold { expect advice.contains("other words") }
+    }
+  })
+}
+
 type Aside = Text where it.char_count() <= 1_000
 
 test "whatever else another guest says, a writer is sent the same notice" (
