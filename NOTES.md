@@ -7,7 +7,7 @@ SPEC.md leaves these open. Each has the answer that the program gives today.
 - **May a notice quote the shared phrase?** No, since those are the other guest's words too. It gives the numbers of the writer's own sentences, and names nobody.
 - **What if all of a dancer's songs go to others?** They get one of the host's spare songs. The host has to list as many different spares as there are dancers, so that closing can't fail.
 - **Are two recordings of one title the same song?** Yes, whoever the artist is. So two unrelated songs with one title are never both played. But a title with its subtitle in brackets is another song than the same words without them.
-- **Is a story still distinctive if most guests tell it?** No, it's taken for the party's theme. So if 10 of 18 send the same speech, they may be side by side, and each is told that nobody else tells their story. The alternative is to report every shared phrase.
+- **Is a story still distinctive if most guests tell it?** No, it's taken for the party's theme. So if 10 of 18 send the same speech, they may be side by side, and each is told that such phrases aren't counted.
 - **Is a speech that's reworded after closing compared again?** No, or a guest could test guesses at others' phrases. So it may now echo its neighbor, with no warning.
 - **Which languages count?** English and Filipino. In Chinese, which has no spaces, a whole clause counts as one word, so its turn is too short and a retelling is missed.
 - **Can a guest be in two segments?** No. A dancer may add a speech to their dance.

@@ -87,7 +87,7 @@ fn withdraw(caller: SignedIn<Text>, request: Request, id: Str) -> Response {
   })
 }
 
-const all_clear = "Nobody else tells your story."
+const no_overlap_found = "We found no distinctive phrase of yours in another speech. We don't count phrases that most guests use, and can't spot a story told in other words."
 const advice_to_reword = "These sentences of your speech share a phrase with another guest's. You may reword them before the party."
 
 pub data NoticeView is Json { similar_speeches: Int, sentences: List<Int>, advice: Text }
@@ -101,7 +101,7 @@ pub fn notice_for(state: State, writer: Viewer) -> NoticeView {
   // It's the numbers that were stored for this writer, one of two fixed texts, and nothing else.
   claim if succeeds {
     notice_in(state.notices.row(writer.key())) is some(stored)
-      and [all_clear, advice_to_reword].any(
+      and [no_overlap_found, advice_to_reword].any(
         advice => result == NoticeView {
           similar_speeches: stored.similar_speeches,
           sentences: stored.sentences,
@@ -119,7 +119,7 @@ pub fn notice_for(state: State, writer: Viewer) -> NoticeView {
     "A notice is made at closing, and lasts until you change your speech.",
     code: "no_notice",
   )
-  advice = if notice.similar_speeches == 0 { all_clear } else { advice_to_reword }
+  advice = if notice.similar_speeches == 0 { no_overlap_found } else { advice_to_reword }
   NoticeView { similar_speeches: notice.similar_speeches, sentences: notice.sentences, advice }
 }
 
