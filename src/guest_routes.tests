@@ -29,7 +29,9 @@ test "the host may be a guest, but the celebrant may not, and nobody is invited 
     party = new_party()
     expect party.send_invitation("tita", "Candles").status() == 201
     expect party.host.get("/debuts").json_at("debuts.0.your_roles") == `["host","guest"]`
-    expect party.send_invitation("TITA", "Roses").contains("already_invited")
+    again = party.send_invitation("TITA", "Roses")
+    expect again.status() == 409 and again.text_at("error") == "already_invited"
+    expect again.text_at("message") == "That account is already a guest of this debut."
     expect party.send_invitation("maria", "Candles").status() == 400
     expect party.send_invitation("nobody", "Candles").status() == 400
     _ = sign_up("ana")
