@@ -1,9 +1,11 @@
 // Tests of the whole server: crashes, and requests that are made up for every route.
+import json
 import tasks
 import server/access_test { Customer }
 import server/request_search
 import server/scenarios { anonymous, day, power_loss, start, wait }
 import server/two_worlds
+import ./debut { Stage }
 import ./scenes { log_in, new_cast, new_party, sign_up, spare_songs, submission, with_server }
 
 // A customer is everyone at three debuts: one that's open, one that's closed and one that's over.
@@ -45,6 +47,46 @@ test "each route keeps debuts apart" with scenarios {
 test "no sequence of requests breaks a rule" (seed: request_search.Seed) with scenarios {
   set_time_limit(5m)
   request_search.run(with_server, seed, set_up_customer)
+}
+
+// A refusal that's given no message sends its code as one.
+test "every refusal has a message in words" with scenarios {
+  stage = each(Stage.all)
+  with_server(() => {
+    cast = new_cast()
+    (party, stranger) = (cast.party, sign_up("stranger"))
+    if stage is not :open { party.close() }
+    if stage is :under_way | :over { wait(day * 6) }
+    if stage is :over { party.finish() }
+
+    writes: List<(Text, Text, Text)> = [
+      ("POST", "/guests", `{"account":"stranger","name":"S","segment":"Candles"}`),
+      ("POST", "/guests", `{"account":"maria","name":"M","segment":"Candles"}`),
+      ("DELETE", "/guests/nobody", ""),
+      ("PUT", "/spare-songs", spare_songs(0)),
+      ("PUT", "/tribute", submission("06:00", "Hello")),
+      ("PUT", "/tribute", submission("18:00", "Hello", ["Ikaw"])),
+      ("PUT", "/tribute/speech", `{"speech":""}`),
+      ("PUT", "/tribute/speech", json.object().put("speech", "word ".repeat(31)).finish()),
+      ("DELETE", "/tribute", ""),
+      ("POST", "/finish", ""),
+      ("PUT", "/times", `{"closes_at":"2027-01-01T00:00:00Z","starts_at":"2027-01-01T00:00:00Z"}`),
+      ("POST", "/close", ""),
+      ("DELETE", "", ""),
+    ]
+    reads: List<Text> = [
+      "/guests", "/spare-songs", "/tribute", "/notice", "/program", "/cue-cards", "/keepsake",
+    ]
+    for client in [stranger, party.celebrant, cast.ana, party.host] {
+      for (method, path, body) in reads.map(path => (Text("GET"), path, Text())) + writes {
+        // Some requests are only refused the second time.
+        for _ in 0..2 {
+          reply = client.call(method, party.path + path, body)
+          if reply.status() >= 400 { expect reply.text_at("message").contains(" ") }
+        }
+      }
+    }
+  })
 }
 
 // The next two tests play a scene in two worlds that differ in one secret. The outsiders then try
