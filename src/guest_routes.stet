@@ -64,7 +64,10 @@ fn invite(caller: SignedIn<Text>, request: Request, id: Str, new: Invitation) ->
     guest_id = error.check_field("account", tx.members.by_name(new.account), "has no account").id
     segment = error.check_field("segment", party.find_segment(new.segment), "isn't in this debut")
     if guest_id == party.celebrant { fail error.bad_request("The celebrant can't be a guest.") }
-    if party.guests.has(guest_id) { fail error.conflict(code: "already_invited") }
+    if party.guests.has(guest_id) {
+      fail error.conflict("That account is already a guest of this debut.", code: "already_invited")
+    }
+
     if party.guests.size >= max_guests {
       fail error.conflict("A debut has at most {max_guests} guests.", code: "too_many_guests")
     }
