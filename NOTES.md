@@ -1,18 +1,7 @@
 # Notes
 
 ## Open questions
-SPEC.md leaves these open. Each has the answer that the program gives today.
-- **When may the celebrant read the tributes?** Once the host has finished the debut.
-- **May the host read the speeches?** No route shows them, and cue cards have only names, times and songs. But a host who takes a guest's seat can work one out: their notice says which guessed phrases are someone else's, and each reopening allows another round. The alternative is to give notices only at the first closing.
-- **May a notice quote the shared phrase?** No, since those are the other guest's words too. It gives the numbers of the writer's own sentences, and names nobody.
-- **What if all of a dancer's songs go to others?** They get one of the host's spare songs. The host has to list as many different spares as there are dancers, so that closing can't fail.
-- **Are two recordings of one title the same song?** Yes, whoever the artist is. So two unrelated songs with one title are never both played. But a title with its subtitle in brackets is another song than the same words without them.
-- **Is a story still distinctive if most guests tell it?** No, it's taken for the party's theme. So if 10 of 18 send the same speech, they may be side by side, and each is told that such phrases aren't counted.
-- **Is a speech that's reworded after closing compared again?** No, or a guest could test guesses at others' phrases. So it may now echo its neighbor, with no warning.
-- **Which languages count?** English and Filipino. In Chinese, which has no spaces, a whole clause counts as one word, so its turn is too short and a retelling is missed.
-- **Can a guest be in two segments?** No. A dancer may add a speech to their dance.
-- **How far is the host trusted?** To name the right account as the celebrant, and to give the real start.
-- **May anyone sign up?** Yes, 600 an hour from one address, and each account can store over 10 MB. So a stranger can fill the server's memory, and then nobody can join or submit. The alternative is to let only chosen accounts host.
+- **Should an upgrade remake a stored program, if two of its songs now count as one?** Today it doesn't, since guests have been told their songs. So both are played, against rule 4, unless the host reopens the debut. Nothing warns the host.
 
 ## What must always hold
 1. The celebrant can't read any tribute until the host has finished the debut and its last turn's time has passed. A program that was stored before hosts could finish needs only the second.
@@ -25,6 +14,19 @@ SPEC.md leaves these open. Each has the answer that the program gives today.
 8. Only the host can finish a debut. One that's over can only be deleted, and until then its tributes and program stay as they are.
 
 ## Other rules
+The owner has settled these:
+- No route shows the host a speech, and cue cards have only names, times and songs.
+- The host is trusted to name the right account as the celebrant, to give the real start, and not to fish for phrases by taking a guest's seat and reopening.
+- Notices come at every closing, and outlast a reopening. One gives the numbers of the writer's own sentences, and neither quotes the shared phrase nor names anyone.
+- A story that most guests tell is taken for the party's theme, so its tellers aren't warned, and may be side by side.
+- A speech that's reworded after closing isn't compared again, so it may echo its neighbor with no warning.
+- A dancer whose songs all go to others gets a spare. The host has to list as many different spares as there are dancers.
+- Two recordings of one title are the same song, whoever the artist is, and so are two unrelated songs with one title. A title with its subtitle in brackets is another song than the same words without them.
+- Only English and Filipino are supported.
+- A guest is in just one segment. A dancer may add a speech to their dance.
+- Anyone may sign up, 600 an hour from one address.
+
+The rest:
 - An account's name can't be an email address, or have an @ after its first character, since nothing checks whose address it is.
 - The celebrant and each guest need an account before the host names them. The host may be a guest, but the celebrant can be neither. She and the segments can't be changed later.
 - A guest is confirmed while they have a tribute whose arrival is within 12 hours of the start. If the party moves further than that from their arrival, they keep their text but have to submit a new time. Otherwise their old time stands, even if it's now on another day. The unconfirmed are left out of the program.
@@ -36,8 +38,8 @@ SPEC.md leaves these open. Each has the answer that the program gives today.
 - A notice counts a sentence as ending at a space that follows `.`, `?`, `!` or `…` with no letter or digit in between, so "Mr." ends one and "2.50" doesn't. One with no words isn't counted.
 - The order aims first for the fewest similar speeches side by side, even if the party then waits for a late guest. Then it aims for the earliest end, and then for two turns between similar speeches. A cue card warns of a wait, and of a pair that's still side by side.
 - A turn lasts its segment's `seconds_each` (60 by default), plus 15 seconds for every 30 words or part of that. Segments follow each other without a break.
-- After closing, a writer may reword until the party starts, if the speech still fits their turn. That removes their notice. The new words aren't compared, and the program doesn't change.
-- A notice outlasts a reopening. It goes when its speech changes or is withdrawn, or when another closing includes its writer and replaces it.
+- After closing, a writer may reword until the party starts, if the speech still fits their turn. That removes their notice. The program doesn't change.
+- A notice goes when its speech changes or is withdrawn, or when another closing includes its writer and replaces it.
 - The host may change the spare songs until there's a program, even past the deadline. If an upgrade makes two of them one song, and leaves too few, the debut doesn't close until the host adds another. Closing it by hand gets 409 `too_few_spare_songs`.
 - Any other change after closing needs the host to reopen the debut, which discards the program. That's possible until the debut is over, and a host may set times 60 times an hour.
 - A program that was stored before hosts could finish makes its debut over at its planned end. If the host reopens that debut first, its next program waits for them.

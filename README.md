@@ -2,13 +2,17 @@
 
 An HTTP service that keeps guests' tributes for a Filipino debut secret, and arranges them into a program.
 
-Guests privately submit a speech, ranked songs and an arrival time. At closing, each dancer gets a different song, speeches that share a distinctive phrase are placed apart, writers get overlap notices, and the host gets cue cards. The celebrant reads everything once the host says that the party is over. NOTES.md has the decisions that the spec left open.
+Guests privately submit a speech, ranked songs and an arrival time. At closing, each dancer gets a different song, speeches that share a distinctive phrase are placed apart, writers get overlap notices, and the host gets cue cards. The celebrant reads everything once the host says that the party is over. Only English and Filipino are supported. NOTES.md has the decisions that the spec left open.
 
 ## Running it
 
     stet build && tmp/main
 
 It listens on `HOST` (127.0.0.1) and `PORT` (8080), and keeps its data in the folder `DATA` (data), unencrypted. So the celebrant shouldn't be the one who runs it.
+
+**Sign-up is open, so a stranger who can reach the service can fill it.** Each account can store over 10 MB, and once the server's memory is full, nobody can join or submit.
+
+Take a backup before you upgrade, since a build from before hosts could finish a debut refuses the newer data.
 
 This plans a small debut, from start to finish. Change the dates if they've passed.
 
