@@ -73,17 +73,18 @@ The gate is `stet prove --thorough`, and then `stet test --thorough --scripts`.
 - Segments are in order, turns don't overlap, and no turn begins before the party does or before its guest arrives.
 - A turn has at least its segment's time, plus half a second for each word of its speech, even after a rewording.
 - Every dancer has a song, which is one of their own or a spare. No speaker has one, and no song is used twice.
-- The end that the celebrant waits for is the last turn's. After it, the debut can't be reopened, and it, its tributes and its program can't be edited, only deleted together.
+- A program's planned end is its last turn's. The clock alone never ends a debut, and nobody but its host can finish it, nor they before that end.
+- A finished debut can't be reopened, and it, its tributes and its program can't be edited, only deleted together.
 - A notice is stored under the guest that it belongs to, and its sentence numbers all fall within that guest's stored speech.
 - Only its host changes a debut, and its celebrant never changes. Only its guest writes a tribute, and only they or the host remove it.
 
 **Proved of closing** (src/closing.stet)
 - Whatever the guests have submitted, closing a debut that has no program ends, doesn't panic, and stores one, which the check below never refuses. If the solver for songs were wrong, a dancer would get a spare.
-- It leaves every tribute as it was, and changes nothing in the debut's plan but when it ends.
+- It leaves every tribute as it was, and changes nothing in the debut's plan but when it's to end, and that it waits for the host to finish it.
 
-**Proved of what people are shown** (src/access.stet and src/privacy.stet)
+**Proved of what people are shown** (src/access.stet and src/privacy.stet). Here the party is over once the host has finished the debut and its planned end has come. A program that was stored before hosts could finish needs only the second.
 - A debut opens to just its host, its celebrant and its guests.
-- Until the party is over, the celebrant is refused the guest list, the tribute, the notice, the program, the cue cards and the keepsake. The code that fetches a tribute gives her none until every turn has ended.
+- Until the party is over, the celebrant is refused the guest list, the tribute, the notice, the program, the cue cards and the keepsake. The code that fetches a tribute gives her none until the host has finished and every turn's time has passed.
 - Swapping a stored speech and its songs for any others changes none of those six replies or their refusals, except to its writer, and to the celebrant after the party.
 - Only the celebrant gets the keepsake, and she isn't refused it after the party. It has each turn's name and song, with that guest's own speech.
 - A notice has its writer's stored count and sentence numbers, one of two fixed texts, and nothing else.
@@ -98,10 +99,12 @@ The gate is `stet prove --thorough`, and then `stet test --thorough --scripts`.
 
 **Checked as it runs**
 - A host has at most 50 debuts.
-- The proved rules about who may write, about spare songs and about a debut that's over are also checked at every change. So is the program of any debut that the change touches, apart from the order of its segments and the length of its turns. That covers older rows too.
+- The proved rules about who may write, about spare songs, about finishing and about a debut that's over are also checked at every change. So is the program of any debut that the change touches, apart from the order of its segments and the length of its turns. That covers older rows too, except where two of their titles have since become one song: a program's songs are only compared as it's stored, and a debut that's left short of spares may stay so, though it can't close.
 
 **Only tested**
 - Signing in, that whoever can join can be invited, that valid requests are accepted and saved as they were sent, that the deadline starts a closing, and that every writer then gets a notice.
+- That the host can finish once the planned end has come, and that none of their other requests finishes a debut.
+- Debuts as an earlier build stored them, on rows that the tests make. The upgrade of a real data folder was tried by hand.
 - That a write's reply gives no speech away. Tests compare every route in two worlds, before and after the party.
 - Which titles are the same song, and which speeches are similar. Both are heuristics. Notices are compared with a plain model on generated speeches, and don't change with the words that only other guests used.
 - Dancers get the best songs that they can, and similar speeches are kept apart. On small cases, the songs and the number of similar neighbors are compared with trying every answer. The search for an order may miss the best one, and how early it ends isn't compared.

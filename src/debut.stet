@@ -57,6 +57,9 @@ pub fn Debut.has_reached_planned_end(self, now: Moment) -> Bool {
 // The deadline counts even if the job that makes the program is late. A finished debut stays over
 // even if the clock is set back.
 pub fn Debut.stage(self, now: Moment) -> Stage {
+  claim if @ends_at is not none and @ending is :finished { result is :over }
+  claim if @ending is :by_host { result is not :over }
+
   if not @has_program() {
     return if now < @closes_at { :open } else { :closed }
   }

@@ -63,7 +63,7 @@ spec fn State.has_sound_programs(self) -> Bool {
 }
 
 // No guest or song comes twice, segments and turns are in order, and the debut's stored end, which
-// the celebrant waits for, is the last turn's, and no earlier than any other's.
+// the host's finish waits for, is the last turn's, and no earlier than any other's.
 pub spec fn is_sound(party: Debut, slots: [Slot]) -> Bool {
   slots.all_distinct(slot => slot.guest)
     and program.has_right_songs(party, slots)
