@@ -1,7 +1,7 @@
 # Notes
 
 ## Open questions
-- **Should an upgrade remake a stored program, if two of its songs now count as one?** Today it doesn't, since guests have been told their songs. So both are played, against rule 4, unless the host reopens the debut. Nothing warns the host.
+- **Does a break keep two similar speeches apart?** Today it doesn't, since the ticket only counts a break's time. So the order avoids such a pair even across a dinner, may wait for a late guest to do so, and the cue card warns of the echo.
 
 ## What must always hold
 1. The celebrant can't read any tribute until the host has finished the debut and its last turn's time has passed. A program that was stored before hosts could finish needs only the second.
@@ -12,6 +12,9 @@
 6. Only its writer can write a tribute, and no other guest can read it.
 7. Closing always makes a program, whatever the guests have submitted.
 8. Only the host can finish a debut. One that's over can only be deleted, and until then its tributes and program stay as they are.
+9. Every program keeps the host's wishes: who opens and closes each segment, who picks first, and each break in full.
+10. Whatever the wishes, closing makes a program that keeps rules 3 to 5.
+11. Only the host can see or change the wishes.
 
 ## Other rules
 The owner has settled these:
@@ -22,6 +25,7 @@ The owner has settled these:
 - A speech that's reworded after closing isn't compared again, so it may echo its neighbor with no warning.
 - A dancer whose songs all go to others gets a spare. The host has to list as many different spares as there are dancers.
 - Two recordings of one title are the same song, whoever the artist is, and so are two unrelated songs with one title. A title with its subtitle in brackets is another song than the same words without them.
+- An upgrade doesn't remake a stored program whose songs now count as one, since guests have been told their songs. Both are played, as the one exception to rule 4, unless the host reopens the debut.
 - Only English and Filipino are supported.
 - A guest is in just one segment. A dancer may add a speech to their dance.
 - Anyone may sign up, 600 an hour from one address.
@@ -33,14 +37,20 @@ The rest:
 - A segment needn't have exactly 18 guests. A speaker needs a speech and can't choose songs. A dancer may choose none, and gets a spare.
 - In finding where a title stops (README.md), accents are ignored, any kind of space counts, and so do lookalikes of "-" such as the minus sign. A word ends at anything but a letter or digit. A bracket that's never closed doesn't count as one.
 - What's left of a title is compared without case, accents, spaces, punctuation or notes in brackets that no word follows, and "&" is "and". A title with no letters or digits is compared by its symbols.
-- As many dancers as possible get a song of their own, and the sum of those songs' ranks is as low as it can be. Submitting early gives no advantage.
+- The dancers in `first_pick` choose first, in the order listed. Each gets their highest-ranked song that no earlier one has taken, even if another dancer then needs a spare. One with no such song gets a spare, which is chosen with everyone else's, so it costs nobody a song of their own.
+- Of the other dancers, as many as possible get a song of their own, and the sum of those songs' ranks is as low as it can be. A song keeps its rank though one above it was picked first. Submitting early gives no advantage.
 - Two speeches are similar if they share three telling words with only common ones between them, or four words in a row within a sentence, of which two are telling. A telling word is any but the common English and Filipino ones, birthday greetings and the celebrant's name. A phrase doesn't count if more than half of the speeches have it, and at least six. One with no words isn't a speech.
 - A notice counts a sentence as ending at a space that follows `.`, `?`, `!` or `…` with no letter or digit in between, so "Mr." ends one and "2.50" doesn't. One with no words isn't counted.
-- The order aims first for the fewest similar speeches side by side, even if the party then waits for a late guest. Then it aims for the earliest end, and then for two turns between similar speeches. A cue card warns of a wait, and of a pair that's still side by side.
-- A turn lasts its segment's `seconds_each` (60 by default), plus 15 seconds for every 30 words or part of that. Segments follow each other without a break.
+- A segment's `first` guests open it and its `last` guests close it, in the order listed, even if the party has to wait or similar speeches end up side by side. Everyone else goes between them.
+- Counting those guests and the breaks' time, the order aims first for the fewest similar speeches side by side, even if the party then waits for a late guest. Then it aims for the earliest end, and then for two turns between similar speeches. A cue card warns of a wait, and of a pair that's still side by side.
+- A turn lasts its segment's `seconds_each` (60 by default), plus 15 seconds for every 30 words or part of that.
+- A break begins when the previous turn or break ends, or else at the party's start, and its segment's first turn waits for it. A segment with no turns keeps its break, unless no turn follows. The planned end is the last turn's.
+- The next turn's cue card begins its notes with one for each break, and its "Fill up to" counts only the wait after them. No other reply but the wishes names a break.
+- Wishes can be set whenever guests can be invited, and can always be read. They outlast a reopening, apply at the deadline too, and never affect a notice. A listed guest who isn't confirmed at closing is skipped. One who's removed leaves the wishes, even if they're invited again.
+- Wishes get 400, and nothing changes, for an unknown or repeated segment, an id that's no guest's, a guest placed outside their segment or twice, a speaker or a repeat in `first_pick`, a break that isn't 1 to 240 whole minutes, or a break's name that's blank or too long. They're read back in the order sent, with each segment's name as the debut spells it.
 - After closing, a writer may reword until the party starts, if the speech still fits their turn. That removes their notice. The program doesn't change.
 - A notice goes when its speech changes or is withdrawn, or when another closing includes its writer and replaces it.
-- The host may change the spare songs until there's a program, even past the deadline. If an upgrade makes two of them one song, and leaves too few, the debut doesn't close until the host adds another. Closing it by hand gets 409 `too_few_spare_songs`.
+- The host may change the spare songs until there's a program, even past the deadline. If an upgrade makes two of them one song, and leaves too few, the debut may stay that short but get no shorter, and doesn't close until the host adds another. Closing it by hand gets 409 `too_few_spare_songs`.
 - Any other change after closing needs the host to reopen the debut, which discards the program. That's possible until the debut is over, and a host may set times 60 times an hour.
 - A program that was stored before hosts could finish makes its debut over at its planned end. If the host reopens that debut first, its next program waits for them.
 - If the clock is set back, a finished debut stays over, but it's secret again until its planned end.
