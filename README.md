@@ -99,7 +99,7 @@ The gate is `stet prove --thorough`, and then `stet test --thorough --scripts`.
 
 **Checked as it runs**
 - A host has at most 50 debuts.
-- The proved rules about who may write, about spare songs, about finishing and about a debut that's over are also checked at every change. So is the program of any debut that the change touches, apart from the order of its segments and the length of its turns. That covers older rows too, except where two of their titles have since become one song: a program's songs are only compared as it's stored, and a debut that's left short of spares may stay so, though it can't close.
+- The proved rules about who may write, about spare songs, about finishing and about a debut that's over are also checked at every change. So is the program of any debut that the change touches, apart from the order of its segments and the length of its turns. That covers older rows too, except where two of their titles have since become one song: a program's songs are only compared as it's stored, and a debut that's left short of spares may stay as short as it is, though it can't close.
 
 **Only tested**
 - Signing in, that whoever can join can be invited, that valid requests are accepted and saved as they were sent, that the deadline starts a closing, and that every writer then gets a notice.

@@ -92,9 +92,11 @@ pub fn Debut.find_segment(self, name: Str) -> Size? {
 pub fn Debut.is_dance(self, segment: Size) -> Bool { @segments.get(segment)?.kind is some(:dance) }
 
 // With a spare for each, every dancer gets a song whatever they all choose.
-pub fn Debut.has_enough_spares(self) -> Bool {
+pub fn Debut.has_enough_spares(self) -> Bool { @missing_spares() == 0 }
+
+pub fn Debut.missing_spares(self) -> Int {
   dancers = @guests.count((_, guest) => @is_dance(guest.segment))
-  dancers <= songs.count_different(@spare_songs)
+  max(dancers - songs.count_different(@spare_songs), 0)
 }
 
 // This is all that closing needs of a plan.

@@ -111,9 +111,10 @@ pub State is saved_state.Stored {
     proved require kept_keepsake_stays
 
     // A new build may take two stored spares for one song. The host has to be able to reopen that
-    // debut, in order to add another.
+    // debut, in order to add another, so it may stay as short as it is.
     enough_spares = debuts.all_changes(before.debuts, (_, was, now) => {
-      (now?.has_enough_spares() else true) or was?.has_enough_spares() is some(false)
+      missing = now?.missing_spares() else return true
+      missing == 0 or (was is some(earlier) and missing <= earlier.missing_spares())
     })
 
     tx.guard_rule("a debut has a spare song for each dancer", enough_spares)

@@ -67,6 +67,7 @@ test "a debut has a spare song for each dancer" {
   var party = sample_debut()
   party.guests["carlo"] = Guest { name: "Carlo", segment: 0 }
   expect not is_allowed(sample_state(), "tita", state => state.debuts.put("d", party))
+  expect not is_allowed(sample_state(), "tita", state => state.debuts.put("new", party))
   party.spare_songs.push(Song { title: "Ikaw" })
   expect is_allowed(sample_state(), "tita", state => state.debuts.put("d", party))
 }

@@ -91,6 +91,17 @@ test "a host can reopen a debut whose spares have become one song" {
   })
 }
 
+test "a debut that's short of spares may stay as short, but not get shorter" {
+  (dancer_count, different_spares) = (each(2..=4), each(0..=4))
+  before = old_debut(["Anak", "Anak - Remastered", "Anak ft. Yeng"])  // It's two short.
+  expect is_allowed(before, "tita", state => {
+    _ = state.debuts.update("d", party => {
+      party.guests = Map.of(dancers[..dancer_count], id => (id, Guest { name: id, segment: 0 }))
+      party.spare_songs = List.filled_by(different_spares, i => Song { title: "Waltz {i}" })
+    })
+  }) == (dancer_count - different_spares <= 2)
+}
+
 test "a guest can reword, though two songs in the program have become one" {
   tribute = Private("ben", Tribute { speech: "!", songs: [] })
   expect is_allowed(old_program(one_song), "ben", state => {
