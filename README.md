@@ -53,6 +53,7 @@ as $TITA POST $D/finish     # 409, until the program's planned end
 | `GET`, `PUT …/spare-songs` | host | The songs for dancers whose choices are all taken. List one for each dancer before inviting them |
 | `GET`, `POST …/guests` | host | Shows who has confirmed and when they arrive, or invites an account |
 | `DELETE …/guests/:guest_id` | host | Removes a guest, with their tribute |
+| `GET`, `PUT …/wishes` | host | Who opens and closes each segment, who picks a song first, and the breaks |
 | `GET`, `PUT`, `DELETE …/tribute` | guest | Your own tribute. Submitting it confirms you, and deleting it withdraws you |
 | `POST …/close` | host | Closes it now. Otherwise it closes by itself at `closes_at` |
 | `GET …/notice` | guest | Which of your sentences overlap with another speech |

@@ -3,6 +3,7 @@ import json { Json }
 import time
 import unicode
 import ./songs { Song }
+import ./wishes { Wishes }
 
 pub type Name = Text
   where not unicode.trim(it).is_empty() and it.char_count() <= 120, "must have 1 to 120 characters"
@@ -41,6 +42,7 @@ pub data Debut {
   utc_offset_minutes: time.Offset = philippine_time,
   guests: Map<Text, Guest> = Map(),
   spare_songs: Spares = [],
+  wishes: Wishes = Wishes {},
   ends_at: Moment? = none,     // when the last turn is to end, once closing has made the program
   ending: Ending = :by_clock,  // It means nothing until then.
 } where host != celebrant and not guests.has(celebrant) and closes_at <= starts_at

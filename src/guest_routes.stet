@@ -85,6 +85,7 @@ fn uninvite(caller: SignedIn<Text>, request: Request, id: Str, guest_id: Str) ->
     var party = debut_to_edit(access.writer_for(state, tx, id))
     if not party.guests.has(guest_id) { fail error.not_found() }
     party.guests.retain((other, _) => other != guest_id)
+    party.wishes = party.wishes.without(guest_id)
     state.remove_submission(id, guest_id)
     state.debuts.put(id, party)
     http.empty(204)
@@ -117,7 +118,7 @@ fn set_spares(caller: SignedIn<Text>, request: Request, id: Str, new: SpareSongs
   })
 }
 
-fn debut_to_edit(host: Viewer) -> Debut {
+pub fn debut_to_edit(host: Viewer) -> Debut {
   host.must_be(:host)
   host.must_be_in_time()
   host.debut

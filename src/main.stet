@@ -19,6 +19,7 @@ import ./privacy
 import ./program_routes
 import ./state { database }
 import ./tribute_routes
+import ./wish_routes
 
 // These are the only ways to look inside a stored tribute, program or notice.
 claim never uses private_rows.read_as except [
@@ -35,6 +36,7 @@ fn add_routes(edit router: http.Router<Text>) {
   accounts.add_routes(edit router)
   debut_routes.add_routes(edit router)
   guest_routes.add_routes(edit router)
+  wish_routes.add_routes(edit router)
   tribute_routes.add_routes(edit router)
   program_routes.add_routes(edit router)
   closing.add_deadlines(edit router)

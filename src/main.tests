@@ -14,8 +14,16 @@ fn set_up_customer(name: Str) -> Customer {
   story = "We got lost in Baguio with {name}"
   dancer = party.confirm("{name}-rose", "Roses", submission("18:00", story, ["Song of {name}"]))
   speaker = party.confirm("{name}-candle", "Candles", submission("19:10", story))
-  (spare, dropped) = (log_in(name), party.invite("{name}-dropped", "Candles"))
+  (spare, dropped) = (log_in(name), party.invite("{name}-dropped", "Roses"))
   dropped_id = party.host.get("{party.path}/guests").text_at("guests.2.id")
+  for place in ["first", "last"] {
+    party.wish("""
+      \{"segments": [\{"name": "Roses", "{place}": [@{name}-rose, @{name}-dropped],
+                     "break_before": \{"name": "Entrance of {name}", "minutes": 5}}],
+       "first_pick": [@{name}-rose, @{name}-dropped]}
+      """)
+  }
+
   closed = party.with_another_debut("{name}-debutante")
   expect closed.send_invitation("{name}-candle", "Candles").status() == 201
   expect speaker.put("{closed.path}/tribute", submission("18:00", story)).status() == 204
@@ -26,7 +34,9 @@ fn set_up_customer(name: Str) -> Customer {
   expect over.celebrant.get("{over.path}/keepsake").text_at("tributes.0.speech") == story
   Customer {
     people: [party.host, dancer, speaker, party.celebrant],
-    refused: [party.host, dancer, speaker].map(other => (other, "GET /debuts/:id/keepsake")),
+    refused: [party.host, dancer, speaker].map(other => (other, "GET /debuts/:id/keepsake"))
+      + [dancer, speaker, party.celebrant].map(other => (other, "GET /debuts/:id/wishes"))
+      + [dancer, speaker, party.celebrant].map(other => (other, "PUT /debuts/:id/wishes")),
     leavers: [
       (spare, spare.new_request("POST", "/logout", "")),
       (dropped, party.host.new_request("DELETE", "{party.path}/guests/{dropped_id}", "")),
@@ -64,6 +74,7 @@ test "every refusal has a message in words" with scenarios {
       ("POST", "/guests", `{"account":"maria","name":"M","segment":"Candles"}`),
       ("DELETE", "/guests/nobody", ""),
       ("PUT", "/spare-songs", spare_songs(0)),
+      ("PUT", "/wishes", `{"first_pick":["nobody"]}`),
       ("PUT", "/tribute", submission("06:00", "Hello")),
       ("PUT", "/tribute", submission("18:00", "Hello", ["Ikaw"])),
       ("PUT", "/tribute/speech", `{"speech":""}`),
@@ -75,7 +86,8 @@ test "every refusal has a message in words" with scenarios {
       ("DELETE", "", ""),
     ]
     reads: List<Text> = [
-      "/guests", "/spare-songs", "/tribute", "/notice", "/program", "/cue-cards", "/keepsake",
+      "/guests", "/spare-songs", "/wishes", "/tribute", "/notice", "/program", "/cue-cards",
+      "/keepsake",
     ]
     for client in [stranger, party.celebrant, cast.ana, party.host] {
       for (method, path, body) in reads.map(path => (Text("GET"), path, Text())) + writes {
@@ -154,7 +166,30 @@ test "even after the party, only the celebrant can tell what a guest said" with 
     for outsider in [cast.ana, host, elsewhere.celebrant] {
       _ = (outsider.delete("{debut}/guests/{cora_id}"), outsider.put("{debut}/times", times))
       _ = outsider.put("{path}/speech", `{"speech":"You burned the adobo twice."}`)
-      _ = outsider.delete(path)
+      _ = (outsider.delete(path), outsider.put("{debut}/wishes", "\{}"))
+    }
+  })
+}
+
+test "nobody but the host can tell what the wishes are, or that there are any" with scenarios {
+  set_time_limit(5m)
+  delay = each(0s, day * 6)  // It's open, or past its planned end.
+  two_worlds.run(with_server, worlds => {
+    cast = new_cast()
+    party = cast.party
+
+    // Ben would be first anyway, and he arrives after the break, so no turn changes.
+    wishes =
+      `{"segments":[{"name":"Roses","first":[@ben],"break_before":{"name":"Grace","minutes":1}}]}`
+    expect cast.ben.put("{party.path}/tribute", submission("19:02")).status() == 204
+    _ = worlds.secretly(
+      owner: party.host,
+      outsiders: [cast.ben, cast.ana, party.celebrant, anonymous()],
+      () => party.send_wishes(wishes),
+    )
+    wait(delay)
+    for outsider in [cast.ben, cast.ana, party.celebrant] {
+      _ = (outsider.put("{party.path}/wishes", "\{}"), outsider.post("{party.path}/finish", ""))
     }
   })
 }

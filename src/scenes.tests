@@ -2,6 +2,7 @@
 // begins on 2027-03-01, just after 09:00 UTC.
 import json
 import server/scenarios { Reply, TestClient, anonymous, as_user, checkpoint, wait }
+import ./guest_routes { GuestList }
 import ./main
 import ./songs { Song }
 
@@ -75,6 +76,12 @@ pub fn Party.confirm(self, account: Str, segment: Str, body: Str) -> TestClient 
 
 pub fn Party.close(self) { expect @host.post("{@path}/close", "").status() == 204 }
 
+// Puts the deadline off, and leaves the party's start as it is.
+pub fn Party.reopen(self) {
+  times = `{"closes_at":"2027-03-05T12:00:00+08:00","starts_at":"2027-03-06T19:00:00+08:00"}`
+  expect @host.put("{@path}/times", times).status() == 200
+}
+
 pub fn Party.finish(self) { expect @host.post("{@path}/finish", "").status() == 204 }
 
 // Moves a debut that has no guests yet to a few seconds from now. This guest is its only speaker,
@@ -108,4 +115,61 @@ pub fn new_cast() -> Cast {
     cora: party.confirm("cora", "Candles", submission("18:00", "You burned the adobo twice.")),
     party,
   }
+}
+
+// Each guest's id, by the name of their account.
+fn Party.guest_ids(self) -> Map<Text, Text> {
+  guests = json.decode<GuestList>(@host.get("{@path}/guests").body).guests
+  Map.of(guests, guest => (guest.name.lower_ascii(), guest.id))
+}
+
+pub fn Party.remove(self, account: Str) {
+  expect @host.delete("{@path}/guests/{@guest_ids()[account]}").status() == 204
+}
+
+// In the text of wishes, `@ben` stands for Ben's id, in quotes.
+pub fn Party.send_wishes(self, wishes: Str) -> Reply {
+  var body = Text(wishes)
+  for account, id in @guest_ids() { body = body.replace("@{account}", json.quote(id)) }
+  @host.put("{@path}/wishes", body)
+}
+
+pub fn Party.wish(self, wishes: Str) { expect @send_wishes(wishes).status() == 204 }
+
+pub fn Party.wishes(self) -> Text {
+  var body = @host.get("{@path}/wishes").body
+  for account, id in @guest_ids() { body = body.replace(json.quote(id), "@{account}") }
+  body
+}
+
+// A debut with no guests yet, at which a dance or a short speech takes one minute.
+pub fn new_minute_party() -> Party {
+  (host, celebrant) = (sign_up("tita"), sign_up("maria"))
+  minute_plan = """
+    \{"celebrant": "maria", "celebrant_name": "Maria",
+     "closes_at": "2027-03-03T12:00:00+08:00", "starts_at": "2027-03-06T19:00:00+08:00",
+     "segments": [\{"name": "Roses", "kind": "dance", "seconds_each": 60},
+                  \{"name": "Candles", "kind": "speech", "seconds_each": 45},
+                  \{"name": "Treasures", "kind": "speech", "seconds_each": 45},
+                  \{"name": "Shots", "kind": "speech", "seconds_each": 45}]}
+    """
+  path = "/debuts/{host.post("/debuts", minute_plan).text_at("id")}"
+  expect host.put("{path}/spare-songs", spare_songs(5)).status() == 204
+  Party { host, celebrant, path }
+}
+
+// Five Roses, of whom Lolo is to open, and Kuya and then Papa to close. They arrive at 6:30, but
+// the one who's `late` comes at 7:30, and the one who's `silent` never submits.
+pub fn new_roses(late: Str = "", silent: Str = "") -> Party {
+  party = new_minute_party()
+  for account in ["papa", "kuya", "ben", "carlo", "lolo"] {
+    _ = if account == silent {
+      party.invite(account, "Roses")
+    } else {
+      party.confirm(account, "Roses", submission(if account == late { "19:30" } else { "18:30" }))
+    }
+  }
+
+  party.wish(`{"segments":[{"name":"Roses","first":[@lolo],"last":[@kuya,@papa]}]}`)
+  party
 }

@@ -1,0 +1,34 @@
+// What a host asks of the program.
+import json { Json }
+import ./debut { Name }
+
+pub type BreakMinutes = Int where 1 <= it <= 240, "must be a whole number from 1 to 240"
+
+pub data Break { name: Name, minutes: BreakMinutes }
+pub Break is Json
+
+// The guests in `first` open the segment, and those in `last` close it, each in that order.
+pub data SegmentWishes {
+  first: List<Text> = [],
+  last: List<Text> = [],
+  break_before: Break? = none,
+} where first.all(guest_id => not last.has(guest_id))
+
+// The keys of `segments` are positions in the debut's segments, and the lists have guests' ids. The
+// dancers in `first_pick` choose their songs before anyone else, in that order.
+pub data Wishes { segments: Map<Size, SegmentWishes> = Map(), first_pick: List<Text> = [] }
+
+pub fn Wishes.without(self, guest_id: Str) -> Wishes {
+  Wishes {
+    segments: Map.of_pairs(@segments.map((segment, wished) => (segment, wished.without(guest_id)))),
+    first_pick: @first_pick.filter(other => other != guest_id),
+  }
+}
+
+fn SegmentWishes.without(self, guest_id: Str) -> SegmentWishes {
+  SegmentWishes {
+    ..self,
+    first: @first.filter(other => other != guest_id),
+    last: @last.filter(other => other != guest_id),
+  }
+}
