@@ -127,7 +127,8 @@ pub spec fn has_right_songs(party: Debut, slots: [Slot]) -> Bool {
 // of participants.
 data Act { guest: Participant, number: Int, similar: List<Int>, place: Int }
 
-// The search's answer is only used as a key to sort by, so nobody can be lost or repeated.
+// The search's answer is only used as a key to sort by, so nobody can be lost or repeated. It comes
+// after the host's wishes, so it can't override them.
 fn line_up(party: Debut, confirmed: [Participant], overlaps: [Overlap]) -> List<Act> {
   proved require can_arrange(party, confirmed) and overlaps.size == confirmed.size
   proved require every overlap in overlaps {
@@ -139,9 +140,10 @@ fn line_up(party: Debut, confirmed: [Participant], overlaps: [Overlap]) -> List<
   claim every i in 1..result.size { result[i - 1].guest.segment <= result[i].guest.segment }
 
   turns = List.filled_by(confirmed.size, i => {
-    Participant { segment, arrives_at, tribute: Tribute { speech, .. }, .. } = confirmed[i]
+    Participant { id, segment, arrives_at, tribute: Tribute { speech, .. } } = confirmed[i]
+    wished_place = party.wishes.place_of(segment, id)
     length = turn_length(party.segments[segment], speech)
-    Turn { segment, arrives_at, length, similar: overlaps[i].similar }
+    Turn { segment, wished_place, arrives_at, length, similar: overlaps[i].similar }
   })
 
   places = running_order.choose_places(turns, party.starts_at)
@@ -149,7 +151,9 @@ fn line_up(party: Debut, confirmed: [Participant], overlaps: [Overlap]) -> List<
     Act { guest: confirmed[i], number: i, similar: overlaps[i].similar, place: places[i] }
   })
 
-  acts.sorted_by(act => (act.guest.segment, act.place))
+  acts.sorted_by(act => {
+    (act.guest.segment, party.wishes.place_of(act.guest.segment, act.guest.id), act.place)
+  })
 }
 
 // Each turn begins as soon as the floor is free and its guest has arrived.

@@ -1,3 +1,6 @@
+import random
+import ./wishes { SegmentWishes, Wishes }
+
 const start = Moment.epoch() + 48h
 const taho = "We got lost in Baguio, looking for strawberry taho."
 
@@ -77,4 +80,83 @@ test "whatever guests answer, each has one turn after they come, and no song rep
 
   expect Set.of(slots.filter_map(slot => slot.song?.title)).size
     == answers.count(it => it.segment != 1)
+}
+
+// ## A plain model of the wishes, from the ticket's words
+
+// Up to seven guests have confirmed, and the wishes may also name some who haven't.
+fn random_debut(edit rng: random.Rng) -> (Debut, List<Participant>) {
+  var invited = List.filled_by(rng.between(1, 7), i => {
+    (segment, story) = (rng.below(3), "mango{rng.below(4)} ".repeat(3))
+    titles = List.filled_by(if segment == 1 { 0 } else { rng.below(4) }, _ => "Song {rng.below(4)}")
+    guest("{i}", segment, 1m * rng.between(-5, 15), story, titles)
+  })
+
+  confirmed = invited.filter(_ => rng.chance(0.85))
+  var wished = Wishes {}
+  rng.shuffle(edit invited)
+  for segment in 0..3 {
+    ids = invited.filter(it => it.segment == segment and rng.chance(0.5)).map(it => it.id)
+    split = rng.between(0, ids.size)
+    wished.segments[segment] = SegmentWishes { first: ids[..split], last: ids[split..] }
+  }
+
+  (Debut { ..sample_debut(), wishes: wished }, confirmed)
+}
+
+fn opens_and_closes_as_wished(party: Debut, order: [Participant]) -> Bool {
+  party.wishes.segments.all((segment, wished) => {
+    ids = order.filter(it => it.segment == segment).map(it => it.id)
+    (first, last) = (wished.first.filter(id => ids.has(id)), wished.last.filter(id => ids.has(id)))
+    ids.first_items(first.size) == first and ids.last_items(last.size) == last
+  })
+}
+
+fn starts_of(party: Debut, order: [Participant]) -> List<Moment> {
+  var starts = List<Moment>(), now = party.starts_at
+  for segment, planned in party.segments {
+    for person in order.filter(it => it.segment == segment) {
+      now = max(now, person.arrives_at)
+      starts.push(now)
+      now += 1s * planned.seconds_each + 15s
+    }
+  }
+
+  starts
+}
+
+// The similar neighbors, then when the last turn ends, and then the similar speeches one apart.
+fn aims_of(party: Debut, order: [Participant]) -> (Int, Moment, Int) {
+  last = order.last() else return (0, party.starts_at, 0)
+  [side_by_side, one_apart] = [1, 2].map(distance => {
+    List.filled_by(order.size, i => i).count(i => {
+      i >= distance and order[i].tribute.speech == order[i - distance].tribute.speech
+    })
+  }) else panic("there are two")
+
+  length = 1s * party.segments[last.segment].seconds_each + 15s
+  (side_by_side, starts_of(party, order)[order.size - 1] + length, one_apart)
+}
+
+// Every order that begins with `done`, and keeps the segments in theirs.
+fn orders_of(done: List<Participant>, left: List<Participant>) -> List<List<Participant>> {
+  segment = left.map(it => it.segment).min() else return [done]
+  left
+    .filter(next => next.segment == segment)
+    .flat_map(next => orders_of(done + [next], left.filter(it => it.id != next.id)))
+}
+
+test "a small program keeps its wishes, and is the best of the orders that do" {
+  set_time_limit(120s)
+  var rng = random.new(u64(each(0..300)))
+  (party, confirmed) = random_debut(edit rng)
+  made = arrange(party, confirmed)
+  order = made.slots.map(
+    slot => confirmed.first_where(it => it.id == slot.guest) else panic("no such guest")
+  )
+  allowed = orders_of([], confirmed).filter(other => opens_and_closes_as_wished(party, other))
+  expect allowed.has(order)
+  expect aims_of(party, order) == allowed.map(other => aims_of(party, other)).min()
+  expect made.slots.map(slot => slot.starts_at) == starts_of(party, order)
+  expect made.notices == arrange(sample_debut(), confirmed).notices
 }

@@ -1,11 +1,21 @@
 // Searches for a running order that keeps similar speeches apart without keeping the party waiting.
 // It only proposes places. program.stet makes the timetable, so a bug here can make a program
-// worse, but can't drop a guest or call them before they arrive.
+// worse, but can't drop a guest, call them before they arrive or go against the host's wishes.
 import random
 import ./debut { max_guests }
 
-// `similar` has the positions of the turns that this one should be kept apart from.
-pub data Turn { segment: Int, arrives_at: Moment, length: Duration, similar: List<Int> }
+// `similar` has the positions of the turns that this one should be kept apart from. `wished_place`
+// sorts the turns that the host has placed in their segment, and is 0 for the others.
+pub data Turn {
+  segment: Int,
+  wished_place: Int = 0,
+  arrives_at: Moment,
+  length: Duration,
+  similar: List<Int>,
+}
+
+// The groups are in a fixed order, and a turn only moves within its own.
+fn Turn.group(self) -> (Int, Int) { (@segment, @wished_place) }
 
 // How bad an order is. Each field only matters if those before it are equal.
 data Cost { side_by_side: Int, ends_at: Moment, one_apart: Int }
@@ -30,7 +40,7 @@ pub fn choose_places(turns: [Turn], starts_at: Moment) -> List<Int> {
   // No order ends sooner than that of arrival.
   by_arrival = List
     .filled_by(turns.size, i => i)
-    .sorted_by(i => (turns[i].segment, max(turns[i].arrives_at, starts_at)))
+    .sorted_by(i => (turns[i].group(), max(turns[i].arrives_at, starts_at)))
   var order = search.improve(by_arrival, :lower_cost)
 
   // The way to a better order may lead through ones that end later, so try again without regard to
@@ -61,7 +71,10 @@ fn Search.new(turns: [Turn], starts_at: Moment) -> Search {
 
   var is_similar = List.filled(turns.size * turns.size, false)
   for i, turn in turns {
-    for other in turn.similar { is_similar[i * turns.size + other] = true }
+    for other in turn.similar {
+      // No move can part two turns that the host has placed, so don't spend tries on them.
+      is_similar[i * turns.size + other] = turn.wished_place == 0 or turns[other].wished_place == 0
+    }
   }
 
   Search { turns, starts_at, is_similar }
@@ -111,7 +124,7 @@ fn Search.improve(self, start: [Int], goal: Goal) -> List<Int> {
   claim are_positions(result, @turns.size)
 
   var order = copy start, cost = @cost(start), rng = random.new(18)
-  soonest_end = @cost(start.sorted_by(i => (@turns[i].segment, @turns[i].arrives_at))).ends_at
+  soonest_end = @cost(start.sorted_by(i => (@turns[i].group(), @turns[i].arrives_at))).ends_at
   ideal = Cost { side_by_side: 0, ends_at: soonest_end, one_apart: 0 }
   for _ in 0..tries_per_stage {
     if cost == ideal or (goal is :separate and cost.side_by_side == 0) { break }
@@ -132,15 +145,15 @@ fn Search.improve(self, start: [Int], goal: Goal) -> List<Int> {
   order
 }
 
-// Returns the order with the turn at `source` somewhere else in its segment.
+// Returns the order with the turn at `source` somewhere else in its group.
 fn Search.with_move(self, order: [Int], source: Int, edit rng: random.Rng) -> List<Int> {
   proved require are_positions(order, @turns.size) and 0 <= source < order.size
   claim never panics
   claim result.size == order.size and are_positions(result, @turns.size)
 
-  segment = @turns[order[source]].segment
-  first = order[..source].partition_point(turn => @turns[turn].segment < segment)
-  last = source + order[source + 1..].partition_point(turn => @turns[turn].segment <= segment)
+  group = @turns[order[source]].group()
+  first = order[..source].partition_point(turn => @turns[turn].group() < group)
+  last = source + order[source + 1..].partition_point(turn => @turns[turn].group() <= group)
   target = rng.between(first, last)
 
   var moved = copy order

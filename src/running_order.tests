@@ -83,3 +83,13 @@ test "a small program has as few similar neighbors as any order could" {
   expect order.map(i => turns[i].segment).is_sorted()
   expect neighbors_alike(turns, order) == fewest_neighbors_alike(turns, [])
 }
+
+fn placed(turns: [Turn], wished_place: fn(Int) -> Int) -> List<Turn> {
+  List.filled_by(turns.size, i => Turn { ..turns[i], wished_place: wished_place(i) })
+}
+
+test "similar speeches that the host put side by side don't stop the others from alternating" {
+  turns = turns_of(List.filled(200, (0, 0)), (_, b) => b < 150)
+  wished = placed(turns, i => if i < 100 { i - 100 } else { 0 })
+  expect neighbors_alike(wished, order_of(wished)) == 99
+}

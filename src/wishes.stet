@@ -18,6 +18,14 @@ pub data SegmentWishes {
 // dancers in `first_pick` choose their songs before anyone else, in that order.
 pub data Wishes { segments: Map<Size, SegmentWishes> = Map(), first_pick: List<Text> = [] }
 
+// A key to sort a segment's guests by. It's negative for those who open it, positive for those who
+// close it, and 0 for everyone else.
+pub fn Wishes.place_of(self, segment: Size, guest_id: Str) -> Int {
+  wished = @segments.get(segment) else return 0
+  if wished.first.find(guest_id) is some(at) { return at - wished.first.size }
+  if wished.last.find(guest_id) is some(at) { at + 1 } else { 0 }
+}
+
 pub fn Wishes.without(self, guest_id: Str) -> Wishes {
   Wishes {
     segments: Map.of_pairs(@segments.map((segment, wished) => (segment, wished.without(guest_id)))),
