@@ -168,7 +168,9 @@ fn timetable(party: Debut, lineup: [Act]) -> List<Slot> {
   claim has_right_songs(party, result)
 
   dancers = lineup.filter(act => party.is_dance(act.guest.segment))
-  playlist = songs.assign(dancers.map(act => act.guest.tribute.songs), party.spare_songs)
+  first_pick = party.wishes.first_pick.map(id => dancers.find_where(act => act.guest.id == id))
+  playlist =
+    songs.assign(dancers.map(act => act.guest.tribute.songs), party.spare_songs, first_pick)
   var slots = List<Slot>(), free_at = party.starts_at, played = 0
   for at, act in lineup {
     invariant slots.filter_map(slot => slot.song) == playlist[..played]

@@ -101,6 +101,8 @@ fn random_debut(edit rng: random.Rng) -> (Debut, List<Participant>) {
     wished.segments[segment] = SegmentWishes { first: ids[..split], last: ids[split..] }
   }
 
+  rng.shuffle(edit invited)
+  wished.first_pick = invited.filter(it => it.segment != 1 and rng.chance(0.6)).map(it => it.id)
   (Debut { ..sample_debut(), wishes: wished }, confirmed)
 }
 
@@ -159,4 +161,12 @@ test "a small program keeps its wishes, and is the best of the orders that do" {
   expect aims_of(party, order) == allowed.map(other => aims_of(party, other)).min()
   expect made.slots.map(slot => slot.starts_at) == starts_of(party, order)
   expect made.notices == arrange(sample_debut(), confirmed).notices
+
+  var taken = List<Song>()
+  for id in party.wishes.first_pick {
+    at = order.find_where(it => it.id == id) else continue
+    song = order[at].tribute.songs.first_where(it => not taken.has(it)) else continue
+    expect made.slots[at].song == song
+    taken.push(song)
+  }
 }

@@ -96,15 +96,18 @@ pub fn count_different(songs: [Song]) -> Int {
   Set.of(songs.map(song => song.key())).size
 }
 
-// Returns a song for each dancer. As many as possible get one that they chose, and the sum of those
-// choices' ranks is then as low as it can be. The others get a spare.
-pub fn assign(dancers: [Choices], spares: Spares) -> List<Song> {
+// Returns a song for each dancer. Those in `first_pick` choose first, in that order. Each is a
+// position in `dancers`, or none for someone who isn't dancing. As many of the rest as possible get
+// a song that they chose, and the sum of those choices' ranks is then as low as it can be. The
+// others get a spare.
+pub fn assign(dancers: [Choices], spares: Spares, first_pick: [Int?] = []) -> List<Song> {
   require dancers.size <= count_different(spares)
   claim never panics
   claim terminates
   claim is_playlist(result, dancers, spares)
 
-  hand_out(dancers, spares, cheapest_picks(dancers, spares))
+  reserved = reserve(dancers, first_pick)
+  hand_out(dancers, spares, reserved, cheapest_picks(dancers, spares, reserved))
 }
 
 // Each dancer has a song of their own or a spare, and no two have the same one.
@@ -123,19 +126,36 @@ pub spec fn are_different(songs: [Song]) -> Bool {
   }
 }
 
+// Returns the song that each dancer has picked first, if any. One whose songs are all taken gets a
+// spare later, so that it can't be a song that someone else wants.
+fn reserve(dancers: [Choices], first_pick: [Int?]) -> List<Song?> {
+  var reserved = List<Song?>.filled(dancers.size, none), taken = Set<Text>()
+  for picker in first_pick {
+    dancer = picker else continue
+    if reserved[dancer] is not none { continue }
+    song = dancers[dancer].first_where(song => not taken.has(song.key())) else continue
+    taken.add(song.key())
+    reserved[dancer] = song
+  }
+
+  reserved
+}
+
 // The solver only proposes. Nothing proves that it's right, and a host has to get a program, so a
 // dancer gets a spare if their pick is missing, taken or not theirs to have.
-fn hand_out(dancers: [Choices], spares: Spares, picks: [Song?]) -> List<Song> {
+fn hand_out(dancers: [Choices], spares: Spares, reserved: [Song?], picks: [Song?]) -> List<Song> {
   require picks.size == dancers.size, dancers.size <= count_different(spares)
   claim never panics
   claim is_playlist(result, dancers, spares)
 
-  var given = List<Song>(), used = Set<Text>()
+  var given = List<Song>(), used = Set.of(reserved.filter_map(song => song?.key()))
   for dancer, choices in dancers {
     invariant given.size == dancer and used.size <= dancer
     invariant every song in given { used.has(song.key()) }
 
-    song = if picks[dancer] is some(pick)
+    song = if reserved[dancer] is some(own) {
+      own
+    } else if picks[dancer] is some(pick)
         and (choices.has(pick) or spares.has(pick))
         and not used.has(pick.key()) {
       pick
@@ -163,7 +183,7 @@ fn unused_spare(spares: Spares, used: Set<Text>) -> Song {
 }
 
 // Solves the assignment problem that has a row for each dancer and a column for each song's key.
-fn cheapest_picks(dancers: [Choices], spares: Spares) -> List<Song?> {
+fn cheapest_picks(dancers: [Choices], spares: Spares, reserved: [Song?]) -> List<Song?> {
   require dancers.size <= spares.size
   claim never panics
   claim result.size == dancers.size
@@ -189,6 +209,13 @@ fn cheapest_picks(dancers: [Choices], spares: Spares) -> List<Song?> {
   var costs = List.filled(dancers.size * columns.size, spare_cost * u32(dancers.size + 1))
   for dancer, ranked in column_lists {
     row = dancer * columns.size
+
+    // A dancer who has picked first is offered nothing else, so nobody else can have that song.
+    if reserved[dancer] is some(song) and dancers[dancer].find(song) is some(rank) {
+      costs[row + ranked[rank]] = 0
+      continue
+    }
+
     for column in spare_columns { costs[row + column] = spare_cost }
 
     // This goes backward, so that a song that's listed twice keeps its better rank.

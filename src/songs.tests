@@ -129,7 +129,21 @@ test "a pick that's missing, taken or someone else's gives way to a spare" {
   (ikaw, tadhana) = (Song { title: "Ikaw" }, Song { title: "Tadhana" })
   dancers: List<Choices> = [[ikaw, tadhana], titled(["IKAW!"])]
   bad_pick = each(none, some(Song { title: "IKAW!" }), some(tadhana))
-  expect hand_out(dancers, titled(["ikaw", "Waltz"]), [ikaw, bad_pick]) == titled(["Ikaw", "Waltz"])
+  expect hand_out(dancers, titled(["ikaw", "Waltz"]), [none, none], [ikaw, bad_pick])
+    == titled(["Ikaw", "Waltz"])
+}
+
+test "a wrong pick can't take a song that was picked first, nor can the spare in its place" {
+  dancers: List<Choices> = [titled(["IKAW!"]), titled(["Ikaw"])]
+  picks: List<Song?> = [dancers[0][0], none]
+  expect hand_out(dancers, titled(["ikaw", "Waltz"]), [none, dancers[1][0]], picks)
+    == titled(["Waltz", "Ikaw"])
+}
+
+test "the spare for a dancer who picks first, but has no song, costs nobody theirs" {
+  dancers: List<Choices> = [[], titled(["WALTZ"])]
+  first_pick: List<Int?> = each([0], [0, 1])
+  expect assign(dancers, titled(["Waltz", "Tango"]), first_pick) == titled(["Tango", "WALTZ"])
 }
 
 test "200 dancers who all want the same ten songs each get their own" {
@@ -163,11 +177,45 @@ test "no other assignment serves the dancers better" (rankings: Rankings) {
   given = assign(dancers, spares)
 
   // `hand_out` would cover up for a solver that's wrong, so check that it didn't have to.
-  expect cheapest_picks(dancers, spares) == given.map(song => some(song))
+  expect cheapest_picks(dancers, spares, List.filled(dancers.size, none))
+    == given.map(song => some(song))
   var outcome = (0, 0)
   for i, song in given {
     if dancers[i].find(song) is some(rank) { outcome.1 += rank } else { outcome.0 += 1 }
   }
 
   expect outcome == best_outcome(rankings, [])
+}
+
+test "each who picks first gets their best song that's left, and the rest share as before" (
+  rankings: Rankings,
+  pickers: Ranking,
+) {
+  dancers: List<Choices> = rankings.map(tunes => tunes.map(tune => Song { title: "{tune}" }))
+  spares = List.filled_by(dancers.size, i => Song { title: "{i + 3}" })
+  first_pick: List<Int?> =
+    Set.of(pickers).map(i => if i < dancers.size { some(Int(i)) } else { none })
+  given = assign(dancers, spares, first_pick)
+  expect cheapest_picks(dancers, spares, reserve(dancers, first_pick))
+    == given.map(song => some(song))
+
+  var taken = List<Int>()
+  for dancer in first_pick.filter_map(it => it) {
+    if rankings[dancer].first_where(tune => not taken.has(tune)) is some(tune) {
+      expect given[dancer].title == "{tune}"
+      taken.push(tune)
+    } else {
+      expect spares.has(given[dancer])
+    }
+  }
+
+  var outcome = (0, 0), others = List<Ranking>()
+  for i, song in given {
+    if first_pick.has(i) { continue }
+    others.push(rankings[i])
+    if dancers[i].find(song) is some(rank) { outcome.1 += rank } else { outcome.0 += 1 }
+  }
+
+  expect outcome == best_outcome(others, taken)
+  expect count_different(given) == given.size
 }

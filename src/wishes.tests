@@ -94,3 +94,23 @@ test "a speech is kept from a placed guest's, unless the host placed it there to
     }
   })
 }
+
+test "a dancer who picks first gets their song, even if another then needs a spare" {
+  (first_pick, papas_song, bens_song) = each(
+    ("", "Anak", "Dance with my Father - Live"),
+    ("@ben,@papa", "Anak", "Dance with my Father - Live"),
+    ("@papa", "Dance With My Father", "Waltz"),
+    ("@papa,@ben", "Dance With My Father", "Waltz"),
+  )
+  with_server(() => {
+    party = new_minute_party()
+    spares = `{"songs":[{"title":"Dance With My Father"},{"title":"Waltz"}]}`
+    expect party.host.put("{party.path}/spare-songs", spares).status() == 204
+    papa = party.confirm("papa", "Roses", submission("18:30", "", ["Dance With My Father", "Anak"]))
+    ben = party.confirm("ben", "Roses", submission("18:30", "", ["Dance with my Father - Live"]))
+    if not first_pick.is_empty() { party.wish(`{"first_pick":[` + first_pick + "]}") }
+    party.close()
+    expect papa.get("{party.path}/program").text_at("turns.0.song.title") == papas_song
+    expect ben.get("{party.path}/program").text_at("turns.0.song.title") == bens_song
+  })
+}
