@@ -4,6 +4,7 @@ import time
 import ./debut { Debut }
 import ./program { Slot }
 import ./songs { Song }
+import ./wishes
 
 // `clock` is the time at the venue. `notes` are for the host's eyes, and `say` is to be read out.
 pub data CueCard {
@@ -67,8 +68,12 @@ fn announcement(party: Debut, slots: [Slot], at: Int) -> Text {
 
 fn notes_for(party: Debut, slots: [Slot], at: Int) -> List<Text> {
   slot = slots[at]
-  var notes = List<Text>()
-  gap = slot.starts_at - if at == 0 { party.starts_at } else { slots[at - 1].ends_at }
+  previous = slots[..at].last()
+  breaks = party.wishes.breaks_between(previous?.segment, slot.segment)
+  var notes = breaks.map(
+    pause => "{pause.name} comes first, for {pause.minutes.with_noun("minute", "minutes")}."
+  )
+  gap = slot.starts_at - ((previous?.ends_at else party.starts_at) + wishes.length_of(breaks))
   if gap > 0s {
     minutes = gap.ms().ceil_div(60_000).with_noun("minute", "minutes")
     notes.push("Fill up to {minutes} first, until {party.name_of(slot.guest)} arrives.")

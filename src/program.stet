@@ -4,6 +4,7 @@ import ./running_order { Turn }
 import ./songs { Song }
 import ./stories { Notice, Overlap }
 import ./tribute { Tribute }
+import ./wishes
 
 // A confirmed guest.
 pub data Participant { id: Text, segment: Size, arrives_at: Moment, tribute: Tribute }
@@ -143,7 +144,10 @@ fn line_up(party: Debut, confirmed: [Participant], overlaps: [Overlap]) -> List<
     Participant { id, segment, arrives_at, tribute: Tribute { speech, .. } } = confirmed[i]
     wished_place = party.wishes.place_of(segment, id)
     length = turn_length(party.segments[segment], speech)
-    Turn { segment, wished_place, arrives_at, length, similar: overlaps[i].similar }
+
+    // The search's clock stops during breaks, since they're the same in every order.
+    ready_at = arrives_at - wishes.length_of(party.wishes.breaks_between(none, segment))
+    Turn { segment, wished_place, arrives_at: ready_at, length, similar: overlaps[i].similar }
   })
 
   places = running_order.choose_places(turns, party.starts_at)
@@ -156,7 +160,7 @@ fn line_up(party: Debut, confirmed: [Participant], overlaps: [Overlap]) -> List<
   })
 }
 
-// Each turn begins as soon as the floor is free and its guest has arrived.
+// Each turn begins as soon as the floor is free, any breaks are over and its guest has arrived.
 fn timetable(party: Debut, lineup: [Act]) -> List<Slot> {
   proved require every act in lineup { act.guest.segment < party.segments.size }
   proved require lineup.count(act => party.is_dance(act.guest.segment))
@@ -186,7 +190,8 @@ fn timetable(party: Debut, lineup: [Act]) -> List<Slot> {
       played += 1
     }
 
-    starts_at = max(free_at, arrives_at)
+    breaks = party.wishes.breaks_between(slots.last()?.segment, segment)
+    starts_at = max(free_at + wishes.length_of(breaks), arrives_at)
     free_at = starts_at + turn_length(party.segments[segment], speech)
     follows_similar = at > 0 and act.similar.has(lineup[at - 1].number)
     slots.push(Slot { guest: id, segment, starts_at, ends_at: free_at, song, follows_similar })

@@ -1,5 +1,5 @@
 import random
-import ./wishes { SegmentWishes, Wishes }
+import ./wishes { Break, SegmentWishes, Wishes }
 
 const start = Moment.epoch() + 48h
 const taho = "We got lost in Baguio, looking for strawberry taho."
@@ -98,7 +98,17 @@ fn random_debut(edit rng: random.Rng) -> (Debut, List<Participant>) {
   for segment in 0..3 {
     ids = invited.filter(it => it.segment == segment and rng.chance(0.5)).map(it => it.id)
     split = rng.between(0, ids.size)
-    wished.segments[segment] = SegmentWishes { first: ids[..split], last: ids[split..] }
+    break_before: Break? = if rng.chance(0.5) {
+      Break { name: "Games", minutes: rng.between(1, 8) }
+    } else {
+      none
+    }
+
+    wished.segments[segment] = SegmentWishes {
+      first: ids[..split],
+      last: ids[split..],
+      break_before,
+    }
   }
 
   rng.shuffle(edit invited)
@@ -117,6 +127,7 @@ fn opens_and_closes_as_wished(party: Debut, order: [Participant]) -> Bool {
 fn starts_of(party: Debut, order: [Participant]) -> List<Moment> {
   var starts = List<Moment>(), now = party.starts_at
   for segment, planned in party.segments {
+    if party.wishes.segments[segment].break_before is some(pause) { now += 1m * pause.minutes }
     for person in order.filter(it => it.segment == segment) {
       now = max(now, person.arrives_at)
       starts.push(now)

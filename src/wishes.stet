@@ -26,6 +26,19 @@ pub fn Wishes.place_of(self, segment: Size, guest_id: Str) -> Int {
   if wished.last.find(guest_id) is some(at) { at + 1 } else { 0 }
 }
 
+// The breaks before a turn in `segment`, in order. `previous` is the segment of the turn before it,
+// if there's one. A segment between them has no turns, but keeps its break.
+pub fn Wishes.breaks_between(self, previous: Size?, segment: Size) -> List<Break> {
+  var breaks = List<Break>()
+  for begun in (previous.map(it => it + 1) else 0)..segment + 1 {
+    if @segments.get(begun)?.break_before is some(pause) { breaks.push(pause) }
+  }
+
+  breaks
+}
+
+pub fn length_of(breaks: [Break]) -> Duration { 1m * breaks.sum(pause => pause.minutes) }
+
 pub fn Wishes.without(self, guest_id: Str) -> Wishes {
   Wishes {
     segments: Map.of_pairs(@segments.map((segment, wished) => (segment, wished.without(guest_id)))),

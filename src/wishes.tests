@@ -1,6 +1,7 @@
 // Tests that a closed debut's program and cue cards keep the host's wishes.
 import json
-import server/scenarios { day, kill, start, wait }
+import time
+import server/scenarios { checkpoint, day, kill, start, wait }
 import ./cue_cards { CueCard }
 import ./program_routes { CueCards }
 import ./scenes { Party, new_minute_party, new_roses, submission, with_server }
@@ -112,5 +113,91 @@ test "a dancer who picks first gets their song, even if another then needs a spa
     party.close()
     expect papa.get("{party.path}/program").text_at("turns.0.song.title") == papas_song
     expect ben.get("{party.path}/program").text_at("turns.0.song.title") == bens_song
+  })
+}
+
+// Wishes for these breaks, each of which has its segment, its name and its minutes.
+fn breaks_of(breaks: [(Str, Str, Int)]) -> Text {
+  segments = breaks.map(((segment, name, minutes)) => {
+    """
+      \{"name": "{segment}", "break_before": \{"name": "{name}", "minutes": {minutes}}}
+      """
+  })
+
+  `{"segments":[` + segments.join(",") + "]}"
+}
+
+const reminder = "When the party is over, finish the debut to open the keepsake."
+
+test "dinner comes before the Candles, and only a wait after it needs filling" {
+  is_late = each(false, true)
+  with_server(() => {
+    party = new_minute_party()
+    _ = party.confirm("papa", "Roses", submission("18:30"))
+    _ = party.confirm("ana", "Candles", submission(if is_late { "20:00" } else { "19:30" }, "Hi."))
+    party.wish(breaks_of([("Candles", "Dinner", 45)]))
+    party.close()
+
+    (dinner, notes) = ("Dinner comes first, for 45 minutes.", cards_of(party)[1].notes)
+    if is_late {
+      expect schedule_of(party) == "PAPA 7:00, ANA 8:00"
+      expect notes == [dinner, "Fill up to 14 minutes first, until ANA arrives.", reminder]
+    } else {
+      expect schedule_of(party) == "PAPA 7:00, ANA 7:46" and notes == [dinner, reminder]
+    }
+  })
+}
+
+test "a segment with no turns keeps its break, unless no turn follows" {
+  with_server(() => {
+    party = new_minute_party()
+    _ = party.confirm("papa", "Roses", submission("18:30"))
+    _ = party.confirm("ana", "Treasures", submission("18:30", "Hello."))
+    party.wish(breaks_of([
+      ("Shots", "Games", 20),
+      ("Treasures", "Gown change", 15),
+      ("Candles", "Dinner", 45),
+      ("Roses", "Entrance", 10),
+    ]))
+    party.close()
+
+    expect schedule_of(party) == "PAPA 7:10, ANA 8:11"
+    cards = cards_of(party)
+    expect cards[0].notes == ["Entrance comes first, for 10 minutes."]
+    expect cards[1].notes == [
+      "Dinner comes first, for 45 minutes.",
+      "Gown change comes first, for 15 minutes.",
+      reminder,
+    ]
+
+    just_before = time.parse("2027-03-06T20:11:59+08:00") else panic("it's a time")
+    wait(just_before - Moment.from_ms(checkpoint().at))
+    refusal = party.host.post("{party.path}/finish", "")
+    expect refusal.status() == 409 and refusal.text_at("error") == "too_early"
+    wait(1s)
+    party.finish()
+  })
+}
+
+test "a guest who arrives during a break holds nobody up, and only the first card names it" {
+  with_server(() => {
+    party = new_minute_party()
+    _ = party.confirm("ana", "Candles", submission("19:01", "Hello."))
+    _ = party.confirm("dina", "Candles", submission("18:30", "Hello."))
+    party.wish(breaks_of([("Candles", "Grace", 1)]))
+    party.close()
+    expect schedule_of(party) == "ANA 7:01, DINA 7:02"
+    expect cards_of(party).map(card => card.notes.join(" "))
+      == ["Grace comes first, for 1 minute.", reminder]
+  })
+}
+
+test "a program with no turns has no breaks either" {
+  with_server(() => {
+    party = new_minute_party()
+    party.wish(breaks_of([("Roses", "Entrance", 240)]))
+    wait(day * 5 + 2h)  // until just after 7:00 PM
+    expect cards_of(party).is_empty()
+    party.finish()
   })
 }
