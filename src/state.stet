@@ -87,6 +87,16 @@ pub State is saved_state.Stored {
     )
     proved require kept_waits_for_host
 
+    // The cue cards read the breaks from the wishes, so those have to be the ones that closing
+    // used.
+    wishes_stay = debuts.all_changes(before.debuts, (_, was, now) => {
+      party = now else return true
+      not party.has_program() or was?.wishes == party.wishes
+    })
+
+    kept_wishes_stay = tx.keeps_rule("a debut that has a program keeps its wishes", wishes_stay)
+    proved require kept_wishes_stay
+
     // The celebrant may have read the tributes by then, so there can't be another party.
     stays_over = debuts.all_changes(before.debuts, (_, was, now) => {
       now is none or was?.stage(tx.now) is not some(:over)

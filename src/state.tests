@@ -4,6 +4,7 @@ import server/private_rows { Private }
 import ./debut { Ending, Guest, Segment }
 import ./songs { Song }
 import ./tribute { Tribute }
+import ./wishes { SegmentWishes }
 
 fn sample_debut() -> Debut {
   Debut {
@@ -205,6 +206,16 @@ test "a new program waits for its host" {
     "tita",
     state => save_program(edit state, [turn_for_ana()], ending),
   ) == (ending is :by_host)
+}
+
+test "only its host changes a debut's wishes, and not while it has a program" {
+  (user, is_closed) = (each("tita", "maria", "ana", ""), each(false, true))
+  before = if is_closed { closed_state(:by_host) } else { sample_state() }
+  expect is_allowed(before, user, state => {
+    _ = state.debuts.update("d", party => {
+      party.wishes.segments[1] = SegmentWishes { first: ["ana"] }
+    })
+  }) == (user == "tita" and not is_closed)
 }
 
 test "only its host finishes a debut, and not before its planned end" {

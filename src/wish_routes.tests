@@ -1,3 +1,5 @@
+import json
+import tasks
 import server/scenarios { day, power_loss, start, wait }
 import ./scenes { new_party, new_roses, sign_up, submission, with_server }
 
@@ -113,5 +115,24 @@ test "a guest who's removed leaves the wishes for good, but one who withdraws st
     expect party.wishes()
       == `{"segments":[{"name":"Roses","first":[],"last":[@dan],`
         + `"break_before":{"name":"Entrance","minutes":5}}],"first_pick":[@dan]}`
+  })
+}
+
+// `simulate(only: [], …)` tries many orders of the server's tasks, with no faults.
+test "wishes that race with a guest's removal never name that guest afterward" {
+  with_server(() => {
+    party = new_party()
+    _ = party.invite("ben", "Roses")
+    ben_id = party.host.get("{party.path}/guests").text_at("guests.0.id")
+    body = json.object().put("first_pick", [ben_id]).finish()
+    statuses = simulate(
+      only: [],
+      () => tasks.all(
+        () => party.host.put("{party.path}/wishes", body).status(),
+        () => party.host.delete("{party.path}/guests/{ben_id}").status(),
+      ),
+    )
+
+    expect statuses is (204 | 400, 204) and party.wishes() == `{"segments":[],"first_pick":[]}`
   })
 }

@@ -1,5 +1,6 @@
 // Tests that a closed debut's program and cue cards keep the host's wishes.
 import json
+import tasks
 import time
 import server/scenarios { checkpoint, day, kill, start, wait }
 import ./cue_cards { CueCard }
@@ -199,5 +200,24 @@ test "a program with no turns has no breaks either" {
     wait(day * 5 + 2h)  // until just after 7:00 PM
     expect cards_of(party).is_empty()
     party.finish()
+  })
+}
+
+// `simulate(only: [], …)` tries many orders of the server's tasks, with no faults.
+test "wishes that race with closing are either kept or refused" {
+  with_server(() => {
+    party = new_minute_party()
+    _ = party.confirm("papa", "Roses", submission("18:30"))
+    (wished, closed) = simulate(
+      only: [],
+      () => tasks.all(
+        () => party.host.put("{party.path}/wishes", breaks_of([("Roses", "Entrance", 10)]))
+          .status(),
+        () => party.host.post("{party.path}/close", "").status(),
+      ),
+    )
+
+    expect closed == 204 and party.wishes().contains("Entrance") == (wished == 204)
+    expect (wished, schedule_of(party)) is (204, "PAPA 7:10") | (409, "PAPA 7:00")
   })
 }
