@@ -1,5 +1,6 @@
 // Runs the largest debuts that the limits allow through the built server: 200 dancers, each with
-// ten songs and a speech of 4,000 characters. It prints how long closing takes.
+// ten songs and a speech of 4,000 characters. It prints how long closing takes, with no wishes and
+// with the longest.
 import exec
 import json { Json }
 import settings
@@ -12,9 +13,14 @@ pub const guest_count = 200
 data Joined is Json { token: Text }
 pub data Created is Json { id: Text }
 pub data Song is Json { title: Text, artist: Text }
-data Card is Json { name: Text, song: Song }
+data Card is Json { name: Text, song: Song, notes: List<Text> }
 data Cards is Json { cards: List<Card> }
 data Notice is Json { similar_speeches: Int }
+data Guest is Json { id: Text, name: Text }
+data GuestList is Json { guests: List<Guest> }
+data Break is Json { name: Text, minutes: Int }
+data SegmentWishes is Json { name: Text, first: List<Text>, last: List<Text>, break_before: Break }
+data Wishes is Json { segments: List<SegmentWishes>, first_pick: List<Text> }
 
 // With `:alike`, everyone wants the same songs, and nearly every two speeches share a passage, so
 // the search for an order never ends early. With `:unique`, no song or phrase is repeated.
@@ -105,6 +111,56 @@ fn close_by_deadline(host: web.Client, id: Str) {
   panic("the deadline passed, and no program was made")
 }
 
+// Closes the debut again, with a long break, `placed` guests at each end, and the last `pickers` to
+// be invited picking first.
+fn close_with_wishes(host: web.Client, id: Str, crowd: Crowd, placed: Size, pickers: Size) {
+  guests = host.get_json<GuestList>("/debuts/{id}/guests").guests.reversed()
+  ids = guests.map(guest => guest.id)
+  roses = SegmentWishes {
+    name: "Roses",
+    first: ids.first_items(placed),
+    last: ids.last_items(placed),
+    break_before: Break { name: "ñ".repeat(120), minutes: 240 },
+  }
+
+  wishes = Wishes { segments: [roses], first_pick: ids.first_items(pickers) }
+  set_deadline(host, id, Clock.now() + 1h)
+  _ = host.request("/debuts/{id}/wishes", web.Request {
+    method: "PUT",
+    body: :json(json.encode(wishes)),
+  })
+
+  if host.get_json<Wishes>("/debuts/{id}/wishes") != wishes { panic("the wishes have changed") }
+
+  began = Clock.monotonic()
+  _ = host.post("/debuts/{id}/close", :empty)
+  Console.print(
+    "  with {2 * placed} placed and {pickers} picking first, {Clock.monotonic() - began}"
+  )
+
+  cards = host.get_json<Cards>("/debuts/{id}/cue-cards").cards
+  if Set.of(cards.map(card => card.song.title)).size != guest_count { panic("a song is repeated") }
+  if not cards[0].notes[0].ends_with("for 240 minutes.") { panic("the break is missing") }
+  for at, guest in guests {
+    is_placed = at < placed or at >= guest_count - placed
+    if is_placed and cards[at].name != guest.name { panic("a guest isn't in their place") }
+  }
+
+  for at, guest in guests.first_items(pickers) {
+    due = if crowd is :unique {
+      song("Hit {guest_count - 1 - at} 0")
+    } else if at < 10 {
+      song("Hit 0 {at}")
+    } else {
+      break
+    }
+
+    if cards.first_where(card => card.name == guest.name)?.song != due {
+      panic("a first pick is wrong")
+    }
+  }
+}
+
 fn main() {
   var server = start()
   (host, _) = (sign_up("tita"), sign_up("maria"))
@@ -132,6 +188,9 @@ fn main() {
     similar = guests[0].get_json<Notice>("/debuts/{id}/notice").similar_speeches
     if (similar > 100) != (crowd is :alike) { panic("the notice is wrong") }
     _ = (host.get("/debuts/{id}/program"), host.get("/debuts/{id}/guests"))
+    for (placed, pickers) in [(1, 200), (50, 5), (100, 100)] {
+      close_with_wishes(host, id, crowd, placed, pickers)
+    }
   }
 
   if exec.stop(server, :term, 10s) is not :exited(0) { panic("the server didn't stop cleanly") }
