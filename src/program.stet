@@ -4,7 +4,7 @@ import ./running_order { Turn }
 import ./songs { Song }
 import ./stories { Notice, Overlap }
 import ./tribute { Tribute }
-import ./wishes
+import ./wishes { Wishes }
 
 // A confirmed guest.
 pub data Participant { id: Text, segment: Size, arrives_at: Moment, tribute: Tribute }
@@ -76,6 +76,15 @@ pub fn arrange(party: Debut, confirmed: [Participant]) -> Arrangement {
   claim every i in 1..result.slots.size { result.slots[i - 1].segment <= result.slots[i].segment }
   claim has_right_songs(party, result.slots)
 
+  // The host's wishes are kept.
+  claim keeps_places(party.wishes, result.slots)
+  claim keeps_breaks(party.wishes, result.slots, party.starts_at)
+  claim if confirmed.all_distinct(guest => guest.id) {
+    every guest in confirmed {
+      keeps_first_pick(party.wishes, result.slots, guest.id, guest.tribute.songs)
+    }
+  }
+
   overlaps =
     stories.find_overlaps(confirmed.map(guest => guest.tribute.speech), party.celebrant_name)
   lineup = line_up(party, confirmed, overlaps)
@@ -124,6 +133,61 @@ pub spec fn has_right_songs(party: Debut, slots: [Slot]) -> Bool {
     and songs.are_different(slots.filter_map(slot => slot.song))
 }
 
+pub spec fn keeps_places(wished: Wishes, slots: [Slot]) -> Bool {
+  every i in 0..slots.size {
+    every j in 0..i {
+      if slots[j].segment == slots[i].segment {
+        wished.allows(slots[i].segment, slots[j].guest, slots[i].guest)
+      }
+    }
+  }
+}
+
+// Before each turn, the floor is free for the whole of the breaks of each segment that has begun
+// since the turn before it.
+pub spec fn keeps_breaks(wished: Wishes, slots: [Slot], starts_at: Moment) -> Bool {
+  every i in 0..slots.size {
+    if i == 0 {
+      has_waited(starts_at, wished.break_minutes(0, slots[i].segment), slots[i])
+    } else {
+      has_waited(
+        slots[i - 1].ends_at,
+        wished.break_minutes(slots[i - 1].segment + 1, slots[i].segment),
+        slots[i],
+      )
+    }
+  }
+}
+
+spec fn has_waited(free_at: Moment, minutes: Int, slot: Slot) -> Bool {
+  0 <= minutes <= 20 * 240 and free_at + 1m * minutes <= slot.starts_at
+}
+
+// If this guest picks first, each of their choices is either no better than the song that they
+// dance to, or is played for someone who picked before them.
+pub spec fn keeps_first_pick(
+  wished: Wishes,
+  slots: [Slot],
+  guest_id: Text,
+  choices: [Song],
+) -> Bool {
+  turn = wished.first_pick.find(guest_id) else return true
+  every slot in slots {
+    if slot.guest == guest_id and slot.song is some(own) {
+      every rank in 0..choices.size {
+        choices[..rank + 1].has(own)
+          or is_played_for(wished.first_pick[..turn], slots, choices[rank])
+      }
+    }
+  }
+}
+
+spec fn is_played_for(guest_ids: [Text], slots: [Slot], song: Song) -> Bool {
+  any slot in slots {
+    guest_ids.has(slot.guest) and slot.song is some(played) and songs.is_same(played, song)
+  }
+}
+
 // A participant with their place in the program. `number` and `similar` are positions in the list
 // of participants.
 data Act { guest: Participant, number: Int, similar: List<Int>, place: Int }
@@ -139,6 +203,13 @@ fn line_up(party: Debut, confirmed: [Participant], overlaps: [Overlap]) -> List<
   claim never panics
   claim is_permutation(result.map(act => act.guest), confirmed)
   claim every i in 1..result.size { result[i - 1].guest.segment <= result[i].guest.segment }
+  claim every i in 0..result.size {
+    every j in 0..i {
+      if result[j].guest.segment == result[i].guest.segment {
+        party.wishes.allows(result[i].guest.segment, result[j].guest.id, result[i].guest.id)
+      }
+    }
+  }
 
   turns = List.filled_by(confirmed.size, i => {
     Participant { id, segment, arrives_at, tribute: Tribute { speech, .. } } = confirmed[i]
@@ -170,6 +241,12 @@ fn timetable(party: Debut, lineup: [Act]) -> List<Slot> {
   claim every i in 0..result.size { is_slot_for(party, result[i], lineup[i].guest) }
   claim is_in_sequence(result, party.starts_at)
   claim has_right_songs(party, result)
+  claim keeps_breaks(party.wishes, result, party.starts_at)
+  claim if lineup.all_distinct(act => act.guest.id) {
+    every act in lineup {
+      keeps_first_pick(party.wishes, result, act.guest.id, act.guest.tribute.songs)
+    }
+  }
 
   dancers = lineup.filter(act => party.is_dance(act.guest.segment))
   first_pick = party.wishes.first_pick.map(id => dancers.find_where(act => act.guest.id == id))
@@ -181,6 +258,13 @@ fn timetable(party: Debut, lineup: [Act]) -> List<Slot> {
     invariant played == lineup[..at].filter(it => party.is_dance(it.guest.segment)).size
     invariant slots.size == at
       and every i in 0..at { is_slot_for(party, slots[i], lineup[i].guest) }
+    invariant free_at == (slots.last()?.ends_at else party.starts_at)
+    invariant keeps_breaks(party.wishes, slots, party.starts_at)
+    invariant every d in 0..played {
+      any slot in slots {
+        slot.guest == dancers[d].guest.id and slot.song == playlist[d]
+      }
+    }
 
     Participant { id, segment, arrives_at, tribute: Tribute { speech, .. } } = act.guest
     var song: Song? = none
@@ -195,6 +279,36 @@ fn timetable(party: Debut, lineup: [Act]) -> List<Slot> {
     free_at = starts_at + turn_length(party.segments[segment], speech)
     follows_similar = at > 0 and act.similar.has(lineup[at - 1].number)
     slots.push(Slot { guest: id, segment, starts_at, ends_at: free_at, song, follows_similar })
+  }
+
+  prove played == dancers.size
+  prove if lineup.all_distinct(act => act.guest.id) {
+    every d in 0..dancers.size {
+      keeps_first_pick(party.wishes, slots, dancers[d].guest.id, dancers[d].guest.tribute.songs)
+    }
+  } by {
+    prove dancers.all_distinct(act => act.guest.id)
+    prove slots.all_distinct(slot => slot.guest)
+    prove every d in 0..dancers.size {
+      keeps_first_pick(party.wishes, slots, dancers[d].guest.id, dancers[d].guest.tribute.songs)
+    } by {
+      prove every turn in 0..first_pick.size {
+        (first_pick[turn] == d) == (party.wishes.first_pick[turn] == dancers[d].guest.id)
+      }
+
+      prove first_pick.find(d) == party.wishes.first_pick.find(dancers[d].guest.id)
+      prove every slot in slots {
+        if slot.guest == dancers[d].guest.id { slot.song == playlist[d] }
+      }
+
+      prove if first_pick.find(d) is some(turn) {
+        every other in 0..dancers.size {
+          if first_pick[..turn].has(other) {
+            party.wishes.first_pick[..turn].has(dancers[other].guest.id)
+          }
+        }
+      }
+    }
   }
 
   slots

@@ -3,7 +3,7 @@ import graph
 import json { Json }
 import text_search
 import unicode
-import ./debut { Spares }
+import ./debut { Spares, max_guests }
 
 pub type Title = Text
   where not unicode.trim(it).is_empty() and it.char_count() <= 120, "must have 1 to 120 characters"
@@ -102,9 +102,19 @@ pub fn count_different(songs: [Song]) -> Int {
 // others get a spare.
 pub fn assign(dancers: [Choices], spares: Spares, first_pick: [Int?] = []) -> List<Song> {
   require dancers.size <= count_different(spares)
+  proved require are_dancers(first_pick, dancers)
   claim never panics
   claim terminates
   claim is_playlist(result, dancers, spares)
+  claim every dancer in 0..dancers.size {
+    if first_pick.find(dancer) is some(turn) {
+      every rank in 0..dancers[dancer].size {
+        dancers[dancer][..rank + 1].has(result[dancer]) or any other in 0..dancers.size {
+          first_pick[..turn].has(other) and is_same(result[other], dancers[dancer][rank])
+        }
+      }
+    }
+  }
 
   reserved = reserve(dancers, first_pick)
   hand_out(dancers, spares, reserved, cheapest_picks(dancers, spares, reserved))
@@ -126,11 +136,74 @@ pub spec fn are_different(songs: [Song]) -> Bool {
   }
 }
 
+pub spec fn is_same(a: Song, b: Song) -> Bool {
+  if a.key() returns one and b.key() returns other { one == other }
+}
+
+spec fn are_dancers(first_pick: [Int?], dancers: [Choices]) -> Bool {
+  every picker in first_pick {
+    if picker is some(dancer) { 0 <= dancer < dancers.size }
+  }
+}
+
+// Each is its dancer's own choice, and no two are the same song.
+spec fn can_be_reserved(reserved: [Song?], dancers: [Choices]) -> Bool {
+  reserved.size == dancers.size and every i in 0..reserved.size {
+    if reserved[i] is some(song) {
+      dancers[i].has(song) and every j in 0..reserved.size {
+        if j != i
+            and reserved[j] is some(other)
+            and song.key() returns a
+            and other.key() returns b {
+          a != b
+        }
+      }
+    }
+  }
+}
+
+// If this dancer picks first, each song that they rank above the one that they've got went to
+// someone who picked before them.
+spec fn has_picked(reserved: [Song?], choices: [Song], first_pick: [Int?], dancer: Int) -> Bool {
+  turn = first_pick.find(dancer) else return true
+  every rank in 0..choices.size {
+    (reserved.get(dancer) is some(some(own)) and choices[..rank + 1].has(own))
+      or is_taken(reserved, first_pick[..turn], choices[rank])
+  }
+}
+
+spec fn is_taken(reserved: [Song?], pickers: [Int?], song: Song) -> Bool {
+  any other in 0..reserved.size {
+    pickers.has(other) and reserved[other] is some(own) and is_same(own, song)
+  }
+}
+
 // Returns the song that each dancer has picked first, if any. One whose songs are all taken gets a
 // spare later, so that it can't be a song that someone else wants.
 fn reserve(dancers: [Choices], first_pick: [Int?]) -> List<Song?> {
+  proved require are_dancers(first_pick, dancers) and dancers.size <= max_guests
+  claim never panics
+  claim can_be_reserved(result, dancers)
+  claim every i in 0..dancers.size { has_picked(result, dancers[i], first_pick, i) }
+
   var reserved = List<Song?>.filled(dancers.size, none), taken = Set<Text>()
-  for picker in first_pick {
+  for turn, picker in first_pick {
+    invariant can_be_reserved(reserved, dancers)
+    invariant taken.size <= reserved.count(song => song is not none)
+    invariant every i in 0..reserved.size {
+      if reserved[i] is some(song) { first_pick[..turn].has(i) and taken.has(song.key()) }
+    }
+
+    invariant every key in taken {
+      any i in 0..reserved.size {
+        reserved[i] is some(song) and if song.key() returns own { own == key }
+      }
+    }
+
+    invariant every i in 0..dancers.size {
+      if first_pick[..turn].has(i) { has_picked(reserved, dancers[i], first_pick, i) }
+    }
+
     dancer = picker else continue
     if reserved[dancer] is not none { continue }
     song = dancers[dancer].first_where(song => not taken.has(song.key())) else continue
@@ -145,13 +218,32 @@ fn reserve(dancers: [Choices], first_pick: [Int?]) -> List<Song?> {
 // dancer gets a spare if their pick is missing, taken or not theirs to have.
 fn hand_out(dancers: [Choices], spares: Spares, reserved: [Song?], picks: [Song?]) -> List<Song> {
   require picks.size == dancers.size, dancers.size <= count_different(spares)
+  proved require can_be_reserved(reserved, dancers)
   claim never panics
   claim is_playlist(result, dancers, spares)
+  claim every i in 0..reserved.size {
+    if reserved[i] is some(own) { result[i] == own }
+  }
 
   var given = List<Song>(), used = Set.of(reserved.filter_map(song => song?.key()))
   for dancer, choices in dancers {
-    invariant given.size == dancer and used.size <= dancer
+    invariant given.size == dancer
+    invariant used.size <= dancer + reserved[dancer..].count(song => song is not none)
+    invariant every i in 0..reserved.size {
+      if reserved[i] is some(own) {
+        used.has(own.key())
+          and if i < dancer {
+            given[i] == own
+          } else {
+            every song in given {
+              if song.key() returns a and own.key() returns b { a != b }
+            }
+          }
+      }
+    }
+
     invariant every song in given { used.has(song.key()) }
+    invariant are_different(given)
 
     song = if reserved[dancer] is some(own) {
       own
@@ -184,7 +276,7 @@ fn unused_spare(spares: Spares, used: Set<Text>) -> Song {
 
 // Solves the assignment problem that has a row for each dancer and a column for each song's key.
 fn cheapest_picks(dancers: [Choices], spares: Spares, reserved: [Song?]) -> List<Song?> {
-  require dancers.size <= spares.size
+  require dancers.size <= spares.size, reserved.size == dancers.size
   claim never panics
   claim result.size == dancers.size
 

@@ -30,6 +30,8 @@ fn show(caller: SignedIn<Text>, request: Request, id: Str) -> WishForm {
 }
 
 pub fn wishes_for(host: Viewer) -> WishForm {
+  claim succeeds == (host.id == host.debut.host)
+
   host.must_be(:host)
   party = host.debut
   segments = party.wishes.segments.map((segment, wished) => {

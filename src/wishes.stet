@@ -26,9 +26,38 @@ pub fn Wishes.place_of(self, segment: Size, guest_id: Str) -> Int {
   if wished.last.find(guest_id) is some(at) { at + 1 } else { 0 }
 }
 
+// Whether one guest may go before another in their segment. Only those who are listed before a
+// `first` guest go before them, and only those who are listed after a `last` guest go after them.
+pub spec fn Wishes.allows(self, segment: Size, earlier: Text, later: Text) -> Bool {
+  wished = @segments.get(segment) else return true
+  (if wished.first.find(later) is some(b) { wished.first.find(earlier) is some(a) and a <= b })
+    and if wished.last.find(earlier) is some(a) { wished.last.find(later) is some(b) and a <= b }
+}
+
+pub proof fn sorting_keeps_places(wished: Wishes, segment: Size, earlier: Text, later: Text) {
+  about wished.allows(segment, earlier, later)
+  claim if wished.place_of(segment, earlier) <= wished.place_of(segment, later) {
+    wished.allows(segment, earlier, later)
+  }
+}
+
+// The total of the breaks of the segments from `from` to `through`.
+pub spec fn Wishes.break_minutes(self, from: Int, through: Int) -> Int {
+  range_list(from, through + 1).sum(segment => @minutes_before(segment))
+}
+
+spec fn Wishes.minutes_before(self, segment: Int) -> Int {
+  position = Size.of(segment) else return 0
+  @segments.get(position)?.break_before?.minutes else 0
+}
+
 // The breaks before a turn in `segment`, in order. `previous` is the segment of the turn before it,
 // if there's one. A segment between them has no turns, but keeps its break.
 pub fn Wishes.breaks_between(self, previous: Size?, segment: Size) -> List<Break> {
+  claim result.sum(pause => pause.minutes)
+    == @break_minutes(if previous is some(last) { last + 1 } else { 0 }, segment)
+  claim result.size <= segment + 1
+
   var breaks = List<Break>()
   for begun in (previous.map(it => it + 1) else 0)..segment + 1 {
     if @segments.get(begun)?.break_before is some(pause) { breaks.push(pause) }
