@@ -18,7 +18,7 @@ pub fn add_routes(edit router: http.Router<Text>) {
 }
 
 // What everyone at a debut may see, including the celebrant.
-data DebutView is Json {
+pub data DebutView is Json {
   id: Text,
   your_roles: List<Role>,
   your_segment: Text?,
@@ -29,7 +29,7 @@ data DebutView is Json {
   segments: Segments,
 }
 
-fn view(viewer: Viewer) -> DebutView {
+pub fn view(viewer: Viewer) -> DebutView {
   Debut { celebrant_name, closes_at, starts_at, segments, .. } = viewer.debut
   DebutView {
     id: viewer.debut_id,

@@ -1,20 +1,28 @@
-// Proves that no read gives away what's in a tribute. Nothing calls this code.
+// Proves that no read gives away what's in a tribute, or the host's wishes. Nothing calls this
+// code.
 import error
 import json
+import server/http
 import server/private_rows { Private }
 import ./access { Viewer }
+import ./debut { Debut }
+import ./debut_routes
 import ./guest_routes
 import ./program_routes
 import ./state { State }
 import ./tribute { Submission, Tribute }
 import ./tribute_routes
+import ./wish_routes
+import ./wishes { Wishes }
 
-// Every GET route that reads more than the table of debuts. Add a case for each new one.
-pub type Read = guests | own_tribute | notice | program | cue_cards | keepsake
+// Every GET route that reads the wishes, or more than the table of debuts. Add a case for each new
+// one.
+pub type Read = guests | wishes | own_tribute | notice | program | cue_cards | keepsake
 
 fn reply_to(state: State, viewer: Viewer, asked: Read) -> Text {
   match asked {
     :guests => json.encode(guest_routes.guests_for(state, viewer))
+    :wishes => json.encode(wish_routes.wishes_for(viewer))
     :own_tribute => json.encode(tribute_routes.tribute_for(state, viewer))
     :notice => json.encode(tribute_routes.notice_for(state, viewer))
     :program => json.encode(program_routes.program_for(state, viewer))
@@ -65,4 +73,26 @@ pub fn celebrant_is_refused(state: State, viewer: Viewer, asked: Read) -> ProofO
   if viewer.id != viewer.debut.celebrant { return proof_only(true) }
   is_refused = outcome_of(state, viewer, asked) is :refused(_)
   proof_only(is_refused or access.is_after_party(viewer))
+}
+
+// Swapping a debut's stored wishes for any others changes none of those replies or refusals, nor
+// how the debut is shown, except to its host.
+pub fn wishes_change_no_reply(
+  edit state: State,
+  caller: http.SignedIn<Text>,
+  asked: Read,
+  debut_id: Str,
+  now: Moment,
+  other: Wishes,
+) -> ProofOnly<Bool> fails nothing {
+  claim result
+
+  earlier = access.viewer_for(state, caller, debut_id, now) catch _ { return proof_only(true) }
+  is_host = caller.id == earlier.debut.host
+  before = (outcome_of(state, earlier, asked), debut_routes.view(earlier))
+  state.debuts.put(debut_id, Debut { ..earlier.debut, wishes: other })
+
+  later = access.viewer_for(state, caller, debut_id, now) catch _ { return proof_only(false) }
+  after = (outcome_of(state, later, asked), debut_routes.view(later))
+  proof_only(identical(before, after) or is_host)
 }
