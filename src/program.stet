@@ -281,6 +281,7 @@ fn timetable(party: Debut, lineup: [Act]) -> List<Slot> {
     slots.push(Slot { guest: id, segment, starts_at, ends_at: free_at, song, follows_similar })
   }
 
+  // What `assign` promises of the dancers' positions holds of their ids and their turns.
   prove played == dancers.size
   prove if lineup.all_distinct(act => act.guest.id) {
     every d in 0..dancers.size {
