@@ -1,7 +1,8 @@
 # Notes
 
 ## Open questions
-- **Does a break keep two similar speeches apart?** Today it doesn't, since the ticket only counts a break's time. So the order avoids such a pair even across a dinner, may wait for a late guest to do so, and the cue card warns of the echo.
+- **Should a swap wait for a guest who hasn't arrived, or be refused?** The ticket has each turn begin when the one before it ends, which could call a guest before they arrive. Rule 5 outranks that, so today the swap is made and the turn waits for its guest, which delays those after it. A guest who comes early can't change their arrival without a reopening.
+- **May a swap move a guest whom the wishes place `first` or `last`?** The ticket allows any two guests of a segment, and doesn't mention the wishes. Rule 9 outranks that, so today it gets 409 `placed_by_wishes`, and the host has to reopen the debut and change the wishes.
 
 ## What must always hold
 1. The celebrant can't read any tribute until the host has finished the debut and its last turn's time has passed. A program that was stored before hosts could finish needs only the second.
@@ -15,6 +16,8 @@
 9. Every program keeps the host's wishes: who opens and closes each segment, who picks first, and each break in full.
 10. Whatever the wishes, closing makes a program that keeps rules 3 to 5.
 11. Only the host can see or change the wishes.
+12. A swap changes nobody's song, tribute or length of turn, and everyone else keeps their place in the order.
+13. Only the host can swap.
 
 ## Other rules
 The owner has settled these:
@@ -26,6 +29,7 @@ The owner has settled these:
 - A dancer whose songs all go to others gets a spare. The host has to list as many different spares as there are dancers.
 - Two recordings of one title are the same song, whoever the artist is, and so are two unrelated songs with one title. A title with its subtitle in brackets is another song than the same words without them.
 - An upgrade doesn't remake a stored program whose songs now count as one, since guests have been told their songs. Both are played, as the one exception to rule 4, unless the host reopens the debut.
+- A break keeps two similar speeches apart. None of the order's aims counts a pair with a break between them, and no cue card warns of one, even in a program that an earlier build stored. Their writers still get notices.
 - Only English and Filipino are supported.
 - A guest is in just one segment. A dancer may add a speech to their dance.
 - Anyone may sign up, 600 an hour from one address.
@@ -48,10 +52,13 @@ The rest:
 - The next turn's cue card begins its notes with one for each break, and its "Fill up to" counts only the wait after them. No other reply but the wishes names a break.
 - Wishes can be set whenever guests can be invited, and can always be read. They outlast a reopening, apply at the deadline too, and never affect a notice. A listed guest who isn't confirmed at closing is skipped. One who's removed leaves the wishes, even if they're invited again.
 - Wishes get 400, and nothing changes, for an unknown or repeated segment, an id that's no guest's, a guest placed outside their segment or twice, a speaker or a repeat in `first_pick`, a break that isn't 1 to 240 whole minutes, or a break's name that's blank or too long. They're read back in the order sent, with each segment's name as the debut spells it.
+- The host may swap two guests who have turns in one segment, as often as they like until the debut is over, even if those turns' time has passed. Every turn is then timed again from the party's start, and begins once the turn and any breaks before it have ended and its guest has arrived. So the planned end may move either way. Notices don't change.
+- A swap gets 409 `not_closed` with no program, 409 `over` once the debut is over, 400 for anything but two different guests with turns in one segment, and 409 `placed_by_wishes` if either is listed in `first` or `last`, in that order. A refusal changes nothing.
+- After a swap, echo warnings follow the new order, by what closing found. A program from before swaps only knows which of its neighbors were similar, so there a card loses its warning when a swap changes the turn before it, and none gains one.
 - After closing, a writer may reword until the party starts, if the speech still fits their turn. That removes their notice. The program doesn't change.
 - A notice goes when its speech changes or is withdrawn, or when another closing includes its writer and replaces it.
 - The host may change the spare songs until there's a program, even past the deadline. If an upgrade makes two of them one song, and leaves too few, the debut may stay that short but get no shorter, and doesn't close until the host adds another. Closing it by hand gets 409 `too_few_spare_songs`.
-- Any other change after closing needs the host to reopen the debut, which discards the program. That's possible until the debut is over, and a host may set times 60 times an hour.
-- A program that was stored before hosts could finish makes its debut over at its planned end. If the host reopens that debut first, its next program waits for them.
+- Any other change after closing needs the host to reopen the debut, which discards the program and its swaps. That's possible until the debut is over, and a host may set times 60 times an hour.
+- A program that was stored before hosts could finish makes its debut over at its planned end. If the host reopens that debut or swaps two turns first, it then waits for them, so a swap that shortens the program can't end the party.
 - If the clock is set back, a finished debut stays over, but it's secret again until its planned end.
 - A host has at most 50 debuts, each within ten years. A debut has at most 20 segments, 200 guests and 200 spare songs. A tribute has at most 10 songs and 4,000 characters, a name or a title 120, and `seconds_each` is at most 1,800. One account may have 16 requests open at once.
