@@ -84,7 +84,7 @@ fn notes_for(party: Debut, slots: [Slot], at: Int) -> List<Text> {
     notes.push("Have the microphone ready for a speech too.")
   }
 
-  if slot.follows_similar {
+  if slot.follows_similar and breaks.is_empty() {
     notes.push("This speech may echo the last one, so chat a little between them.")
   }
 

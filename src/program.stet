@@ -9,7 +9,8 @@ import ./wishes { Wishes }
 // A confirmed guest.
 pub data Participant { id: Text, segment: Size, arrives_at: Moment, tribute: Tribute }
 
-// One guest's turn. `follows_similar` means that it couldn't be kept from the speech before it.
+// One guest's turn. `follows_similar` means that its speech is similar to the previous turn's, even
+// if there's a break between them.
 pub data Slot {
   guest: Text,
   segment: Size,
@@ -211,14 +212,17 @@ fn line_up(party: Debut, confirmed: [Participant], overlaps: [Overlap]) -> List<
     }
   }
 
+  // Two speeches have a break between them unless they follow the same number of breaks.
+  breaks = confirmed.map(guest => party.wishes.breaks_between(none, guest.segment))
   turns = List.filled_by(confirmed.size, i => {
     Participant { id, segment, arrives_at, tribute: Tribute { speech, .. } } = confirmed[i]
     wished_place = party.wishes.place_of(segment, id)
     length = turn_length(party.segments[segment], speech)
+    similar = overlaps[i].similar.filter(other => breaks[other].size == breaks[i].size)
 
     // The search's clock stops during breaks, since they're the same in every order.
-    ready_at = arrives_at - wishes.length_of(party.wishes.breaks_between(none, segment))
-    Turn { segment, wished_place, arrives_at: ready_at, length, similar: overlaps[i].similar }
+    ready_at = arrives_at - wishes.length_of(breaks[i])
+    Turn { segment, wished_place, arrives_at: ready_at, length, similar }
   })
 
   places = running_order.choose_places(turns, party.starts_at)

@@ -138,12 +138,20 @@ fn starts_of(party: Debut, order: [Participant]) -> List<Moment> {
   starts
 }
 
+fn has_break_between(party: Debut, earlier: Participant, later: Participant) -> Bool {
+  party.wishes.segments.any((segment, wished) => {
+    wished.break_before is not none and earlier.segment < segment <= later.segment
+  })
+}
+
 // The similar neighbors, then when the last turn ends, and then the similar speeches one apart.
 fn aims_of(party: Debut, order: [Participant]) -> (Int, Moment, Int) {
   last = order.last() else return (0, party.starts_at, 0)
   [side_by_side, one_apart] = [1, 2].map(distance => {
     List.filled_by(order.size, i => i).count(i => {
-      i >= distance and order[i].tribute.speech == order[i - distance].tribute.speech
+      i >= distance
+        and order[i].tribute.speech == order[i - distance].tribute.speech
+        and not has_break_between(party, order[i - distance], order[i])
     })
   }) else panic("there are two")
 

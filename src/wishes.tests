@@ -193,6 +193,30 @@ test "a guest who arrives during a break holds nobody up, and only the first car
   })
 }
 
+test "a break keeps two similar speeches apart, even if its own segment has no turns" {
+  (segment, has_dinner) = (each("Treasures", "Shots"), each(false, true))
+  with_server(() => {
+    party = new_minute_party()
+    ana = party.confirm("ana", "Candles", submission("18:30", "We got lost in Baguio."))
+    cora = party.confirm("cora", segment, submission("18:30", "We got lost in Baguio."))
+    _ = party.confirm("dina", segment, submission("20:30", "Hello."))
+    if has_dinner { party.wish(breaks_of([("Treasures", "Dinner", 45)])) }
+    party.close()
+
+    expect schedule_of(party)
+      == if has_dinner {
+        "ANA 7:00, CORA 7:46, DINA 8:30"
+      } else {
+        "ANA 7:00, DINA 8:30, CORA 8:31"
+      }
+
+    expect not party.host.get("{party.path}/cue-cards").contains("echo")
+    for teller in [ana, cora] {
+      expect teller.get("{party.path}/notice").int_at("similar_speeches") == 1
+    }
+  })
+}
+
 test "a program with no turns has no breaks either" {
   with_server(() => {
     party = new_minute_party()
