@@ -88,6 +88,10 @@ pub fn Viewer.must_be_in_time(self) {
   }
 }
 
+pub fn Viewer.must_not_be_over(self) {
+  if @stage() is :over { fail error.conflict("The party is over.", code: "over") }
+}
+
 // Being over isn't enough, since the clock may have been wrong when the host finished.
 fn Viewer.is_surprise_over(self) -> Bool {
   @stage() is :over and @debut.has_reached_planned_end(@now)

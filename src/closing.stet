@@ -105,7 +105,7 @@ fn save_notices(edit table: Notices, id: Str, writers: [Participant], notices: [
   }
 }
 
-fn end_of(slots: [Slot], starts_at: Moment) -> Moment {
+pub fn end_of(slots: [Slot], starts_at: Moment) -> Moment {
   proved require program.is_in_sequence(slots, starts_at)
   claim every slot in slots { slot.ends_at <= result }
   claim if slots.last() is some(last) { result == last.ends_at } else { result == starts_at }

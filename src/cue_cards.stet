@@ -29,7 +29,7 @@ pub fn write(party: Debut, slots: [Slot]) -> List<CueCard> {
       number: at + 1,
       clock: clock_time(slot.starts_at + 1m * party.utc_offset_minutes),
       starts_at: slot.starts_at,
-      seconds: (slot.ends_at - slot.starts_at).seconds(),
+      seconds: slot.length().seconds(),
       segment: party.segments[slot.segment].name,
       name: party.name_of(slot.guest),
       song: slot.song,

@@ -128,7 +128,7 @@ fn reschedule(caller: SignedIn<Text>, request: Request, id: Str, times: Times) -
   database.write(request, caller, (state, tx) => {
     host = access.writer_for(state, tx, id)
     host.must_be(:host)
-    if host.stage() is :over { fail error.conflict("The party is over.", code: "over") }
+    host.must_not_be_over()
     check_times(tx.now, closes_at, starts_at)
 
     state.programs.remove(id)

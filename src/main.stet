@@ -18,6 +18,7 @@ import ./guest_routes
 import ./privacy
 import ./program_routes
 import ./state { database }
+import ./swap_routes
 import ./tribute_routes
 import ./wish_routes
 
@@ -39,6 +40,7 @@ fn add_routes(edit router: http.Router<Text>) {
   wish_routes.add_routes(edit router)
   tribute_routes.add_routes(edit router)
   program_routes.add_routes(edit router)
+  swap_routes.add_routes(edit router)
   closing.add_deadlines(edit router)
   router.health("/healthz", () => true)
 }

@@ -27,7 +27,10 @@ fn set_up_customer(name: Str) -> Customer {
   closed = party.with_another_debut("{name}-debutante")
   expect closed.send_invitation("{name}-candle", "Candles").status() == 201
   expect speaker.put("{closed.path}/tribute", submission("18:00", story)).status() == 204
+  expect closed.send_invitation("{name}-rose", "Candles").status() == 201
+  expect dancer.put("{closed.path}/tribute", submission("19:10", story)).status() == 204
   closed.close()
+  closed.swap("{name}-candle", "{name}-rose")
   expect speaker.get("{closed.path}/notice").status() == 200
   over = party.with_another_debut("{name}-debutante")
   over.hold_now(speaker, "{name}-candle", story)
@@ -36,7 +39,8 @@ fn set_up_customer(name: Str) -> Customer {
     people: [party.host, dancer, speaker, party.celebrant],
     refused: [party.host, dancer, speaker].map(other => (other, "GET /debuts/:id/keepsake"))
       + [dancer, speaker, party.celebrant].map(other => (other, "GET /debuts/:id/wishes"))
-      + [dancer, speaker, party.celebrant].map(other => (other, "PUT /debuts/:id/wishes")),
+      + [dancer, speaker, party.celebrant].map(other => (other, "PUT /debuts/:id/wishes"))
+      + [dancer, speaker, party.celebrant].map(other => (other, "POST /debuts/:id/swap")),
     leavers: [
       (spare, spare.new_request("POST", "/logout", "")),
       (dropped, party.host.new_request("DELETE", "{party.path}/guests/{dropped_id}", "")),
@@ -80,6 +84,7 @@ test "every refusal has a message in words" with scenarios {
       ("PUT", "/tribute/speech", `{"speech":""}`),
       ("PUT", "/tribute/speech", json.object().put("speech", "word ".repeat(31)).finish()),
       ("DELETE", "/tribute", ""),
+      ("POST", "/swap", party.swap_of(["ana", "ben"])),
       ("POST", "/finish", ""),
       ("PUT", "/times", `{"closes_at":"2027-01-01T00:00:00Z","starts_at":"2027-01-01T00:00:00Z"}`),
       ("POST", "/close", ""),
@@ -139,7 +144,9 @@ test "neither a notice nor a cue card depends on another guest's own words" with
     cast.party.close()
     bea_id = cast.party.host.get("{cast.party.path}/guests").text_at("guests.3.id")
     _ = (cast.ana.delete(path), cast.party.host.delete("{cast.party.path}/guests/{bea_id}"))
+    swap = cast.party.swap_of(["ana", "cora"])
     for outsider in [cast.ana, cast.party.host] {
+      _ = outsider.post("{cast.party.path}/swap", swap)
       _ = outsider.post("{cast.party.path}/finish", "")
     }
   })
@@ -167,6 +174,7 @@ test "even after the party, only the celebrant can tell what a guest said" with 
       _ = (outsider.delete("{debut}/guests/{cora_id}"), outsider.put("{debut}/times", times))
       _ = outsider.put("{path}/speech", `{"speech":"You burned the adobo twice."}`)
       _ = (outsider.delete(path), outsider.put("{debut}/wishes", "\{}"))
+      _ = outsider.post("{debut}/swap", cast.party.swap_of(["ana", "cora"]))
     }
   })
 }
@@ -190,6 +198,7 @@ test "nobody but the host can tell what the wishes are, or that there are any" w
     wait(delay)
     for outsider in [cast.ben, cast.ana, party.celebrant] {
       _ = (outsider.put("{party.path}/wishes", "\{}"), outsider.post("{party.path}/finish", ""))
+      _ = outsider.post("{party.path}/swap", party.swap_of(["ben", "carlo"]))
     }
   })
 }

@@ -20,6 +20,8 @@ pub data Slot {
   follows_similar: Bool,
 }
 
+pub fn Slot.length(self) -> Duration { @ends_at - @starts_at }
+
 pub data Program { slots: List<Slot> }
 
 // `notices` has one for each participant, in their order.
@@ -235,7 +237,13 @@ fn line_up(party: Debut, confirmed: [Participant], overlaps: [Overlap]) -> List<
   })
 }
 
-// Each turn begins as soon as the floor is free, any breaks are over and its guest has arrived.
+// A turn begins as soon as the floor is free, any breaks are over and its guest has arrived.
+pub fn start_after(party: Debut, earlier: [Slot], segment: Size, arrives_at: Moment) -> Moment {
+  free_at = earlier.last()?.ends_at else party.starts_at
+  breaks = party.wishes.breaks_between(earlier.last()?.segment, segment)
+  max(free_at + wishes.length_of(breaks), arrives_at)
+}
+
 fn timetable(party: Debut, lineup: [Act]) -> List<Slot> {
   proved require every act in lineup { act.guest.segment < party.segments.size }
   proved require lineup.count(act => party.is_dance(act.guest.segment))
@@ -256,13 +264,12 @@ fn timetable(party: Debut, lineup: [Act]) -> List<Slot> {
   first_pick = party.wishes.first_pick.map(id => dancers.find_where(act => act.guest.id == id))
   playlist =
     songs.assign(dancers.map(act => act.guest.tribute.songs), party.spare_songs, first_pick)
-  var slots = List<Slot>(), free_at = party.starts_at, played = 0
+  var slots = List<Slot>(), played = 0
   for at, act in lineup {
     invariant slots.filter_map(slot => slot.song) == playlist[..played]
     invariant played == lineup[..at].filter(it => party.is_dance(it.guest.segment)).size
     invariant slots.size == at
       and every i in 0..at { is_slot_for(party, slots[i], lineup[i].guest) }
-    invariant free_at == (slots.last()?.ends_at else party.starts_at)
     invariant keeps_breaks(party.wishes, slots, party.starts_at)
     invariant every d in 0..played {
       any slot in slots {
@@ -278,11 +285,10 @@ fn timetable(party: Debut, lineup: [Act]) -> List<Slot> {
       played += 1
     }
 
-    breaks = party.wishes.breaks_between(slots.last()?.segment, segment)
-    starts_at = max(free_at + wishes.length_of(breaks), arrives_at)
-    free_at = starts_at + turn_length(party.segments[segment], speech)
+    starts_at = start_after(party, slots, segment, arrives_at)
+    ends_at = starts_at + turn_length(party.segments[segment], speech)
     follows_similar = at > 0 and act.similar.has(lineup[at - 1].number)
-    slots.push(Slot { guest: id, segment, starts_at, ends_at: free_at, song, follows_similar })
+    slots.push(Slot { guest: id, segment, starts_at, ends_at, song, follows_similar })
   }
 
   // What `assign` promises of the dancers' positions holds of their ids and their turns.

@@ -55,7 +55,7 @@ fn view(party: Debut, slot: Slot) -> TurnView {
   TurnView { segment: party.segments[slot.segment].name, name, starts_at, ends_at, song }
 }
 
-fn visible_slots(state: State, viewer: Viewer) -> List<Slot> {
+pub fn visible_slots(state: State, viewer: Viewer) -> List<Slot> {
   if not viewer.debut.has_program() {
     fail error.conflict("The program is made at closing.", code: "not_closed")
   }

@@ -2,8 +2,10 @@
 // begins on 2027-03-01, just after 09:00 UTC.
 import json
 import server/scenarios { Reply, TestClient, anonymous, as_user, checkpoint, wait }
+import ./cue_cards { CueCard }
 import ./guest_routes { GuestList }
 import ./main
+import ./program_routes { CueCards }
 import ./songs { Song }
 
 pub fn with_server(scene: fn()) { scenarios.run(main.main, scene) }
@@ -141,6 +143,26 @@ pub fn Party.wishes(self) -> Text {
   for account, id in @guest_ids() { body = body.replace(json.quote(id), "@{account}") }
   body
 }
+
+pub fn Party.cards(self) -> List<CueCard> {
+  json.decode<CueCards>(@host.get("{@path}/cue-cards").body).cards
+}
+
+pub fn Party.schedule(self) -> Text {
+  @cards().map(card => "{card.name} {card.clock.trim_suffix(" PM")}").join(", ")
+}
+
+// The body of a swap. A name that's no guest's account is sent as it is.
+pub fn Party.swap_of(self, accounts: [Text]) -> Text {
+  ids = @guest_ids()
+  json.object().put("guests", accounts.map(account => ids.get(account) else account)).finish()
+}
+
+pub fn Party.send_swap(self, accounts: [Text]) -> Reply {
+  @host.post("{@path}/swap", @swap_of(accounts))
+}
+
+pub fn Party.swap(self, one: Str, other: Str) { expect @send_swap([one, other]).status() == 204 }
 
 // A debut with no guests yet, at which a dance or a short speech takes one minute.
 pub fn new_minute_party() -> Party {

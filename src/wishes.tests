@@ -1,21 +1,10 @@
 // Tests that a closed debut's program and cue cards keep the host's wishes.
-import json
 import tasks
 import time
 import server/scenarios { checkpoint, day, kill, start, wait }
-import ./cue_cards { CueCard }
-import ./program_routes { CueCards }
-import ./scenes { Party, new_minute_party, new_roses, submission, with_server }
+import ./scenes { new_minute_party, new_roses, submission, with_server }
 
 with scenarios
-
-fn cards_of(party: Party) -> List<CueCard> {
-  json.decode<CueCards>(party.host.get("{party.path}/cue-cards").body).cards
-}
-
-fn schedule_of(party: Party) -> Text {
-  cards_of(party).map(card => "{card.name} {card.clock.trim_suffix(" PM")}").join(", ")
-}
 
 type Closing = by_hand | at_deadline | after_reopening
 
@@ -37,8 +26,8 @@ test "Lolo opens the Roses, and Kuya and Papa close them, however the debut is c
       }
     }
 
-    expect schedule_of(party) == "LOLO 7:00, BEN 7:01, CARLO 7:02, KUYA 7:03, PAPA 7:04"
-    expect cards_of(party)[4].say.starts_with("To close the")
+    expect party.schedule() == "LOLO 7:00, BEN 7:01, CARLO 7:02, KUYA 7:03, PAPA 7:04"
+    expect party.cards()[4].say.starts_with("To close the")
   })
 }
 
@@ -46,8 +35,8 @@ test "those who close a segment wait for a guest who's late" {
   with_server(() => {
     party = new_roses(late: "ben")
     party.close()
-    expect schedule_of(party) == "LOLO 7:00, CARLO 7:01, BEN 7:30, KUYA 7:31, PAPA 7:32"
-    expect cards_of(party)[2].notes == ["Fill up to 28 minutes first, until BEN arrives."]
+    expect party.schedule() == "LOLO 7:00, CARLO 7:01, BEN 7:30, KUYA 7:31, PAPA 7:32"
+    expect party.cards()[2].notes == ["Fill up to 28 minutes first, until BEN arrives."]
   })
 }
 
@@ -55,8 +44,8 @@ test "the party waits for the guest who opens it" {
   with_server(() => {
     party = new_roses(late: "lolo")
     party.close()
-    expect schedule_of(party) == "LOLO 7:30, BEN 7:31, CARLO 7:32, KUYA 7:33, PAPA 7:34"
-    expect cards_of(party)[0].notes == ["Fill up to 30 minutes first, until LOLO arrives."]
+    expect party.schedule() == "LOLO 7:30, BEN 7:31, CARLO 7:32, KUYA 7:33, PAPA 7:34"
+    expect party.cards()[0].notes == ["Fill up to 30 minutes first, until LOLO arrives."]
   })
 }
 
@@ -64,7 +53,7 @@ test "a placed guest who hasn't confirmed is skipped, and stays in the wishes" {
   with_server(() => {
     party = new_roses(silent: "kuya")
     party.close()
-    expect schedule_of(party) == "LOLO 7:00, BEN 7:01, CARLO 7:02, PAPA 7:03"
+    expect party.schedule() == "LOLO 7:00, BEN 7:01, CARLO 7:02, PAPA 7:03"
     expect party.wishes().contains(`"last":[@kuya,@papa]`)
 
     party.reopen()
@@ -88,7 +77,7 @@ test "a speech is kept from a placed guest's, unless the host placed it there to
 
     party.wish(`{"segments":[{"name":"Candles","first":[` + first + "]}]}")
     party.close()
-    cards = cards_of(party)
+    cards = party.cards()
     expect cards[0].name == "ANA" and cards[coras_place].name == "CORA"
     expect cards[coras_place].notes.any(note => note.contains("echo")) == (coras_place == 1)
     for teller in tellers {
@@ -139,12 +128,12 @@ test "dinner comes before the Candles, and only a wait after it needs filling" {
     party.wish(breaks_of([("Candles", "Dinner", 45)]))
     party.close()
 
-    (dinner, notes) = ("Dinner comes first, for 45 minutes.", cards_of(party)[1].notes)
+    (dinner, notes) = ("Dinner comes first, for 45 minutes.", party.cards()[1].notes)
     if is_late {
-      expect schedule_of(party) == "PAPA 7:00, ANA 8:00"
+      expect party.schedule() == "PAPA 7:00, ANA 8:00"
       expect notes == [dinner, "Fill up to 14 minutes first, until ANA arrives.", reminder]
     } else {
-      expect schedule_of(party) == "PAPA 7:00, ANA 7:46" and notes == [dinner, reminder]
+      expect party.schedule() == "PAPA 7:00, ANA 7:46" and notes == [dinner, reminder]
     }
   })
 }
@@ -162,8 +151,8 @@ test "a segment with no turns keeps its break, unless no turn follows" {
     ]))
     party.close()
 
-    expect schedule_of(party) == "PAPA 7:10, ANA 8:11"
-    cards = cards_of(party)
+    expect party.schedule() == "PAPA 7:10, ANA 8:11"
+    cards = party.cards()
     expect cards[0].notes == ["Entrance comes first, for 10 minutes."]
     expect cards[1].notes == [
       "Dinner comes first, for 45 minutes.",
@@ -187,8 +176,8 @@ test "a guest who arrives during a break holds nobody up, and only the first car
     _ = party.confirm("dina", "Candles", submission("18:30", "Hello."))
     party.wish(breaks_of([("Candles", "Grace", 1)]))
     party.close()
-    expect schedule_of(party) == "ANA 7:01, DINA 7:02"
-    expect cards_of(party).map(card => card.notes.join(" "))
+    expect party.schedule() == "ANA 7:01, DINA 7:02"
+    expect party.cards().map(card => card.notes.join(" "))
       == ["Grace comes first, for 1 minute.", reminder]
   })
 }
@@ -203,7 +192,7 @@ test "a break keeps two similar speeches apart, even if its own segment has no t
     if has_dinner { party.wish(breaks_of([("Treasures", "Dinner", 45)])) }
     party.close()
 
-    expect schedule_of(party)
+    expect party.schedule()
       == if has_dinner {
         "ANA 7:00, CORA 7:46, DINA 8:30"
       } else {
@@ -222,7 +211,7 @@ test "a program with no turns has no breaks either" {
     party = new_minute_party()
     party.wish(breaks_of([("Roses", "Entrance", 240)]))
     wait(day * 5 + 2h)  // until just after 7:00 PM
-    expect cards_of(party).is_empty()
+    expect party.cards().is_empty()
     party.finish()
   })
 }
@@ -242,6 +231,6 @@ test "wishes that race with closing are either kept or refused" {
     )
 
     expect closed == 204 and party.wishes().contains("Entrance") == (wished == 204)
-    expect (wished, schedule_of(party)) is (204, "PAPA 7:10") | (409, "PAPA 7:00")
+    expect (wished, party.schedule()) is (204, "PAPA 7:10") | (409, "PAPA 7:00")
   })
 }
