@@ -51,6 +51,13 @@ fn find_pair(party: Debut, slots: [Slot], guest_ids: [Text]) -> (Size, Size) {
     fail error.bad_request("Only guests in the same segment can swap.")
   }
 
+  if [one_id, other_id].any(id => party.wishes.place_of(slots[one].segment, id) != 0) {
+    fail error.conflict(
+      "The wishes have one of those guests open or close the segment, so their turn can't move.",
+      code: "placed_by_wishes",
+    )
+  }
+
   (one, other)
 }
 

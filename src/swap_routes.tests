@@ -2,7 +2,7 @@ import json
 import time
 import server/scenarios { checkpoint, power_loss, start, wait }
 import ./program_routes { Keepsake }
-import ./scenes { Party, log_in, new_minute_party, sign_up, submission, with_server }
+import ./scenes { Party, log_in, new_minute_party, new_roses, sign_up, submission, with_server }
 
 with scenarios
 
@@ -155,6 +155,21 @@ test "a swap that makes no sense is refused with the reason, and changes nothing
       expect reply.status() == 400 and reply.text_at("message").contains(reason)
       expect program_of(party) == made
     }
+  })
+}
+
+test "a guest who's to open or close a segment can't be swapped, but those between them can" {
+  with_server(() => {
+    party = new_roses()
+    party.close()
+    made = program_of(party)
+    for (one, other) in [("lolo", "ben"), ("carlo", "papa"), ("kuya", "papa"), ("lolo", "papa")] {
+      expect refusal(party.send_swap([one, other])) == (409, "placed_by_wishes")
+      expect program_of(party) == made
+    }
+
+    party.swap("ben", "carlo")
+    expect party.schedule() == "LOLO 7:00, CARLO 7:01, BEN 7:02, KUYA 7:03, PAPA 7:04"
   })
 }
 
