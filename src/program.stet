@@ -10,7 +10,8 @@ import ./wishes { Wishes }
 pub data Participant { id: Text, segment: Size, arrives_at: Moment, tribute: Tribute }
 
 // One guest's turn. `follows_similar` means that its speech is similar to the previous turn's, even
-// if there's a break between them.
+// if there's a break between them. `similar` has the `number` of each turn whose speech closing
+// found similar, and is empty in a program from before swaps.
 pub data Slot {
   guest: Text,
   segment: Size,
@@ -18,6 +19,8 @@ pub data Slot {
   ends_at: Moment,
   song: Song?,
   follows_similar: Bool,
+  number: Int = 0,
+  similar: List<Int> = [],
 }
 
 pub fn Slot.length(self) -> Duration { @ends_at - @starts_at }
@@ -288,7 +291,16 @@ fn timetable(party: Debut, lineup: [Act]) -> List<Slot> {
     starts_at = start_after(party, slots, segment, arrives_at)
     ends_at = starts_at + turn_length(party.segments[segment], speech)
     follows_similar = at > 0 and act.similar.has(lineup[at - 1].number)
-    slots.push(Slot { guest: id, segment, starts_at, ends_at, song, follows_similar })
+    slots.push(Slot {
+      guest: id,
+      segment,
+      starts_at,
+      ends_at,
+      song,
+      follows_similar,
+      number: act.number,
+      similar: act.similar,
+    })
   }
 
   // What `assign` promises of the dancers' positions holds of their ids and their turns.

@@ -1,4 +1,5 @@
 import random
+import ./swaps
 import ./wishes { Break, SegmentWishes, Wishes }
 
 const start = Moment.epoch() + 48h
@@ -187,5 +188,31 @@ test "a small program keeps its wishes, and is the best of the orders that do" {
     song = order[at].tribute.songs.first_where(it => not taken.has(it)) else continue
     expect made.slots[at].song == song
     taken.push(song)
+  }
+}
+
+test "after any swaps, a small program has the model's times and echoes, and the same songs" {
+  set_time_limit(120s)
+  var rng = random.new(u64(each(0..200)))
+  (party, confirmed) = random_debut(edit rng)
+  made = arrange(party, confirmed).slots
+  var slots = copy made
+  var order =
+    made.map(slot => confirmed.first_where(it => it.id == slot.guest) else panic("no such guest"))
+  for _ in 0..4 * order.size {
+    (one, other) = (rng.below(order.size), rng.below(order.size))
+    if one == other or order[one].segment != order[other].segment { continue }
+    slots = swaps.trade_places(party, slots, order.map(it => it.arrives_at), one, other)
+    order.swap(one, other)
+
+    expect slots.map(slot => slot.guest) == order.map(it => it.id)
+    expect slots.map(slot => slot.starts_at) == starts_of(party, order)
+    for at, slot in slots {
+      first = made.first_where(it => it.guest == slot.guest) else panic("no such guest")
+      expect slot.song == first.song
+      expect slot.ends_at - slot.starts_at == first.ends_at - first.starts_at
+      expect slot.follows_similar
+        == (at > 0 and order[at].tribute.speech == order[at - 1].tribute.speech)
+    }
   }
 }

@@ -119,6 +119,51 @@ test "a swap calls nobody before they arrive, and the finish waits for the new e
   })
 }
 
+fn warned_cards(party: Party) -> List<Int> {
+  party.cards().filter(card => card.notes.any(note => note.contains("echo"))).map(it => it.number)
+}
+
+test "echo warnings follow the new order, by what closing found" {
+  with_server(() => {
+    party = new_minute_party()
+    dina = party.confirm("dina", "Candles", submission("18:30", "Hello."))
+    tellers = ["ana", "cora"].map(account => {
+      party.confirm(account, "Candles", submission("18:30", "We got lost in Baguio."))
+    })
+
+    party.close()
+    expect party.cards()[1].name == "DINA" and warned_cards(party).is_empty()
+    third = party.cards()[2].name.lower_ascii()
+
+    // Speeches aren't compared again, so this changes nothing below.
+    reworded = `{"speech":"We got lost in Baguio."}`
+    expect dina.put("{party.path}/tribute/speech", reworded).status() == 204
+    start([])
+    for is_side_by_side in [true, false] {
+      party.swap("dina", third)
+      expect warned_cards(party) == if is_side_by_side { [2] } else { [] }
+      for teller in tellers {
+        expect teller.get("{party.path}/notice").int_at("similar_speeches") == 1
+      }
+    }
+  })
+}
+
+test "a swap that joins similar speeches of two segments warns, unless a break is between them" {
+  has_dinner = each(false, true)
+  with_server(() => {
+    party = new_minute_party()
+    _ = party.confirm("ben", "Roses", submission("18:30", "We got lost in Baguio."))
+    _ = party.confirm("dina", "Candles", submission("18:30", "Hello."))
+    _ = party.confirm("ana", "Candles", submission("18:30", "We got lost in Baguio."))
+    if has_dinner { party.wish(dinner) }
+    party.close()
+    party.swap("ana", "dina")
+    expect party.cards()[1].name == "ANA"
+    expect warned_cards(party) == if has_dinner { [] } else { [2] }
+  })
+}
+
 test "the host can swap turns whose time has passed, until the debut is over" {
   with_server(() => {
     party = four_roses()

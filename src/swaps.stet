@@ -18,8 +18,7 @@ pub fn trade_places(
 
     // The length isn't worked out again, since the speech may have been reworded.
     ends_at = starts_at + slot.length()
-    has_same_neighbor = at > 0 and former_place(at - 1, one, other) == was_at - 1
-    follows_similar = has_same_neighbor and slot.follows_similar
+    follows_similar = at > 0 and echoes(slots, former_place(at - 1, one, other), was_at)
     swapped.push(Slot { ..slot, starts_at, ends_at, follows_similar })
   }
 
@@ -28,4 +27,11 @@ pub fn trade_places(
 
 fn former_place(at: Size, one: Size, other: Size) -> Size {
   if at == one { other } else if at == other { one } else { at }
+}
+
+// Whether closing found these two turns' speeches similar. A program from before swaps only knows
+// that of its neighbors.
+fn echoes(slots: [Slot], earlier: Size, later: Size) -> Bool {
+  slots[later].similar.has(slots[earlier].number)
+    or (earlier + 1 == later and slots[later].follows_similar)
 }
