@@ -120,6 +120,23 @@ pub State is saved_state.Stored {
     )
     proved require kept_keepsake_stays
 
+    only_host_swaps = programs.all_changes(
+      before.programs,
+      (id, _, now) => now is none or debuts.get(id)?.host == tx.user_id,
+    )
+    kept_only_host_swaps = tx.keeps_rule("only its host can store a program", only_host_swaps)
+    proved require kept_only_host_swaps
+
+    turns_stay = programs.all_changes(before.programs, (id, was, now) => {
+      earlier = was?.read(private_rows.read_as(id))?.slots else return true
+      later = now?.read(private_rows.read_as(id))?.slots else return true
+      has_same_turns(earlier, later)
+    })
+
+    kept_turns_stay =
+      tx.keeps_rule("everyone in a stored program keeps their song and length of turn", turns_stay)
+    proved require kept_turns_stay
+
     // A new build may take two stored spares for one song. The host has to be able to reopen that
     // debut, in order to add another, so it may stay as short as it is.
     enough_spares = debuts.all_changes(before.debuts, (_, was, now) => {
@@ -183,6 +200,14 @@ pub State is saved_state.Stored {
 }
 
 fn State.is_over(self, id: Str, now: Moment) -> Bool { @debuts.get(id)?.stage(now) is some(:over) }
+
+fn has_same_turns(earlier: [Slot], later: [Slot]) -> Bool {
+  later.size == earlier.size and later.all(now => {
+    earlier.any(was => {
+      now.guest == was.guest and now.song == was.song and now.length() == was.length()
+    })
+  })
+}
 
 // Compares a debut's program with its stored rows. It leaves out whether each speech fits its turn,
 // since counting everyone's words again would hold up other writers.

@@ -178,6 +178,32 @@ test "no turn begins before the party, or during another" {
   expect not can_close_with([ben, Slot { ..carlo, ends_at: carlo.starts_at - 1s }, ana])
 }
 
+// Whether this user can replace the dances of a program that has Ben's and then Carlo's.
+fn can_change_dances(user_id: Str, dances: List<Slot>) -> Bool {
+  (open, party) = state_with_dancers()
+  var closed = open
+  slots: List<Slot> = [dance("ben", 0s, "Ikaw"), dance("carlo", 1m, "Tadhana"), turn_for_ana()]
+  closed.debuts.put("d", Debut { ..party, ends_at: planned_end, ending: :by_host })
+  closed.programs.put("d", Private("d", Program { slots }))
+  is_allowed(closed, user_id, state => {
+    state.programs.put("d", Private("d", Program { slots: dances + [turn_for_ana()] }))
+  })
+}
+
+test "only its host can swap a program's turns" {
+  user = each("tita", "maria", "ben", "")
+  expect can_change_dances(user, [dance("carlo", 0s, "Tadhana"), dance("ben", 1m, "Ikaw")])
+    == (user == "tita")
+}
+
+test "everyone in a stored program keeps their song and length of turn" {
+  (carlo, ben) = (dance("carlo", 0s, "Tadhana"), dance("ben", 1m, "Ikaw"))
+  expect not can_change_dances("tita", [carlo, dance("ben", 1m, "Waltz")])
+  for change in [-1s, 1s] {
+    expect not can_change_dances("tita", [carlo, Slot { ..ben, ends_at: ben.ends_at + change }])
+  }
+}
+
 test "a later change can't leave a program out of date" {
   var closed = sample_state()
   save_program(edit closed, [turn_for_ana()])

@@ -1,4 +1,5 @@
 import json
+import tasks
 import time
 import server/scenarios { checkpoint, power_loss, start, wait }
 import ./program_routes { Keepsake }
@@ -240,5 +241,38 @@ test "reopening discards the swaps" {
     expect refusal(party.send_swap(["al", "carlo"])) == (409, "not_closed")
     party.close()
     expect party.schedule() == "AL 7:00, BEN 7:01, CARLO 7:02, DAN 7:03"
+  })
+}
+
+// `simulate(only: [], …)` tries many orders of the server's tasks, with no faults.
+test "two swaps that race are both made, one after the other" {
+  with_server(() => {
+    party = four_roses()
+    bodies = [party.swap_of(["al", "ben"]), party.swap_of(["ben", "carlo"])]
+    statuses = simulate(
+      only: [],
+      () => tasks.map_index(2, i => party.host.post("{party.path}/swap", bodies[i]).status()),
+    )
+
+    expect statuses == [204, 204]
+    expect party.cards().map(card => card.name).join(" ") is "CARLO AL BEN DAN" | "BEN CARLO AL DAN"
+  })
+}
+
+test "a swap that races with the finish is either in the keepsake or refused" {
+  with_server(() => {
+    party = four_roses()
+    body = party.swap_of(["al", "carlo"])
+    wait_into_party(10)
+    (swapped, finished) = simulate(
+      only: [],
+      () => tasks.all(
+        () => party.host.post("{party.path}/swap", body).status(),
+        () => party.host.post("{party.path}/finish", "").status(),
+      ),
+    )
+
+    opener = party.celebrant.get("{party.path}/keepsake").text_at("tributes.0.name")
+    expect finished == 204 and (swapped, opener) is (204, "CARLO") | (409, "AL")
   })
 }
