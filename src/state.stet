@@ -172,8 +172,8 @@ pub State is saved_state.Stored {
 
     programs_fit = debuts.all_changes(before.debuts, (id, _, _) => after.program_fits(id))
       and submissions.all_changes(before.submissions, ((id, _), _, _) => after.program_fits(id))
-      and programs.all_changes(before.programs, (id, _, _) => {
-        after.program_fits(id) and not after.repeats_a_song(id)
+      and programs.all_changes(before.programs, (id, was, _) => {
+        after.program_fits(id) and (was is not none or not after.repeats_a_song(id))
       })
 
     tx.guard_rule("a program has the right guests, times and songs", programs_fit)
@@ -271,8 +271,8 @@ fn follow_each_other(slots: [Slot], starts_at: Moment) -> Bool {
     and every i in 1..slots.size { slots[i - 1].ends_at <= slots[i].starts_at }
 }
 
-// This is only asked of a program as it's stored, since a later build may take two of its songs for
-// one, and that shouldn't stop a guest from rewording.
+// This is only asked of a program as it's first stored, since a later build may take two of its
+// songs for one, and that shouldn't stop a rewording or a swap. Its songs can't change after that.
 fn State.repeats_a_song(self, id: Str) -> Bool {
   claim if @is_valid() { not result }
 

@@ -35,7 +35,10 @@ pub fn swap_turns(edit state: State, host: Viewer, guest_ids: [Text]) {
   })
 
   swapped = swaps.trade_places(party, slots, arrivals, one, other)
-  state.debuts.put(id, Debut { ..party, ends_at: closing.end_of(swapped, party.starts_at) })
+  ends_at = closing.end_of(swapped, party.starts_at)
+
+  // An older program stops ending by the clock, or a swap that shortened it could end the party.
+  state.debuts.put(id, Debut { ..party, ends_at, ending: :by_host })
   state.programs.put(id, Private(id, Program { slots: swapped }))
 }
 

@@ -9,6 +9,7 @@ import ./program { Program, Slot }
 import ./program_routes
 import ./songs { Song }
 import ./state { State }
+import ./swap_routes
 import ./tribute { Submission, Tribute }
 
 const starts_at = Moment.epoch() + 48h
@@ -107,6 +108,39 @@ test "a guest can reword, though two songs in the program have become one" {
   expect is_allowed(old_program(one_song), "ben", state => {
     state.submissions.put(("d", "ben"), Submission { arrives_at: starts_at, tribute })
   })
+}
+
+test "the host can swap in an old program, even if two of its songs have become one" {
+  before = old_program(each(one_song, ["Anak", "Ikaw"]))
+  host = viewer(before, "tita", Moment.epoch())
+  expect is_allowed(before, "tita", state => {
+    swap_routes.swap_turns(edit state, host, ["ben", "carlo"]) catch _ { panic("it's refused") }
+  })
+}
+
+test "an old program takes swaps until its planned end, and then waits for its host" {
+  var state = old_program(["Anak", "Ikaw"])
+  (early, late) = (viewer(state, "tita", ends_at - 1s), viewer(state, "tita", ends_at))
+  expect swap_routes.swap_turns(edit state, late, ["ben", "carlo"]) fails e and e.code == "over"
+  swap_routes.swap_turns(edit state, early, ["ben", "carlo"])
+  expect viewer(state, "maria", ends_at + 24h).stage() is :under_way
+}
+
+test "an old program warns of an echo only between the turns that closing marked" {
+  (one, other) = (each(0..4), each(0..4))
+  if one == other { return }
+  var state = old_program(["Anak", "Ikaw", "Perfect", "Tadhana"])
+  host = viewer(state, "tita", starts_at)
+  var slots = access.read_slots(state, host)
+  slots[1].follows_similar = true
+  state.programs.put("d", Private("d", Program { slots }))
+
+  swap_routes.swap_turns(edit state, host, [dancers[one], dancers[other]])
+  cards = program_routes.cue_cards_for(state, viewer(state, "tita", starts_at)).cards
+  for at, card in cards {
+    expect card.notes.any(note => note.contains("echo"))
+      == (card.name == "carlo" and at > 0 and cards[at - 1].name == "ben")
+  }
 }
 
 table OldTitle | text: Str {
