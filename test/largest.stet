@@ -1,6 +1,6 @@
 // Runs the largest debuts that the limits allow through the built server: 200 dancers, each with
 // ten songs and a speech of 4,000 characters. It prints how long closing takes, with no wishes and
-// with the longest.
+// with the longest, and how long a swap takes.
 import exec
 import json { Json }
 import settings
@@ -161,6 +161,28 @@ fn close_with_wishes(host: web.Client, id: Str, crowd: Crowd, placed: Size, pick
   }
 }
 
+// Swaps the first turn and the last, whose guests arrive hours apart, and then swaps them back.
+fn swap_ends(host: web.Client, id: Str) {
+  first_cards = host.get_json<Cards>("/debuts/{id}/cue-cards")
+  var names = first_cards.cards.map(card => card.name)
+  ids = host.get_json<GuestList>("/debuts/{id}/guests").guests
+    .filter(guest => guest.name == names[0] or guest.name == names[guest_count - 1])
+    .map(guest => guest.id)
+  for _ in 0..2 {
+    began = Clock.monotonic()
+    _ = host.post("/debuts/{id}/swap", :json(json.object().put("guests", ids).finish()))
+    Console.print("  a swap took {Clock.monotonic() - began}")
+
+    names.swap(0, guest_count - 1)
+    cards = host.get_json<Cards>("/debuts/{id}/cue-cards").cards
+    if cards.map(card => card.name) != names { panic("the swapped order is wrong") }
+  }
+
+  if host.get_json<Cards>("/debuts/{id}/cue-cards") != first_cards {
+    panic("swapping back changed a card")
+  }
+}
+
 fn main() {
   var server = start()
   (host, _) = (sign_up("tita"), sign_up("maria"))
@@ -188,6 +210,7 @@ fn main() {
     similar = guests[0].get_json<Notice>("/debuts/{id}/notice").similar_speeches
     if (similar > 100) != (crowd is :alike) { panic("the notice is wrong") }
     _ = (host.get("/debuts/{id}/program"), host.get("/debuts/{id}/guests"))
+    swap_ends(host, id)
     for (placed, pickers) in [(1, 200), (50, 5), (100, 100)] {
       close_with_wishes(host, id, crowd, placed, pickers)
     }
