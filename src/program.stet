@@ -4,7 +4,7 @@ import ./running_order { Turn }
 import ./songs { Song }
 import ./stories { Notice, Overlap }
 import ./tribute { Tribute }
-import ./wishes { Wishes }
+import ./wishes { Break, Wishes }
 
 // A confirmed guest.
 pub data Participant { id: Text, segment: Size, arrives_at: Moment, tribute: Tribute }
@@ -102,6 +102,11 @@ pub fn arrange(party: Debut, confirmed: [Participant]) -> Arrangement {
   // These two make the proof that nobody has two turns much quicker.
   proof permutation_distinct(lineup.map(act => act.guest), confirmed, guest => guest.id)
   prove every i in 0..slots.size { slots[i].guest == lineup.map(act => act.guest)[i].id }
+
+  // So does this, for the wished places.
+  prove every i in 0..slots.size {
+    slots[i].guest == lineup[i].guest.id and slots[i].segment == lineup[i].guest.segment
+  }
 
   Arrangement { slots, notices: overlaps.map(overlap => overlap.notice()) }
 }
@@ -217,13 +222,12 @@ fn line_up(party: Debut, confirmed: [Participant], overlaps: [Overlap]) -> List<
     }
   }
 
-  // Two speeches have a break between them unless they follow the same number of breaks.
   breaks = confirmed.map(guest => party.wishes.breaks_between(none, guest.segment))
   turns = List.filled_by(confirmed.size, i => {
     Participant { id, segment, arrives_at, tribute: Tribute { speech, .. } } = confirmed[i]
     wished_place = party.wishes.place_of(segment, id)
     length = turn_length(party.segments[segment], speech)
-    similar = overlaps[i].similar.filter(other => breaks[other].size == breaks[i].size)
+    similar = with_no_break_between(breaks, i, overlaps[i].similar)
 
     // The search's clock stops during breaks, since they're the same in every order.
     ready_at = arrives_at - wishes.length_of(breaks[i])
@@ -238,6 +242,16 @@ fn line_up(party: Debut, confirmed: [Participant], overlaps: [Overlap]) -> List<
   acts.sorted_by(act => {
     (act.guest.segment, party.wishes.place_of(act.guest.segment, act.guest.id), act.place)
   })
+}
+
+// Those of `others` that follow just as many breaks as `own` does. All are positions in `breaks`,
+// which has every break before each turn.
+fn with_no_break_between(breaks: [List<Break>], own: Int, others: [Int]) -> List<Int> {
+  proved require 0 <= own < breaks.size and every other in others { 0 <= other < breaks.size }
+  claim never panics
+  claim every other in result { 0 <= other < breaks.size }
+
+  others.filter(other => breaks[other].size == breaks[own].size)
 }
 
 // A turn begins as soon as the floor is free, any breaks are over and its guest has arrived.

@@ -9,7 +9,8 @@ import ./closing
 import ./debut { Debut }
 import ./program { Program, Slot }
 import ./program_routes
-import ./state { State, database }
+import ./state { State, as_participant, database, has_right_turn, is_sound, slots_in }
+import ./swap_proofs
 import ./swaps
 
 pub fn add_routes(edit router: http.Router<Text>) { router.write("POST /debuts/:id/swap", swap) }
@@ -24,26 +25,85 @@ fn swap(caller: SignedIn<Text>, request: Request, id: Str, asked: Swap) -> Respo
 }
 
 pub fn swap_turns(edit state: State, host: Viewer, guest_ids: [Text]) {
+  proved require access.is_from(state, host.debut_id, host)
+  claim if succeeds { host.id == host.debut.host }
+  claim if fails { identical(state, old state) }
+  claim if succeeds and (old state).is_valid() { state.is_valid() }
+
+  // No tribute or notice changes.
+  claim identical(state.submissions, (old state).submissions)
+  claim identical(state.notices, (old state).notices)
+
+  // The two guests trade places, and everyone else keeps theirs. Each keeps their song and length.
+  claim if succeeds {
+    slots_in((old state).programs.row(host.debut_id)) is some(was)
+      and slots_in(state.programs.row(host.debut_id)) is some(now)
+      and guest_ids is [one_id, other_id]
+      and was.find_where(slot => slot.guest == one_id) is some(one)
+      and was.find_where(slot => slot.guest == other_id) is some(other)
+      and swaps.have_traded(was, now, one, other)
+  }
+
   host.must_be(:host)
   host.must_not_be_over()
   (id, party) = (host.debut_id, host.debut)
   slots = program_routes.visible_slots(state, host)
   (one, other) = find_pair(party, slots, guest_ids)
-  arrivals = slots.map(slot => {
+  swapped = swaps.trade_places(party, slots, arrivals_for(state, id, slots), one, other)
+  prove identical(slots_in(state.programs.row(id)), some(slots))
+  prove if state.is_valid() { swap_proofs.can_be_stored(state, id, party, swapped) } by {
+    swap_proofs.swap_can_be_stored(state, id, party, slots, swapped, one, other)
+  }
+
+  save(edit state, id, party, swapped)
+}
+
+fn arrivals_for(state: State, id: Str, slots: [Slot]) -> List<Moment> {
+  claim result.size == slots.size
+  claim every at in 0..slots.size {
+    state.submissions.row((id, slots[at].guest))?.arrives_at == result[at]
+  }
+
+  slots.map(slot => {
     state.submissions.get((id, slot.guest))?.arrives_at
       else panic("everyone in the program has a tribute")
   })
+}
 
-  swapped = swaps.trade_places(party, slots, arrivals, one, other)
-  ends_at = closing.end_of(swapped, party.starts_at)
+fn save(edit state: State, id: Str, party: Debut, slots: [Slot]) {
+  proved require identical(state.debuts.row(id), some(party))
+  proved require program.is_in_sequence(slots, party.starts_at)
+  proved require if state.is_valid() { swap_proofs.can_be_stored(state, id, party, slots) }
+  claim if (old state).is_valid() { state.is_valid() }
 
   // An older program stops ending by the clock, or a swap that shortened it could end the party.
-  state.debuts.put(id, Debut { ..party, ends_at, ending: :by_host })
-  state.programs.put(id, Private(id, Program { slots: swapped }))
+  retimed = Debut { ..party, ends_at: closing.end_of(slots, party.starts_at), ending: :by_host }
+  prove if state.is_valid() { is_sound(retimed, slots) }
+  prove every guest_id: Text {
+    if state.is_valid() {
+      has_right_turn(
+        retimed,
+        slots,
+        guest_id,
+        as_participant(retimed, guest_id, state.submissions.row((id, guest_id))),
+      )
+    }
+  }
+
+  state.debuts.put(id, retimed)
+  state.programs.put(id, Private(id, Program { slots }))
+  prove slots_in(state.programs.row(id)) is some(stored) and identical(stored, slots)
 }
 
 // Returns the positions of the two guests' turns.
 fn find_pair(party: Debut, slots: [Slot], guest_ids: [Text]) -> (Size, Size) {
+  claim if succeeds {
+    guest_ids is [one_id, other_id]
+      and slots.find_where(slot => slot.guest == one_id) == result.0
+      and slots.find_where(slot => slot.guest == other_id) == result.1
+      and swap_proofs.may_trade(party, slots, result.0, result.1)
+  }
+
   [one_id, other_id] = guest_ids else fail error.bad_request("A swap takes exactly two guests.")
   (one, other) = (find_turn(party, slots, one_id), find_turn(party, slots, other_id))
   if one == other {
