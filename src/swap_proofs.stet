@@ -53,16 +53,6 @@ pub proof fn swap_can_be_stored(
 
   claim can_be_stored(state, id, party, now)
 
-  prove is_sound(party, was)
-  prove every guest_id: Text {
-    has_right_turn(
-      party,
-      was,
-      guest_id,
-      as_participant(party, guest_id, state.submissions.row((id, guest_id))),
-    )
-  }
-
   prove every slot in was { slot.segment < party.segments.size } by {
     prove has_right_turn(
       party,
@@ -94,8 +84,6 @@ proof fn order_stays_sound(party: Debut, was: [Slot], now: [Slot], one: Int, oth
   claim program.has_right_songs(party, now)
   claim program.keeps_places(party.wishes, now)
 
-  prove every i in 0..now.size { now[i].segment == was[i].segment }
-
   songs_stay_different(was, now, one, other)
   places_stay(party, was, now, one, other)
 }
@@ -104,16 +92,6 @@ proof fn places_stay(party: Debut, was: [Slot], now: [Slot], one: Int, other: In
   require have_traded(was, now, one, other) and may_trade(party, was, one, other)
   require program.keeps_places(party.wishes, was)
   claim program.keeps_places(party.wishes, now)
-
-  prove every i in 0..now.size { now[i].segment == was[i].segment }
-  prove every i in 0..now.size {
-    every j in 0..i {
-      if was[j].segment == was[i].segment {
-        party.wishes.allows(was[i].segment, was[j].guest, was[i].guest)
-          and party.wishes.allows(was[i].segment, now[j].guest, now[i].guest)
-      }
-    }
-  }
 }
 
 proof fn songs_stay_different(was: [Slot], now: [Slot], one: Int, other: Int) {
@@ -122,7 +100,6 @@ proof fn songs_stay_different(was: [Slot], now: [Slot], one: Int, other: Int) {
   claim songs.are_different(now.filter_map(slot => slot.song))
 
   songs_differ_in_pairs(was)
-  songs_differ_in_pairs(now)
   prove every i in 0..now.size {
     every j in 0..i {
       differ(was[traded(i, one, other)].song, was[traded(j, one, other)].song)

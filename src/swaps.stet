@@ -25,11 +25,6 @@ pub fn trade_places(
         and arrivals[traded(i, one, other)] <= swapped[i].starts_at
     }
 
-    invariant program.is_in_sequence(swapped, party.starts_at)
-    invariant if every slot in slots { slot.segment < party.segments.size } {
-      program.keeps_breaks(party.wishes, swapped, party.starts_at)
-    }
-
     was_at = former_place(at, one, other)
     slot = slots[was_at]
     starts_at = program.start_after(party, swapped, slot.segment, arrivals[was_at])
