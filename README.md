@@ -2,7 +2,7 @@
 
 An HTTP service that keeps guests' tributes for a Filipino debut secret, and arranges them into a program.
 
-Guests privately submit a speech, ranked songs and an arrival time. At closing, each dancer gets a different song, speeches that share a distinctive phrase are placed apart, writers get overlap notices, and the host gets cue cards. The host can say who opens and closes each segment, who picks a song first, and where the breaks go. The celebrant reads everything once the host says that the party is over. Only English and Filipino are supported. NOTES.md has the decisions that the spec left open.
+Guests privately submit a speech, ranked songs and an arrival time. At closing, each dancer gets a different song, speeches that share a distinctive phrase are placed apart, writers get overlap notices, and the host gets cue cards. The host can say who opens and closes each segment, who picks a song first, and where the breaks go, and can swap two turns even on the night. The celebrant reads everything once the host says that the party is over. Only English and Filipino are supported. NOTES.md has the decisions that the spec left open.
 
 ## Running it
 
@@ -12,7 +12,7 @@ It listens on `HOST` (127.0.0.1) and `PORT` (8080), and keeps its data in the fo
 
 **Sign-up is open, so a stranger who can reach the service can fill it.** Each account can store over 10 MB, and once the server's memory is full, nobody can join or submit.
 
-Take a backup before you upgrade, since a build from before the host's wishes refuses the newer data.
+Take a backup before you upgrade, since a build from before swaps refuses the newer data.
 
 This plans a small debut, from start to finish. Change the dates if they've passed.
 
@@ -60,6 +60,7 @@ as $TITA POST $D/finish     # 409, until the program's planned end
 | `PUT …/tribute/speech` | guest | Rewords your `speech`, even after closing |
 | `GET …/program` | its people | The host sees every turn, and a guest their own. Once it's finished, everyone sees them all |
 | `GET …/cue-cards` | host | A card for each turn, with what to say and who is next. The last one reminds the host to finish |
+| `POST …/swap` | host | Has two guests of one segment trade places, until the debut is over |
 | `POST …/finish` | host | Says for good that the party is over, once its program's planned end has come. Until then its `stage` stays `under_way` |
 | `GET …/keepsake` | celebrant | Every speech and song, once the host has finished the debut |
 
@@ -72,9 +73,17 @@ as $TITA POST $D/finish     # 409, until the program's planned end
 
 - `first` open the segment and `last` close it, in the order listed, even if the party has to wait or similar speeches end up side by side.
 - The dancers in `first_pick` choose their songs before everyone else, in the order listed, even if another dancer then needs a spare.
-- A break lasts 1 to 240 minutes, and the next turn's cue card names it.
+- A break lasts 1 to 240 minutes, and the next turn's cue card names it. It also keeps two similar speeches apart.
 
 A listed guest who isn't confirmed at closing is skipped. NOTES.md has the rest of the rules.
+
+## Swapping two turns
+`POST …/swap` takes `{"guests": [id, id]}`, with the guest list's ids, and replies 204. The two trade places, and each keeps their song and their turn's length. The times are set again from the party's start, and the program, the cue cards, their echo warnings and the keepsake follow the new order. Reopening discards the swaps.
+
+- Nobody is called before they arrive, so moving a late guest up makes the party wait for them.
+- A guest whom the wishes list in `first` or `last` can't be swapped. That gets 409 `placed_by_wishes`.
+
+NOTES.md has the rest of the rules.
 
 ## Which titles are one song
 For comparing, a title stops at the first dash (-, – or —) with a space on each side, or the first whole word "feat", "ft" or "featuring". That has to be outside brackets, and have a letter or digit somewhere before it. So "Perfect - Acoustic" and "Perfect ft. Beyoncé" are both "Perfect", though each is shown as it was typed. The title has to come first: "Ed Sheeran - Perfect" is taken for a song called "Ed Sheeran". NOTES.md has the rest of the rule.
@@ -88,6 +97,7 @@ The gate is `stet prove --thorough`, and then `stet test --thorough --scripts`.
 - A turn has at least its segment's time, plus half a second for each word of its speech, even after a rewording.
 - Every dancer has a song, which is one of their own or a spare. No speaker has one, and no song is used twice.
 - A program keeps its debut's wishes, which can't change while it's stored. In a segment, only those who are listed earlier go before a `first` guest, and only those who are listed later go after a `last` one. Any choice that a dancer in `first_pick` ranks above the song that they get is played for someone earlier in that list. The floor is free for the whole of each break that a turn follows.
+- Only its host stores or swaps a program. While it's stored, everyone in it keeps their song and their turn's length.
 - A program's planned end is its last turn's. The clock alone never ends a debut, and nobody but its host can finish it, nor they before that end.
 - A finished debut can't be reopened, and it, its tributes and its program can't be edited, only deleted together.
 - A notice is stored under the guest that it belongs to, and its sentence numbers all fall within that guest's stored speech.
@@ -97,11 +107,15 @@ The gate is `stet prove --thorough`, and then `stet test --thorough --scripts`.
 - Whatever the guests have submitted and the host has wished, closing a debut that has no program ends, doesn't panic, and stores one, which the check below never refuses. If the solver for songs were wrong, a dancer would get a spare.
 - It leaves every tribute as it was, and changes nothing in the debut's plan but when it's to end, and that it waits for the host to finish it.
 
+**Proved of a swap** (src/swap_routes.stet)
+- If it succeeds, the caller is the host, the two named guests have traded places, and everyone else has kept theirs. All that's proved of the stored data above still holds.
+- It changes no tribute or notice, and one that's refused changes nothing.
+
 **Proved of what people are shown** (src/access.stet and src/privacy.stet). Here the party is over once the host has finished the debut and its planned end has come. A program that was stored before hosts could finish needs only the second.
 - A debut opens to just its host, its celebrant and its guests.
 - Until the party is over, the celebrant is refused the guest list, the wishes, the tribute, the notice, the program, the cue cards and the keepsake. The code that fetches a tribute gives her none until the host has finished and every turn's time has passed.
-- Swapping a stored speech and its songs for any others changes none of those seven replies or their refusals, except to its writer, and to the celebrant after the party.
-- The host gets the wishes, and nobody else does. Swapping the stored wishes for any others changes none of those replies, nor how the debut is shown, except to the host.
+- Replacing a stored speech and its songs with any others changes none of those seven replies or their refusals, except to its writer, and to the celebrant after the party.
+- The host gets the wishes, and nobody else does. Replacing the stored wishes with any others changes none of those replies, nor how the debut is shown, except to the host.
 - Only the celebrant gets the keepsake, and she isn't refused it after the party. It has each turn's name and song, with that guest's own speech.
 - A notice has its writer's stored count and sentence numbers, one of two fixed texts, and nothing else.
 - Until the party is over, only the host is given other people's turns.
@@ -111,22 +125,24 @@ The gate is `stet prove --thorough`, and then `stet test --thorough --scripts`.
 - They start from an empty store, so rows that an earlier build saved aren't covered. They trust the store's own code, and don't cover running out of time or memory.
 - They take as given which titles are the same song, what a word and a sentence are, and which segments are dances. A speech of a billion words is left out.
 - The proofs about replies are about the functions that make them. They trust signing in, the clock, and each handler's line that passes on the caller.
-- A swap leaves the stored program and notices as they were. Closing is meant to reveal a little: the chosen song, a turn's length, the order and the overlaps. So a turn's time or song may also hint at the wishes. Nor does a swap cover a write's reply, or how long a reply takes.
+- Replacing a speech or the wishes, in those proofs, leaves the stored program and notices as they were. Closing is meant to reveal a little: the chosen song, a turn's length, the order and the overlaps. So a turn's time or song may also hint at the wishes, and by swapping turns a host can learn which speeches are similar. Nor do those proofs cover a write's reply, or how long a reply takes.
 
 **Checked as it runs**
 - A host has at most 50 debuts.
-- The proved rules about who may write, about spare songs, about changing the wishes, about finishing and about a debut that's over are also checked at every change. So is the program of any debut that the change touches, apart from the order of its segments, the length of its turns and whether it keeps the wishes. That covers older rows too, except where two of their titles have since become one song: a program's songs are only compared as it's stored, and a debut that's left short of spares may stay as short as it is, though it can't close.
+- The proved rules about who may write, about spare songs, about changing the wishes, about keeping songs and lengths, about finishing and about a debut that's over are also checked at every change. So is the program of any debut that the change touches, apart from the order of its segments, the length of its turns and whether it keeps the wishes. That covers older rows too, except where two of their titles have since become one song: a program's songs are only compared as it's first stored, and a debut that's left short of spares may stay as short as it is, though it can't close.
 
 **Only tested**
 - Signing in, that whoever can join can be invited, that valid requests are accepted and saved as they were sent, that the deadline starts a closing, and that every writer then gets a notice.
 - That bad wishes are refused, that a removed guest leaves the wishes, that notices don't depend on them, and that no turn waits longer than its breaks and its guest need.
+- That a valid swap is accepted, that two guests of different segments and the like get the right refusal, and that a swap leaves no needless wait. Its times and echo warnings are compared with a plain model on small programs.
+- That a break keeps similar speeches apart, in the order's aims and on the cue cards.
 - That the host can finish once the planned end has come, and that none of their other requests finishes a debut.
 - Debuts as an earlier build stored them, on rows that the tests make. The upgrade of a real data folder was tried by hand.
 - That a write's reply gives no speech away. Tests compare every route in two worlds, before and after the party.
 - Which titles are the same song, and which speeches are similar. Both are heuristics. Notices are compared with a plain model on generated speeches, and don't change with the words that only other guests used.
 - Dancers get the best songs that they can, and similar speeches are kept apart. On small cases, with wishes and without, the songs and the order's aims are compared with trying every answer. The search for an order may miss the best one.
 - The program and the cue cards show what's stored, debuts are kept apart on every route, and data survives crashes and races.
-- The largest debut closes, with no wishes or the longest. That takes 0.2 to 0.3 s, and other writes wait for it. Speeches that were made up to be costly took 0.4 to 0.6 s and 160 MB by hand, and a closing may use 1 s and 256 MiB.
+- The largest debut closes, with no wishes or the longest. That takes 0.2 to 0.7 s, depending on the machine, and other writes wait for it. A swap in it takes under 10 ms. Speeches that were made up to be costly took 0.4 to 0.6 s and 160 MB by hand, and a closing may use 1 s and 256 MiB.
 - The largest keepsake is sent whole, in about 15 ms. The gate tries it on a simulated clock. The real run takes four minutes, so run it by hand:
 
       stet build && PROGRAM=$PWD/tmp/main DATA=$(mktemp -d) PORT=8099 URL=http://127.0.0.1:8099 stet run slow/keepsake.stet
