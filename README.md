@@ -96,16 +96,19 @@ The gate is `stet prove --thorough`, and then `stet test --thorough --scripts`.
 - Segments are in order, turns don't overlap, and no turn begins before the party does or before its guest arrives.
 - A turn has at least its segment's time, plus half a second for each word of its speech, even after a rewording.
 - Every dancer has a song, which is one of their own or a spare. No speaker has one, and no song is used twice.
-- A program keeps its debut's wishes, which can't change while it's stored. In a segment, only those who are listed earlier go before a `first` guest, and only those who are listed later go after a `last` one. Any choice that a dancer in `first_pick` ranks above the song that they get is played for someone earlier in that list. The floor is free for the whole of each break that a turn follows.
+- A program keeps the host's wishes, which can't change while it's stored:
+  - The `first` guests open their segment and the `last` guests close it, in the order listed.
+  - A dancer in `first_pick` loses a song that they prefer only to someone earlier in that list.
+  - Each break gets its full time before the next turn.
 - Only its host stores or swaps a program. While it's stored, everyone in it keeps their song and their turn's length.
-- A program's planned end is its last turn's. The clock alone never ends a debut, and nobody but its host can finish it, nor they before that end.
-- A finished debut can't be reopened, and it, its tributes and its program can't be edited, only deleted together.
+- A debut never ends by the clock alone. Only its host can finish it, and not before its planned end, which is when its last turn is to end.
+- A finished debut can't be reopened or edited. Its tributes and program stay as they are, unless the host deletes the whole debut.
 - A notice is stored under the guest that it belongs to, and its sentence numbers all fall within that guest's stored speech.
 - Only its host changes a debut or its wishes, and its celebrant never changes. Only its guest writes a tribute, and only they or the host remove it.
 
 **Proved of closing** (src/closing.stet)
-- Whatever the guests have submitted and the host has wished, closing a debut that has no program ends, doesn't panic, and stores one, which the check below never refuses. If the solver for songs were wrong, a dancer would get a spare.
-- It leaves every tribute as it was, and changes nothing in the debut's plan but when it's to end, and that it waits for the host to finish it.
+- Whatever the guests have submitted and the host has wished, closing makes a program that keeps the rules above, and doesn't crash or run forever. That the songs and the order are good ones is only tested.
+- It changes no tribute, and nothing that the host has planned.
 
 **Proved of a swap** (src/swap_routes.stet)
 - If it succeeds, the caller is the host, the two named guests have traded places, and everyone else has kept theirs. All that's proved of the stored data above still holds.
@@ -113,19 +116,21 @@ The gate is `stet prove --thorough`, and then `stet test --thorough --scripts`.
 
 **Proved of what people are shown** (src/access.stet and src/privacy.stet). Here the party is over once the host has finished the debut and its planned end has come. A program that was stored before hosts could finish needs only the second.
 - A debut opens to just its host, its celebrant and its guests.
-- Until the party is over, the celebrant is refused the guest list, the wishes, the tribute, the notice, the program, the cue cards and the keepsake. The code that fetches a tribute gives her none until the host has finished and every turn's time has passed.
-- Replacing a stored speech and its songs with any others changes none of those seven replies or their refusals, except to its writer, and to the celebrant after the party.
-- The host gets the wishes, and nobody else does. Replacing the stored wishes with any others changes none of those replies, nor how the debut is shown, except to the host.
+- Until the party is over, the celebrant is refused the guest list, the wishes, the tribute, the notice, the program, the cue cards and the keepsake. She can read no tribute until every turn's time has passed.
+- None of those seven replies, or their refusals, depends on a guest's stored speech or list of songs, except to that guest, and to the celebrant after the party. What closing has already made of them does show, as is said below.
+- The host gets the wishes, and nobody else does. For anyone else, neither those replies nor the debut's details depend on the stored wishes.
 - Only the celebrant gets the keepsake, and she isn't refused it after the party. It has each turn's name and song, with that guest's own speech.
 - A notice has its writer's stored count and sentence numbers, one of two fixed texts, and nothing else.
 - Until the party is over, only the host is given other people's turns.
-- No code can open a stored tribute, program or notice but three functions in src/access.stet, the store's rules and closing.
+- No code can open a stored speech, list of songs, program or notice but three functions in src/access.stet, the store's rules and closing.
 
 **Where the proofs stop**
 - They start from an empty store, so rows that an earlier build saved aren't covered. They trust the store's own code, and don't cover running out of time or memory.
+- Only closing is proved never to crash. For any other request, such as the keepsake or a swap, the proofs hold of the answer if there is one. That it doesn't end in a 500 is only tested.
 - They take as given which titles are the same song, what a word and a sentence are, and which segments are dances. A speech of a billion words is left out.
-- The proofs about replies are about the functions that make them. They trust signing in, the clock, and each handler's line that passes on the caller.
-- Replacing a speech or the wishes, in those proofs, leaves the stored program and notices as they were. Closing is meant to reveal a little: the chosen song, a turn's length, the order and the overlaps. So a turn's time or song may also hint at the wishes, and by swapping turns a host can learn which speeches are similar. Nor do those proofs cover a write's reply, or how long a reply takes.
+- They trust signing in and the clock. The proofs about replies are about the functions that make them, so they also trust each route to pass on the right caller. They don't cover a write's reply, or how long a reply takes.
+- Arrival times aren't kept secret as speeches are, and the host sees them. That guests are refused the guest list, which has those times, is only tested.
+- Closing is meant to reveal a little: the chosen song, a turn's length, the order and the overlaps. That it reveals no more is only tested. A turn's time or song may hint at the wishes, and by swapping turns a host can learn which speeches are similar.
 
 **Checked as it runs**
 - A host has at most 50 debuts.
@@ -136,6 +141,7 @@ The gate is `stet prove --thorough`, and then `stet test --thorough --scripts`.
 - That bad wishes are refused, that a removed guest leaves the wishes, that notices don't depend on them, and that no turn waits longer than its breaks and its guest need.
 - That a valid swap is accepted, that two guests of different segments and the like get the right refusal, and that a swap leaves no needless wait. Its times and echo warnings are compared with a plain model on small programs.
 - That a break keeps similar speeches apart, in the order's aims and on the cue cards.
+- That deleting a debut, or removing a guest, deletes the tributes too.
 - That the host can finish once the planned end has come, and that none of their other requests finishes a debut.
 - Debuts as an earlier build stored them, on rows that the tests make. The upgrade of a real data folder was tried by hand.
 - That a write's reply gives no speech away. Tests compare every route in two worlds, before and after the party.
