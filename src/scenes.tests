@@ -69,6 +69,11 @@ pub fn submission(time: Str, speech: Str = "", titles: [Str] = []) -> Text {
     .finish()
 }
 
+// The body of a tribute that has nothing but its arrival.
+pub fn arrival(time: Str) -> Text {
+  json.object().put("arrives_at", "2027-03-06T{time}:00+08:00").finish()
+}
+
 // Invites a guest, who then submits this tribute.
 pub fn Party.confirm(self, account: Str, segment: Str, body: Str) -> TestClient {
   guest = @invite(account, segment)

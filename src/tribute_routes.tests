@@ -1,5 +1,5 @@
 import server/scenarios { checkpoint, day, stored_rows, wait }
-import ./scenes { new_cast, new_party, submission, with_server }
+import ./scenes { arrival, new_cast, new_minute_party, new_party, submission, with_server }
 
 with scenarios
 
@@ -46,6 +46,61 @@ test "a tribute has to suit its segment, and its writer has to come that day" {
     }
 
     expect ana.put(path, submission("07:00", "ñ".repeat(4_000))).status() == 204
+  })
+}
+
+test "a dancer who sends only a new arrival keeps their speech and songs" {
+  with_server(() => {
+    party = new_minute_party()
+    (first, path) = (
+      submission("18:30", "We got lost in Baguio!", ["Tadhana", "Perfect"]),
+      "{party.path}/tribute",
+    )
+    ben = party.confirm("ben", "Roses", first)
+    expect ben.put(path, arrival("19:10")).status() == 204
+    kept = ben.get(path)
+    expect kept.text_at("arrives_at") == "2027-03-06T11:10:00.000Z"
+    expect kept.text_at("speech") == "We got lost in Baguio!"
+    expect kept.json_at("songs")
+      == `[{"title":"Tadhana","artist":""},{"title":"Perfect","artist":""}]`
+
+    at_ten_past = `{"arrives_at":"2027-03-06T19:10:00+08:00",`
+    for refused in [at_ten_past + `"speech":null}`, at_ten_past + `"songs":null}`, `{"songs":[]}`] {
+      expect ben.put(path, refused).status() == 400 and ben.get(path).body == kept.body
+    }
+
+    expect ben.put(path, at_ten_past + `"songs":[]}`).status() == 204
+    expect ben.get(path).text_at("speech") == "We got lost in Baguio!"
+    expect ben.get(path).json_at("songs") == "[]"
+    expect ben.put(path, at_ten_past + `"speech":""}`).status() == 204
+    expect ben.get(path).text_at("speech") == "" and ben.get(path).json_at("songs") == "[]"
+
+    expect ben.put(path, first).status() == 204 and ben.delete(path).status() == 204
+    expect ben.put(path, arrival("19:10")).status() == 204
+    expect ben.get(path).text_at("speech") == "" and ben.get(path).json_at("songs") == "[]"
+  })
+}
+
+test "a speaker confirms a new day with only an arrival, and keeps their speech and notice" {
+  with_server(() => {
+    party = new_minute_party()
+    story = submission("18:30", "We got lost in Baguio.")
+    (ana, _) = (party.confirm("ana", "Candles", story), party.confirm("cora", "Candles", story))
+    (dina, path) = (party.invite("dina", "Candles"), "{party.path}/tribute")
+    party.close()
+    next_week = `{"closes_at":"2027-03-10T12:00:00+08:00","starts_at":"2027-03-13T19:00:00+08:00"}`
+    expect party.host.put("{party.path}/times", next_week).status() == 200
+
+    new_day = arrival("18:30").replace("03-06", "03-13")
+    expect ana.put(path, new_day).status() == 204
+    kept = ana.get(path)
+    expect kept.json_at("is_confirmed") == "true"
+    expect kept.text_at("speech") == "We got lost in Baguio."
+
+    expect ana.put(path, `{"arrives_at":"2027-03-13T19:10:00+08:00","speech":""}`).status() == 400
+    expect ana.get(path).body == kept.body
+    expect ana.get("{party.path}/notice").int_at("similar_speeches") == 1
+    expect dina.put(path, new_day).status() == 400
   })
 }
 
