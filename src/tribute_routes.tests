@@ -1,5 +1,6 @@
 import server/scenarios { checkpoint, day, stored_rows, wait }
 import ./scenes { arrival, new_cast, new_minute_party, new_party, submission, with_server }
+import ./songs { Song }
 
 with scenarios
 
@@ -101,6 +102,71 @@ test "a speaker confirms a new day with only an arrival, and keeps their speech 
     expect ana.get(path).body == kept.body
     expect ana.get("{party.path}/notice").int_at("similar_speeches") == 1
     expect dina.put(path, new_day).status() == 400
+  })
+}
+
+type Part = left_out | empty | new
+data Sent { speech: Part, songs: Part, is_late: Bool }
+type Writer = dancer | speaker
+type Event = submit(Writer, Sent) | reword(Writer) | withdraw(Writer) | closing | reopening
+type Events = List<Event> where it.size <= 12
+
+test "whatever happens, each guest has the speech and the songs that they last sent" (
+  events: Events,
+) {
+  set_time_limit(120s)
+  with_server(() => {
+    party = new_minute_party()
+    (first, path) = (submission("18:30", "Hello."), "{party.path}/tribute")
+    guests = [party.confirm("ben", "Roses", first), party.confirm("ana", "Candles", first)]
+    var due = List<Tribute?>.filled(2, Tribute { speech: "Hello.", songs: [] }), is_open = true
+    for step, event in events {
+      speech: Speech = "Draft {step}"
+      match event {
+        :submit(writer, sent) => {
+          var draft = due[Int(writer)] else Tribute { speech: "", songs: [] }
+          time = if sent.is_late { "19:10" } else { "18:30" }
+          var body = json.object().put("arrives_at", "2027-03-06T{time}:00+08:00")
+          if sent.speech is not :left_out {
+            draft.speech = if sent.speech is :new { speech } else { "" }
+            body = body.put("speech", draft.speech)
+          }
+
+          if sent.songs is not :left_out {
+            draft.songs = if sent.songs is :new { [Song { title: "Song {step}" }] } else { [] }
+            body = body.put("songs", draft.songs)
+          }
+
+          suits = writer is :dancer or (not draft.speech.is_empty() and draft.songs.is_empty())
+          status = guests[Int(writer)].put(path, body.finish()).status()
+          expect status == if not is_open { 409 } else if suits { 204 } else { 400 }
+          if status == 204 { due[Int(writer)] = draft }
+        }
+        :reword(writer) => {
+          earlier = due[Int(writer)] else continue
+          if earlier.speech.is_empty() and not is_open { continue }  // Their turn has no room.
+          body = json.object().put("speech", speech).finish()
+          expect guests[Int(writer)].put("{path}/speech", body).status() == 204
+          due[Int(writer)] = Tribute { ..earlier, speech }
+        }
+        :withdraw(writer) => {
+          if guests[Int(writer)].delete(path).status() == 204 { due[Int(writer)] = none }
+        }
+        :closing => {
+          party.close()
+          is_open = false
+        }
+        :reopening => {
+          party.reopen()
+          is_open = true
+        }
+      }
+
+      for i, guest in guests {
+        shown = json.try_decode<TributeView>(guest.get(path).body)
+        expect shown.map(it => Tribute { speech: it.speech, songs: it.songs }) == due[i]
+      }
+    }
   })
 }
 
