@@ -18,6 +18,7 @@
 11. Only the host can see or change the wishes.
 12. A swap changes nobody's song, tribute or length of turn, and everyone else keeps their place in the order.
 13. Only the host can swap.
+14. Changing an arrival time never loses or alters a speech or a list of songs.
 
 ## Other rules
 The owner has settled these:
@@ -38,6 +39,7 @@ The rest:
 - An account's name can't be an email address, or have an @ after its first character, since nothing checks whose address it is.
 - The celebrant and each guest need an account before the host names them. The host may be a guest, but the celebrant can be neither. She and the segments can't be changed later.
 - A guest is confirmed while they have a tribute whose arrival is within 12 hours of the start. If the party moves further than that from their arrival, they keep their text but have to submit a new time. Otherwise their old time stands, even if it's now on another day. The unconfirmed are left out of the program.
+- In a first submission, or the first after a withdrawal, a `speech` or `songs` that's left out is empty. A null for either gets 400.
 - A segment needn't have exactly 18 guests. A speaker needs a speech and can't choose songs. A dancer may choose none, and gets a spare.
 - In finding where a title stops (README.md), accents are ignored, any kind of space counts, and so do lookalikes of "-" such as the minus sign. A word ends at anything but a letter or digit. A bracket that's never closed doesn't count as one.
 - What's left of a title is compared without case, accents, spaces, punctuation or notes in brackets that no word follows, and "&" is "and". A title with no letters or digits is compared by its symbols.

@@ -54,7 +54,7 @@ as $TITA POST $D/finish     # 409, until the program's planned end
 | `GET`, `POST …/guests` | host | Shows who has confirmed and when they arrive, or invites an account |
 | `DELETE …/guests/:guest_id` | host | Removes a guest, with their tribute |
 | `GET`, `PUT …/wishes` | host | Who opens and closes each segment, who picks a song first, and the breaks |
-| `GET`, `PUT`, `DELETE …/tribute` | guest | Your own tribute. Submitting it confirms you, and deleting it withdraws you |
+| `GET`, `PUT`, `DELETE …/tribute` | guest | Your own tribute. Submitting it confirms you, and deleting it withdraws you. `arrives_at` is always needed. A `speech` or `songs` that's left out keeps what's stored, and `""` or `[]` clears it |
 | `POST …/close` | host | Closes it now. Otherwise it closes by itself at `closes_at` |
 | `GET …/notice` | guest | Which of your sentences overlap with another speech |
 | `PUT …/tribute/speech` | guest | Rewords your `speech`, even after closing |
@@ -109,6 +109,10 @@ The gate is `stet prove --thorough`, and then `stet test --thorough --scripts`.
 **Proved of closing** (src/closing.stet)
 - Whatever the guests have submitted and the host has wished, closing makes a program that keeps the rules above, and doesn't crash or run forever. That the songs and the order are good ones is only tested.
 - It changes no tribute, and nothing that the host has planned.
+
+**Proved of a submission** (src/tribute_routes.stet)
+- If it succeeds, what was sent is stored, and a speech or a list of songs that was left out is as it was. So a new arrival time alone changes neither.
+- It changes nobody else's tribute, and one that's refused changes none.
 
 **Proved of a swap** (src/swap_routes.stet)
 - If it succeeds, the caller is the host, the two named guests have traded places, and everyone else has kept theirs. All that's proved of the stored data above still holds.

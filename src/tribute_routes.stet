@@ -7,7 +7,7 @@ import server/verbs { Verbs }
 import ./access { Viewer }
 import ./program
 import ./songs { Choices }
-import ./state { State, as_participant, database, has_right_turn, notice_in, slots_in }
+import ./state { State, as_participant, database, has_right_turn, notice_in, slots_in, tribute_in }
 import ./stories
 import ./tribute { Speech, Submission, Tribute }
 
@@ -19,20 +19,46 @@ pub fn add_routes(edit router: http.Router<Text>) {
   router.write("PUT /debuts/:id/tribute/speech", reword)
 }
 
-data NewTribute is Json { arrives_at: Moment, speech: Speech = "", songs: Choices = [] }
+// A part that's left out keeps what's stored. A null is refused, since it could mean "clear it".
+data NewTribute { arrives_at: Moment, speech: Speech? = none, songs: Choices? = none }
+NewTribute is Json { null_is_none = false }
 
 fn submit(caller: SignedIn<Text>, request: Request, id: Str, new: NewTribute) -> Response {
   database.write(request, caller, (state, tx) => {
-    writer = access.writer_for(state, tx, id)
-    writer.must_be(:guest)
-    writer.must_be_in_time()
-    if not writer.debut.accepts_arrival(new.arrives_at) {
-      fail error.bad_request("arrives_at has to be within 12 hours of the party's start.")
-    }
-
-    save(edit state, writer, new.arrives_at, Tribute { speech: new.speech, songs: new.songs })
+    accept_tribute(edit state, access.writer_for(state, tx, id), new)
     http.empty(204)
   })
+}
+
+fn accept_tribute(edit state: State, writer: Viewer, new: NewTribute) {
+  // What's sent is stored, and what's left out stays as it was.
+  claim if succeeds and (old state).is_valid() {
+    tribute_in(state.submissions.row(writer.key())) is some(now)
+      and state.submissions.row(writer.key())?.arrives_at == new.arrives_at
+      and (if new.speech is some(sent) { now.speech == sent })
+      and (if new.songs is some(sent) { now.songs == sent })
+      and if tribute_in((old state).submissions.row(writer.key())) is some(was) {
+        (if new.speech is none { now.speech == was.speech })
+          and if new.songs is none { now.songs == was.songs }
+      }
+  }
+
+  // Nobody else's tribute changes, and a refusal changes none.
+  claim every key: (Text, Text) {
+    if fails or key != writer.key() {
+      identical(state.submissions.row(key), (old state).submissions.row(key))
+    }
+  }
+
+  writer.must_be(:guest)
+  writer.must_be_in_time()
+  if not writer.debut.accepts_arrival(new.arrives_at) {
+    fail error.bad_request("arrives_at has to be within 12 hours of the party's start.")
+  }
+
+  stored = access.read_tribute(state, writer, writer.id) else Tribute { speech: "", songs: [] }
+  draft = Tribute { speech: new.speech else stored.speech, songs: new.songs else stored.songs }
+  save(edit state, writer, new.arrives_at, draft)
 }
 
 fn save(edit state: State, writer: Viewer, arrives_at: Moment, draft: Tribute) {
