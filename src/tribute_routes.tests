@@ -213,6 +213,64 @@ test "at closing, each writer is told which of their own sentences overlap" {
   })
 }
 
+// Closes the Candles of Ana and Cora, who say these, and of Dina, who arrives at 8:30. Returns the
+// schedule, and each of their notices as its count and its sentences.
+fn close_candles(ana_says: Str, cora_says: Str) -> (Text, List<Text>) {
+  party = new_minute_party()
+  guests = [
+    party.confirm("ana", "Candles", submission("18:30", ana_says)),
+    party.confirm("cora", "Candles", submission("18:30", cora_says)),
+    party.confirm("dina", "Candles", submission("20:30", "Hello.")),
+  ]
+  party.close()
+
+  var notices = List<Text>()
+  for guest in guests {
+    notice = guest.get("{party.path}/notice")
+    notices.push("{notice.int_at("similar_speeches")} {notice.json_at("sentences")}")
+  }
+
+  (party.schedule(), notices)
+}
+
+test "two guests who share only a Filipino greeting get no overlap, and nobody waits" {
+  greeting = each(
+    "Maligayang ika-labingwalong kaarawan, Maria!",
+    "Maligayang ika-labing walong kaarawan!",
+    "Maligayang ika-18 kaarawan! Mag-ingat ka. Mag-enjoy ka!",
+    "Magandang hapon po sa inyong lahat.",
+    "Magandang umaga po sa inyong lahat.",
+    "Magandang tanghali sa inyo at sa kanilang lahat.",
+    "Salamat sa inyo at sa kanila.",
+    "Sana'y ika'y maging masaya.",
+    "Nawa'y ika'y pagpalain ng Diyos.",
+    "Ako’y masaya’t ika’y mabait.",
+  )
+  with_server(() => {
+    (schedule, notices) =
+      close_candles("{greeting} I taught you to swim.", "{greeting} Your lumpia is terrible.")
+    expect notices == ["0 []", "0 []", "0 []"]
+    expect schedule == "ANA 7:00, CORA 7:01, DINA 8:30"
+  })
+}
+
+test "a real story is found after a greeting, after a prefix, or in words that look contracted" {
+  (ana_says, cora_says, sentence) = each(
+    (
+      "Magandang hapon po sa inyong lahat. Nahulog ka sa puno ng mangga.",
+      "Magandang hapon po sa inyong lahat. Dati, nahulog siya sa puno ng mangga.",
+      2,
+    ),
+    ("Nag-camping tayo sa Sagada.", "Nag-camping tayo sa Sagada.", 1),
+    ("A bat sat on your hat.", "A bat sat on your hat.", 1),
+  )
+  with_server(() => {
+    (schedule, notices) = close_candles(ana_says, cora_says)
+    expect notices == ["1 [{sentence}]", "1 [{sentence}]", "0 []"]
+    expect schedule.contains(", DINA 8:30, ")
+  })
+}
+
 test "a writer whose story is the party's theme isn't told that nobody else tells it" {
   with_server(() => {
     party = new_party()
