@@ -56,6 +56,105 @@ test "dancers who send only a space or a heart don't turn the party's theme into
   expect overlaps(List.filled(6, theme) + List.filled(18, nothing_said))[0].similar.is_empty()
 }
 
+// ## Everyday Filipino, from its grammar and not from the lists of common words
+
+// The violins are too far apart to make a phrase, unless a telling word comes between them.
+fn has_telling_word(words: Str) -> Bool {
+  speech = "Violin po po po {words} po po po violin."
+  are_similar(speech, speech)
+}
+
+const pronouns_and_particles = """
+  ako ko akin  ikaw ka mo iyo  siya niya kaniya kanya  kita
+  kami namin amin  tayo natin atin  kayo ninyo niyo inyo  sila nila kanila
+  s'ya n'ya n'yo sa'kin sa'yo sa'min sa'tin sarili
+  ito nito dito rito heto narito nandito ganito
+  iyan 'yan niyan diyan d'yan riyan hayan nariyan nandiyan ganyan
+  iyon 'yon 'yun niyon noon doon roon hayun naroon nandoon ganoon ganun
+  sino kanino ano alin ilan saan kailan sinuman anuman iba
+  ba daw raw din rin ho po kasi kaya lamang lang man muna na naman nawa nga pa pala sana tuloy yata
+  """
+
+// A word by itself, with the linker that joins it to the next, and with "ay" or "at" run into it.
+fn forms_of(word: Str) -> List<Text> {
+  stem = word.trim_suffix("n")
+  if not ["a", "e", "i", "o", "u"].any(vowel => stem.ends_with(vowel)) { return [word] }
+  [word, "{stem}ng", "{stem}'y", "{stem}’t"]
+}
+
+fn everyday_words() -> List<Text> {
+  var roots: List<Text> = ["umaga", "tanghali", "hapon", "gabi", "araw"]
+  for word in pronouns_and_particles.words() { roots.push(word) }
+
+  gaps = ["", "-", " "]
+  for gap in gaps {
+    for number in ["labing{gap}walo", "labin{gap}walo", "disi{gap}otso", "18"] {
+      roots.push(number)
+      for other_gap in gaps {
+        roots.extend(["ika{other_gap}{number}", "pang{other_gap}{number}"])
+      }
+    }
+  }
+
+  roots.flat_map(root => forms_of(root))
+    + ["sina", "nina", "kina", "ika'y", "masaya't", "kaarawa'y", "Maria'y", "sana 'y"]
+    + ["morning", "afternoon", "evening"]
+}
+
+test "no form of a pronoun, a particle, a time of day or eighteen is telling" {
+  expect everyday_words().filter(word => has_telling_word(word)) == []
+}
+
+test "the word after a prefix and a hyphen counts as it would alone" {
+  prefix = each("mag", "nag", "pag", "ika", "naka", "nakipag", "pinaka", "napaka", "ipa", "taga")
+  for hyphen in ["-", "\u{2011}"] {
+    expect not has_telling_word("{prefix}{hyphen}enjoy")
+    expect has_telling_word("{prefix}{hyphen}camping")
+  }
+}
+
+test "a story's word stays telling, though it looks like an everyday one" {
+  words = each(
+    "bat",
+    "hat",
+    "sat",
+    "pat",
+    "sanay",
+    "nag",
+    "tag",
+    "walong",
+    "aso'y",
+    "mango-",
+    "your ring",
+    "in Hong Kong",
+    "the raw",
+    "a satin",
+    "and Nina",
+  )
+  expect has_telling_word(words)
+}
+
+type Greeting = List<u16> where it.size <= 12
+
+test "whatever everyday words two speeches open with, only their stories are compared" (
+  greeting: Greeting,
+  is_same_story: Bool,
+) {
+  words = everyday_words()
+  opening = "Magandang " + greeting.map(pick => words[pick % words.size]).join(" ")
+  other_story = if is_same_story { "Nahulog siya sa puno ng mangga." } else { "You burned it." }
+  found = overlaps(["{opening}! Nahulog ka sa puno ng mangga.", "{opening}! {other_story}"])
+  for overlap in found {
+    expect overlap.sentences == if is_same_story { [2] } else { [] }
+  }
+}
+
+test "a prefix or a contraction adds no word to a turn's length, and takes none away" {
+  expect count_words("Sana'y mag-ingat ka sa ika-labing walong taon.") == 9
+}
+
+// ## Generated speeches
+
 type Token = the | mango | tree | fell | stop
 
 fn spelled(tokens: [Token]) -> Text {
