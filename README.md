@@ -88,6 +88,9 @@ NOTES.md has the rest of the rules.
 ## Which titles are one song
 For comparing, a title stops at the first dash (-, – or —) with a space on each side, or the first whole word "feat", "ft" or "featuring". That has to be outside brackets, and have a letter or digit somewhere before it. So "Perfect - Acoustic" and "Perfect ft. Beyoncé" are both "Perfect", though each is shown as it was typed. The title has to come first: "Ed Sheeran - Perfect" is taken for a song called "Ed Sheeran". NOTES.md has the rest of the rule.
 
+## Which speeches are similar
+Two speeches are similar if they share a few words that aren't common ones. The common words, in English and Filipino, come from lists in src/common_words.stet, and no list is complete. So two guests who share only an everyday phrase that the lists lack may still get notices and be placed apart, and a story that's told in common words alone is missed. NOTES.md has the rule. An upgrade leaves stored notices as they are.
+
 ## How sure it is
 The gate is `stet prove --thorough`, and then `stet test --thorough --scripts`.
 

@@ -5,7 +5,7 @@
 // two are telling. The first kind survives a retelling, and the second catches a short story.
 import text_search
 import unicode
-import ./common_words { common_words }
+import ./common_words
 
 // What a writer is told. It has no text, so it can't quote anyone. `sentences` are those of their
 // own speech that have a shared phrase, counted from 1.
@@ -112,22 +112,35 @@ fn is_stock_phrase(writer_count: Size, spoken_count: Int) -> Bool {
   writer_count >= 6 and writer_count * 2 > spoken_count
 }
 
-data Word { text: Text, sentence: Int }
+// `is_contracted` means that it ended in 'y or 't, which tells "sana'y" from "sanay".
+data Word { text: Text, sentence: Int, is_contracted: Bool, precedes_hyphen: Bool }
 
 // Splits a speech into words, without their case, accents or apostrophes. A sentence ends at the
 // first space after a full stop, a question mark or an exclamation mark.
 fn words_of(speech: Str) -> List<Word> {
   var words = List<Word>(), sentence = 1
   for chunk in unicode.words(text_search.fold(speech)) {
-    var text = "", ends_sentence = false
+    var text = "", ends_sentence = false, is_contracted = false, previous = ' '
     for c in (chunk + " ").chars {
       if unicode.is_letter(c) or unicode.is_digit(c) {
         text.push_char(c)
         ends_sentence = false
+        is_contracted = previous is '\'' | '’' and c is 'y' | 't'
       } else if c is not '\'' | '’' {
-        if not text.is_empty() { words.push(Word { text: replace(edit text, ""), sentence }) }
+        if not text.is_empty() {
+          precedes_hyphen = c == '-'
+          words.push(Word {
+            text: replace(edit text, ""),
+            sentence,
+            is_contracted,
+            precedes_hyphen,
+          })
+        }
+
         if c is '.' | '?' | '!' | '…' { ends_sentence = true }
       }
+
+      previous = c
     }
 
     if ends_sentence and words.last()?.sentence == some(sentence) { sentence += 1 }
@@ -137,6 +150,23 @@ fn words_of(speech: Str) -> List<Word> {
 }
 
 pub fn count_words(speech: Str) -> Size { words_of(speech).size }
+
+// `previous` is the word before it in its sentence, or "" if there's none.
+fn Word.is_telling(self, previous: Str, name: Set<Text>) -> Bool {
+  if is_everyday(@text, previous, name) { return false }
+  if @precedes_hyphen and common_words.is_prefix(@text) { return false }
+  if not @is_contracted { return true }
+
+  // 'y and 't take the place of a final n, as in "ngayo'y", and some people put a space first.
+  stem = @text.first_bytes(@text.size - 1)
+  not (stem.is_empty()
+    or is_everyday(stem, previous, name)
+    or is_everyday("{stem}n", previous, name))
+}
+
+fn is_everyday(word: Str, previous: Str, name: Set<Text>) -> Bool {
+  common_words.is_common(word, previous) or name.has(word)
+}
 
 data Phrase { text: Text, first_sentence: Int, last_sentence: Int }
 
@@ -155,7 +185,11 @@ fn phrases_of(words: [Word], name: Set<Text>) -> List<Phrase> {
     is_sentence(words, phrase.first_sentence) and is_sentence(words, phrase.last_sentence)
   }
 
-  is_telling = words.map(word => not common_words.has(word.text) and not name.has(word.text))
+  is_telling = List.filled_by(words.size, at => {
+    has_previous = at > 0 and words[at - 1].sentence == words[at].sentence
+    words[at].is_telling(if has_previous { words[at - 1].text } else { "" }, name)
+  })
+
   var phrases = List<Phrase>(), telling = List<Word>()
   for at, word in words {
     invariant every it in telling { is_sentence(words, it.sentence) }
