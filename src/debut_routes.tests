@@ -1,5 +1,5 @@
 import json
-import server/scenarios { day, wait }
+import server/scenarios { day, kill, start, wait }
 import ./scenes { Party, new_cast, plan, sign_up, submission, with_server }
 
 with scenarios
@@ -43,6 +43,29 @@ test "a debut is shown to its people, and only its host can delete it" {
     expect stranger.delete(path).status() == 404 and maria.delete(path).status() == 403
     expect host.delete(path).status() == 204
     expect host.get(path).status() == 404
+  })
+}
+
+test "a guest can tell the real debut from a stranger's copy, by its host" {
+  with_server(() => {
+    (tita, maria, stranger) = (sign_up("tita"), sign_up("maria"), sign_up("stranger"))
+    (created, copied) =
+      (tita.post("/debuts", plan("maria")), stranger.post("/debuts", plan("maria")))
+    expect created.text_at("host") == "tita"
+    party = Party { host: tita, celebrant: maria, path: "/debuts/{created.text_at("id")}" }
+    fake = Party { ..party, host: stranger, path: "/debuts/{copied.text_at("id")}" }
+    ana = party.invite("ana", "Candles")
+    expect fake.send_invitation("ana", "Candles").status() == 201
+
+    for _ in 0..2 {
+      listed = ana.get("/debuts")
+      expect listed.text_at("debuts.0.host") == "tita"
+      expect listed.text_at("debuts.1.host") == "stranger"
+      for client in [tita, ana, maria] { expect client.get(party.path).text_at("host") == "tita" }
+      expect move(party, "03T12:00", "06T19:00").text_at("host") == "tita"
+      kill()
+      start([])
+    }
   })
 }
 
