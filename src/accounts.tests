@@ -1,6 +1,6 @@
 import json
-import server/scenarios { Reply, anonymous }
-import ./scenes { new_party, plan, with_server }
+import server/scenarios { Reply, anonymous, as_user }
+import ./scenes { Party, new_party, plan, sign_up, with_server }
 
 with scenarios
 
@@ -48,5 +48,36 @@ test "whoever can join can be invited, and can be a celebrant" (pieces: Pieces) 
 
     expect party.send_invitation(name, "Candles").text_at("id") == joined.text_at("id")
     expect party.host.post("/debuts", plan(name)).status() == 201
+  })
+}
+
+// A name logs in to just one account, so no other host's debut can show it.
+test "whoever hosts a debut, every reply that describes it has the name that they log in with" (
+  pieces: Pieces,
+  is_closed: Bool,
+) {
+  name = pieces.map(piece => piece.text).join("")
+  with_server(() => {
+    joined = try_to_join(name)
+    if joined.status() != 200 { return }
+    (host, celebrant) = (as_user("host").with_login(joined), sign_up("maria"))
+    created = host.post("/debuts", plan("maria"))
+    party = Party { host, celebrant, path: "/debuts/{created.text_at("id")}" }
+    times = `{"closes_at":"2027-03-05T12:00:00+08:00","starts_at":"2027-03-06T19:00:00+08:00"}`
+    var shown: List<Text> = [created.text_at("host")]
+    shown.push(host.put("{party.path}/times", times).text_at("host"))
+
+    // The name that the host is announced by as a guest makes no difference.
+    expect party.send_invitation(name, "Candles").status() == 201
+    ana = party.invite("ana", "Candles")
+    if is_closed { party.close() }
+    for client in [host, celebrant, ana] {
+      shown.push(client.get(party.path).text_at("host"))
+      shown.push(client.get("/debuts").text_at("debuts.0.host"))
+    }
+
+    expect shown == List.filled(8, name)
+    login = json.object().put("name", shown[0]).put("password", "a long password")
+    expect anonymous().post("/login", login.finish()).text_at("id") == joined.text_at("id")
   })
 }
