@@ -12,6 +12,8 @@ It listens on `HOST` (127.0.0.1) and `PORT` (8080), and keeps its data in the fo
 
 **Sign-up is open, so a stranger who can reach the service can fill it.** Each account can store over 10 MB, and once the server's memory is full, nobody can join or submit.
 
+**Guests, check a debut's `host` before you submit.** Anyone can plan a debut with the same celebrant's name, times and segments, invite you, and later read your speech. `host` is the name that its host logs in with. Nothing checks who is behind an account, so ask the real host for theirs, and compare it exactly: a stranger can take one that only looks the same, with a letter from another alphabet.
+
 Take a backup before you upgrade, since a build from before swaps refuses the newer data.
 
 This plans a small debut, from start to finish. Change the dates if they've passed.
@@ -47,7 +49,7 @@ as $TITA POST $D/finish     # 409, until the program's planned end
 |-|-|-|
 | `POST /debuts` | anyone | Plans a debut, as its host. `utc_offset_minutes` (480) sets the cue cards' clock |
 | `GET /debuts` | anyone | Lists your debuts. Pass `limit`, and the reply's `next` as `from` |
-| `GET /debuts/:id` | its people | Its times, segments and `stage`, and your part in it |
+| `GET /debuts/:id` | its people | Its `host`, times, segments and `stage`, and your part in it |
 | `DELETE /debuts/:id` | host | Deletes it, with its tributes |
 | `PUT …/times` | host | Sets `closes_at` and `starts_at`, and reopens it if it had closed, until it's finished |
 | `GET`, `PUT …/spare-songs` | host | The songs for dancers whose choices are all taken. List one for each dancer before inviting them |
@@ -145,6 +147,7 @@ The gate is `stet prove --thorough`, and then `stet test --thorough --scripts`.
 
 **Only tested**
 - Signing in, that whoever can join can be invited, that valid requests are accepted and saved as they were sent, that the deadline starts a closing, and that every writer then gets a notice.
+- That every reply that describes a debut has its host's name.
 - That bad wishes are refused, that a removed guest leaves the wishes, that notices don't depend on them, and that no turn waits longer than its breaks and its guest need.
 - That a valid swap is accepted, that two guests of different segments and the like get the right refusal, and that a swap leaves no needless wait. Its times and echo warnings are compared with a plain model on small programs.
 - That a break keeps similar speeches apart, in the order's aims and on the cue cards.

@@ -3,6 +3,7 @@ import error
 import json { Json }
 import time
 import server/http { Created, Reply, Request, Response, SignedIn }
+import server/members { Members }
 import server/rate
 import server/verbs { Verbs }
 import ./access { Role, Viewer }
@@ -17,9 +18,11 @@ pub fn add_routes(edit router: http.Router<Text>) {
   router.write("DELETE /debuts/:id", delete)
 }
 
-// What everyone at a debut may see, including the celebrant.
+// What everyone at a debut may see, including the celebrant. `host` is the name that its host logs
+// in with, which is the one part that a stranger can't copy.
 pub data DebutView is Json {
   id: Text,
+  host: Text,
   your_roles: List<Role>,
   your_segment: Text?,
   stage: Stage,
@@ -29,10 +32,11 @@ pub data DebutView is Json {
   segments: Segments,
 }
 
-pub fn view(viewer: Viewer) -> DebutView {
+pub fn view(viewer: Viewer, accounts: Members) -> DebutView {
   Debut { celebrant_name, closes_at, starts_at, segments, .. } = viewer.debut
   DebutView {
     id: viewer.debut_id,
+    host: accounts.get(viewer.debut.host)?.name else panic("accounts are never removed"),
     your_roles: viewer.roles(),
     your_segment: viewer.debut.segment_of(viewer.id)?.name,
     stage: viewer.stage(),
@@ -90,7 +94,7 @@ fn create(caller: SignedIn<Text>, request: Request, new: NewDebut) -> Response {
     }
 
     state.debuts.insert(id, party)
-    Created(view(access.writer_for(state, tx, id))).respond()
+    Created(view(access.writer_for(state, tx, id), tx.members)).respond()
   })
 }
 
@@ -101,18 +105,22 @@ data DebutPage { debuts: List<DebutView>, next: Text? }
 DebutPage is Json { writes_null = true }
 
 fn list(caller: SignedIn<Text>, request: Request, wanted: Wanted) -> DebutPage {
-  now = Clock.now()
+  (now, accounts) = (Clock.now(), database.members())
   database.read(request, state => {
     page = state.debuts
       .all_with_key(it => it.member, caller.id)
-      .page(wanted.from, wanted.limit, (id, _) => view(access.viewer_for(state, caller, id, now)))
+      .page(
+        wanted.from,
+        wanted.limit,
+        (id, _) => view(access.viewer_for(state, caller, id, now), accounts),
+      )
     DebutPage { debuts: page.items, next: page.next }
   })
 }
 
 fn show(caller: SignedIn<Text>, request: Request, id: Str) -> DebutView {
-  now = Clock.now()
-  database.read(request, state => view(access.viewer_for(state, caller, id, now)))
+  (now, accounts) = (Clock.now(), database.members())
+  database.read(request, state => view(access.viewer_for(state, caller, id, now), accounts))
 }
 
 data Times is Json { closes_at: Moment, starts_at: Moment }
@@ -133,7 +141,7 @@ fn reschedule(caller: SignedIn<Text>, request: Request, id: Str, times: Times) -
 
     state.programs.remove(id)
     state.debuts.put(id, Debut { ..host.debut, closes_at, starts_at, ends_at: none })
-    http.json_of(200, view(access.writer_for(state, tx, id)))
+    http.json_of(200, view(access.writer_for(state, tx, id), tx.members))
   })
 }
 

@@ -1,4 +1,5 @@
 import json
+import tasks
 import server/scenarios { day, kill, start, wait }
 import ./scenes { Party, new_cast, plan, sign_up, submission, with_server }
 
@@ -65,6 +66,24 @@ test "a guest can tell the real debut from a stranger's copy, by its host" {
       expect move(party, "03T12:00", "06T19:00").text_at("host") == "tita"
       kill()
       start([])
+    }
+  })
+}
+
+// `simulate(only: [], …)` tries many orders of the server's tasks, with no faults.
+test "a debut is listed with its host, even one who has only just joined" {
+  with_server(() => {
+    maria = sign_up("maria")
+    (_, listed) = simulate(
+      only: [],
+      () => tasks.all(
+        () => sign_up("tita").post("/debuts", plan("maria")),
+        () => tasks.map_index(4, _ => maria.get("/debuts")),
+      ),
+    )
+
+    for reply in listed {
+      expect reply.int_at("debuts.size") == 0 or reply.text_at("debuts.0.host") == "tita"
     }
   })
 }

@@ -3,6 +3,7 @@
 import error
 import json
 import server/http
+import server/members { Members }
 import server/private_rows { Private }
 import ./access { Viewer }
 import ./debut { Debut }
@@ -79,6 +80,7 @@ pub fn celebrant_is_refused(state: State, viewer: Viewer, asked: Read) -> ProofO
 // how the debut is shown, except to its host.
 pub fn wishes_change_no_reply(
   edit state: State,
+  accounts: Members,
   caller: http.SignedIn<Text>,
   asked: Read,
   debut_id: Str,
@@ -89,10 +91,10 @@ pub fn wishes_change_no_reply(
 
   earlier = access.viewer_for(state, caller, debut_id, now) catch _ { return proof_only(true) }
   is_host = caller.id == earlier.debut.host
-  before = (outcome_of(state, earlier, asked), debut_routes.view(earlier))
+  before = (outcome_of(state, earlier, asked), debut_routes.view(earlier, accounts))
   state.debuts.put(debut_id, Debut { ..earlier.debut, wishes: other })
 
   later = access.viewer_for(state, caller, debut_id, now) catch _ { return proof_only(false) }
-  after = (outcome_of(state, later, asked), debut_routes.view(later))
+  after = (outcome_of(state, later, asked), debut_routes.view(later, accounts))
   proof_only(identical(before, after) or is_host)
 }
