@@ -1,7 +1,9 @@
 import json
 import tasks
 import server/scenarios { day, kill, start, wait }
-import ./scenes { Party, new_cast, plan, sign_up, submission, with_server }
+import ./scenes {
+  Party, arrival, new_cast, new_minute_party, plan, sign_up, spare_songs, submission, with_server,
+}
 
 with scenarios
 
@@ -127,6 +129,35 @@ test "a host reopens a debut for a guest who drops out, and another who is delay
     wait(day * 2)
     party.finish()
     expect move(party, "20T12:00", "27T19:00").contains("over")
+  })
+}
+
+fn dances_of(party: Party) -> List<Text> {
+  party.cards().map(card => "{card.name} {card.clock} {card.song?.title else "-"}")
+}
+
+test "dancers keep their songs when the host reopens for a delay, or to place one of them" {
+  with_server(() => {
+    party = new_minute_party()
+    expect party.host.put("{party.path}/spare-songs", spare_songs(2)).status() == 204
+    tadhana = submission("18:30", "", ["Tadhana"])
+    (ben, carlo) =
+      (party.confirm("ben", "Roses", tadhana), party.confirm("carlo", "Roses", tadhana))
+    party.close()
+    is_bens = ben.get("{party.path}/program").text_at("turns.0.song.title") == "Tadhana"
+    (winner, other) = if is_bens { (ben, carlo) } else { (carlo, ben) }
+    (his_name, other_name) = if is_bens { ("BEN", "CARLO") } else { ("CARLO", "BEN") }
+    spare = other.get("{party.path}/program").text_at("turns.0.song.title")
+
+    party.reopen()
+    expect winner.put("{party.path}/tribute", arrival("19:01")).status() == 204
+    party.close()
+    expect dances_of(party) == ["{other_name} 7:00 PM {spare}", "{his_name} 7:01 PM Tadhana"]
+
+    party.reopen()
+    party.wish(`{"segments":[{"name":"Roses","first":[@` + his_name.lower_ascii() + "]}]}")
+    party.close()
+    expect dances_of(party) == ["{his_name} 7:01 PM Tadhana", "{other_name} 7:02 PM {spare}"]
   })
 }
 
