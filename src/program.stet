@@ -1,7 +1,7 @@
 // Turns the confirmed guests' tributes into a timed program, and a notice for each writer.
 import ./debut { Debut, Segment, max_guests }
 import ./running_order { Turn }
-import ./songs { Song }
+import ./songs { Choices, Song }
 import ./stories { Notice, Overlap }
 import ./tribute { Tribute }
 import ./wishes { Break, Wishes }
@@ -109,6 +109,32 @@ pub fn arrange(party: Debut, confirmed: [Participant]) -> Arrangement {
   }
 
   Arrangement { slots, notices: overlaps.map(overlap => overlap.notice()) }
+}
+
+// Two closings give each guest the same song, if they have the same dancers with the same lists,
+// the same spares and the same first picks. So nobody's delay can change a song.
+pub proof fn songs_depend_on_nothing_else(
+  party: Debut,
+  confirmed: [Participant],
+  reopened: Debut,
+  reconfirmed: [Participant],
+) {
+  require can_arrange(party, confirmed) and confirmed.all_distinct(guest => guest.id)
+  require can_arrange(reopened, reconfirmed) and reconfirmed.all_distinct(guest => guest.id)
+  require is_permutation(song_lists(party, confirmed), song_lists(reopened, reconfirmed))
+  require party.spare_songs == reopened.spare_songs
+  require party.wishes.first_pick == reopened.wishes.first_pick
+  claim every was in arrange(party, confirmed).slots {
+    every now in arrange(reopened, reconfirmed).slots {
+      if now.guest == was.guest { now.song == was.song }
+    }
+  }
+}
+
+spec fn song_lists(party: Debut, confirmed: [Participant]) -> [(Text, Choices)] {
+  confirmed
+    .filter(guest => party.is_dance(guest.segment))
+    .map(guest => (guest.id, guest.tribute.songs))
 }
 
 pub spec fn is_notice_for(notice: Notice, tribute: Tribute) -> Bool {

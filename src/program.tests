@@ -191,6 +191,35 @@ test "a small program keeps its wishes, and is the best of the orders that do" {
   }
 }
 
+fn songs_by_guest(party: Debut, confirmed: [Participant]) -> Map<Text, Song> {
+  slots = arrange(party, confirmed).slots
+  Map.of_pairs(slots.filter_map(slot => slot.song.map(song => (slot.guest, song))))
+}
+
+test "only the dancers' lists, the spares and the first picks decide who gets which song" {
+  set_time_limit(120s)
+  var rng = random.new(u64(each(0..300)))
+  (party, confirmed) = random_debut(edit rng)
+
+  // All else is drawn again: arrivals, speeches, places, breaks, the speakers, each dancer's
+  // segment, and the order of the guest list.
+  (other, _) = random_debut(edit rng)
+  reopened = Debut {
+    ..party,
+    wishes: Wishes { ..other.wishes, first_pick: party.wishes.first_pick },
+  }
+
+  var changed = confirmed.filter(it => it.segment != 1 or rng.chance(0.5))
+  for edit person in changed {
+    person.arrives_at = start + 1m * rng.between(-5, 15)
+    person.tribute.speech = "mango{rng.below(4)} ".repeat(rng.below(40))
+    if person.segment != 1 { person.segment = 2 * rng.below(2) }
+  }
+
+  rng.shuffle(edit changed)
+  expect songs_by_guest(reopened, changed) == songs_by_guest(party, confirmed)
+}
+
 test "after any swaps, a small program has the model's times and echoes, and the same songs" {
   set_time_limit(120s)
   var rng = random.new(u64(each(0..200)))
