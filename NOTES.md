@@ -19,6 +19,7 @@
 12. A swap changes nobody's song, tribute or length of turn, and everyone else keeps their place in the order.
 13. Only the host can swap.
 14. Changing an arrival time never loses or alters a speech or a list of songs.
+15. A guest's delay never changes anyone's song.
 
 ## Other rules
 The owner has settled these:
@@ -45,6 +46,7 @@ The rest:
 - What's left of a title is compared without case, accents, spaces, punctuation or notes in brackets that no word follows, and "&" is "and". A title with no letters or digits is compared by its symbols.
 - The dancers in `first_pick` choose first, in the order listed. Each gets their highest-ranked song that no earlier one has taken, even if another dancer then needs a spare. One with no such song gets a spare, which is chosen with everyone else's, so it costs nobody a song of their own.
 - Of the other dancers, as many as possible get a song of their own, and the sum of those songs' ranks is as low as it can be. A song keeps its rank though one above it was picked first. Submitting early gives no advantage.
+- Where several playlists are equally good, the order in which the dancers' accounts were made decides. So a dancer who's removed and invited again with the same list changes no song.
 - Two speeches are similar if they share three telling words with only common ones between them, or four words in a row within a sentence, of which two are telling. A telling word is any but the common English and Filipino ones, greetings for a birthday or a time of day, and the celebrant's name. A phrase doesn't count if more than half of the speeches have it, and at least six. One with no words isn't a speech.
 - The common words include Filipino pronouns and particles, with or without a linker ("inyong"), and "eighteen" and "eighteenth", joined, hyphenated or spaced. A Filipino prefix is common before a hyphen, and the word after it counts as it would alone. A common word or the celebrant's name isn't made telling by 'y or 't, even in place of a final n ("ngayo'y"). All of these still count toward a turn's length.
 - A few common Filipino words, such as "ring", "raw" and "Nina", are telling right after an English word such as "your" or "the".

@@ -87,6 +87,12 @@ A listed guest who isn't confirmed at closing is skipped. NOTES.md has the rest 
 
 NOTES.md has the rest of the rules.
 
+## Songs after a reopening
+Closing again gives each dancer the same song, even a spare, if the confirmed dancers, their lists, the spares and `first_pick` are as they were. Arrivals, speeches, places and breaks make no difference.
+
+- **Adding or dropping a dancer can change others' songs,** and so can changing a list, the spares or `first_pick`. If the party moves, a dancer who doesn't confirm the new day is dropped.
+- A program that an earlier build stored keeps its songs, but may get others if it's reopened.
+
 ## Which titles are one song
 For comparing, a title stops at the first dash (-, – or —) with a space on each side, or the first whole word "feat", "ft" or "featuring". That has to be outside brackets, and have a letter or digit somewhere before it. So "Perfect - Acoustic" and "Perfect ft. Beyoncé" are both "Perfect", though each is shown as it was typed. The title has to come first: "Ed Sheeran - Perfect" is taken for a song called "Ed Sheeran". NOTES.md has the rest of the rule.
 
@@ -114,6 +120,7 @@ The gate is `stet prove --thorough`, and then `stet test --thorough --scripts`.
 **Proved of closing** (src/closing.stet)
 - Whatever the guests have submitted and the host has wished, closing makes a program that keeps the rules above, and doesn't crash or run forever. That the songs and the order are good ones is only tested.
 - It changes no tribute, and nothing that the host has planned.
+- Two programs give each dancer the same song if they're made from the same dancers, lists, spares and `first_pick`, whatever else differs (src/program.stet). That closing stores the songs of the program that it made is only tested.
 
 **Proved of a submission** (src/tribute_routes.stet)
 - If it succeeds, what was sent is stored, and a speech or a list of songs that was left out is as it was. So a new arrival time alone changes neither.

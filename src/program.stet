@@ -1,7 +1,8 @@
 // Turns the confirmed guests' tributes into a timed program, and a notice for each writer.
 import ./debut { Debut, Segment, max_guests }
+import ./playlist { Dancer, Playlist }
 import ./running_order { Turn }
-import ./songs { Choices, Song }
+import ./songs { Song }
 import ./stories { Notice, Overlap }
 import ./tribute { Tribute }
 import ./wishes { Break, Wishes }
@@ -55,7 +56,7 @@ pub fn can_arrange(party: Debut, confirmed: [Participant]) -> Bool {
 }
 
 pub fn arrange(party: Debut, confirmed: [Participant]) -> Arrangement {
-  proved require can_arrange(party, confirmed)
+  proved require can_arrange(party, confirmed) and confirmed.all_distinct(guest => guest.id)
   claim never panics
   claim terminates
   claim result.notices.size == confirmed.size
@@ -70,10 +71,7 @@ pub fn arrange(party: Debut, confirmed: [Participant]) -> Arrangement {
     any slot in result.slots { slot.guest == guest.id }
   }
 
-  claim if confirmed.all_distinct(guest => guest.id) {
-    result.slots.all_distinct(slot => slot.guest)
-  }
-
+  claim result.slots.all_distinct(slot => slot.guest)
   claim every slot in result.slots {
     any guest in confirmed { is_slot_for(party, slot, guest) }
   }
@@ -81,20 +79,20 @@ pub fn arrange(party: Debut, confirmed: [Participant]) -> Arrangement {
   claim is_in_sequence(result.slots, party.starts_at)
   claim every i in 1..result.slots.size { result.slots[i - 1].segment <= result.slots[i].segment }
   claim has_right_songs(party, result.slots)
+  claim plays(result.slots, playlist_for(party, confirmed))
 
   // The host's wishes are kept.
   claim keeps_places(party.wishes, result.slots)
   claim keeps_breaks(party.wishes, result.slots, party.starts_at)
-  claim if confirmed.all_distinct(guest => guest.id) {
-    every guest in confirmed {
-      keeps_first_pick(party.wishes, result.slots, guest.id, guest.tribute.songs)
-    }
+  claim every guest in confirmed {
+    keeps_first_pick(party.wishes, result.slots, guest.id, guest.tribute.songs)
   }
 
   overlaps =
     stories.find_overlaps(confirmed.map(guest => guest.tribute.speech), party.celebrant_name)
   lineup = line_up(party, confirmed, overlaps)
-  slots = timetable(party, lineup)
+  chosen = playlist_for(party, confirmed)
+  slots = timetable(party, lineup, chosen)
   proof permutation_map(lineup.map(act => act.guest), confirmed, guest => (guest.id, guest.segment))
   prove slots.map(slot => (slot.guest, slot.segment))
     == lineup.map(act => act.guest).map(guest => (guest.id, guest.segment))
@@ -108,6 +106,7 @@ pub fn arrange(party: Debut, confirmed: [Participant]) -> Arrangement {
     slots[i].guest == lineup[i].guest.id and slots[i].segment == lineup[i].guest.segment
   }
 
+  proof songs_are_right(party, confirmed, chosen, slots)
   Arrangement { slots, notices: overlaps.map(overlap => overlap.notice()) }
 }
 
@@ -121,7 +120,8 @@ pub proof fn songs_depend_on_nothing_else(
 ) {
   require can_arrange(party, confirmed) and confirmed.all_distinct(guest => guest.id)
   require can_arrange(reopened, reconfirmed) and reconfirmed.all_distinct(guest => guest.id)
-  require is_permutation(song_lists(party, confirmed), song_lists(reopened, reconfirmed))
+  require all_dance_again(party, confirmed, reopened, reconfirmed)
+  require all_dance_again(reopened, reconfirmed, party, confirmed)
   require party.spare_songs == reopened.spare_songs
   require party.wishes.first_pick == reopened.wishes.first_pick
   claim every was in arrange(party, confirmed).slots {
@@ -129,12 +129,93 @@ pub proof fn songs_depend_on_nothing_else(
       if now.guest == was.guest { now.song == was.song }
     }
   }
+
+  playlist.order_is_ignored(
+    dancers_of(party, confirmed),
+    dancers_of(reopened, reconfirmed),
+    party.spare_songs,
+    party.wishes.first_pick,
+  )
+  prove identical(playlist_for(party, confirmed), playlist_for(reopened, reconfirmed))
+  prove plays(arrange(party, confirmed).slots, playlist_for(party, confirmed))
+  prove plays(arrange(reopened, reconfirmed).slots, playlist_for(party, confirmed))
 }
 
-spec fn song_lists(party: Debut, confirmed: [Participant]) -> [(Text, Choices)] {
+// Each dancer among `guests` is one among `others` too, with the same list of songs.
+spec fn all_dance_again(
+  party: Debut,
+  guests: [Participant],
+  again: Debut,
+  others: [Participant],
+) -> Bool {
+  every guest in guests {
+    if party.is_dance(guest.segment) {
+      any other in others {
+        other.id == guest.id
+          and again.is_dance(other.segment)
+          and other.tribute.songs == guest.tribute.songs
+      }
+    }
+  }
+}
+
+fn dancers_of(party: Debut, confirmed: [Participant]) -> List<Dancer> {
+  claim result.size == confirmed.count(guest => party.is_dance(guest.segment))
+  claim if confirmed.all_distinct(guest => guest.id) { result.all_distinct(dancer => dancer.id) }
+
   confirmed
     .filter(guest => party.is_dance(guest.segment))
-    .map(guest => (guest.id, guest.tribute.songs))
+    .map(guest => Dancer { id: guest.id, choices: guest.tribute.songs })
+}
+
+fn playlist_for(party: Debut, confirmed: [Participant]) -> Playlist {
+  proved require can_arrange(party, confirmed) and confirmed.all_distinct(guest => guest.id)
+  claim is_playlist_for(party, confirmed, result)
+
+  playlist.choose(dancers_of(party, confirmed), party.spare_songs, party.wishes.first_pick)
+}
+
+spec fn is_playlist_for(party: Debut, confirmed: [Participant], chosen: Playlist) -> Bool {
+  playlist.has_no_repeat(chosen)
+    and (every id, _ in chosen {
+      any guest in confirmed { guest.id == id }
+    })
+    and every guest in confirmed {
+      is_song_for(party, guest, chosen.get(guest.id))
+        and playlist.keeps_first_pick(
+          chosen,
+          Dancer { id: guest.id, choices: guest.tribute.songs },
+          party.wishes.first_pick,
+        )
+    }
+}
+
+spec fn is_song_for(party: Debut, guest: Participant, played: Song?) -> Bool {
+  (played is not none) == party.is_dance(guest.segment)
+    and if played is some(song) { guest.tribute.songs.has(song) or party.spare_songs.has(song) }
+}
+
+spec fn plays(slots: [Slot], chosen: Playlist) -> Bool {
+  every slot in slots { slot.song == chosen.get(slot.guest) }
+}
+
+// What holds of the playlist holds of the turns that play it.
+proof fn songs_are_right(party: Debut, confirmed: [Participant], chosen: Playlist, slots: [Slot]) {
+  require is_playlist_for(party, confirmed, chosen) and plays(slots, chosen)
+  require slots.all_distinct(slot => slot.guest)
+  require every guest in confirmed {
+    any slot in slots { slot.guest == guest.id }
+  }
+
+  claim songs.are_different(slots.filter_map(slot => slot.song))
+  claim every guest in confirmed {
+    keeps_first_pick(party.wishes, slots, guest.id, guest.tribute.songs)
+  }
+
+  songs_differ_in_pairs(slots)
+  prove every id, song in chosen {
+    any slot in slots { slot.guest == id and slot.song == song }
+  }
 }
 
 pub spec fn is_notice_for(notice: Notice, tribute: Tribute) -> Bool {
@@ -168,6 +249,16 @@ pub spec fn is_in_sequence(slots: [Slot], starts_at: Moment) -> Bool {
 pub spec fn has_right_songs(party: Debut, slots: [Slot]) -> Bool {
   (every slot in slots { (slot.song is not none) == party.is_dance(slot.segment) })
     and songs.are_different(slots.filter_map(slot => slot.song))
+}
+
+pub spec fn differ(one: Song?, other: Song?) -> Bool {
+  if one is some(a) and other is some(b) and a.key() returns x and b.key() returns y { x != y }
+}
+
+pub proof fn songs_differ_in_pairs(slots: [Slot]) {
+  claim songs.are_different(slots.filter_map(slot => slot.song)) == every i in 0..slots.size {
+    every j in 0..i { differ(slots[i].song, slots[j].song) }
+  }
 }
 
 pub spec fn keeps_places(wished: Wishes, slots: [Slot]) -> Bool {
@@ -287,47 +378,26 @@ pub fn start_after(party: Debut, earlier: [Slot], segment: Size, arrives_at: Mom
   max(free_at + wishes.length_of(breaks), arrives_at)
 }
 
-fn timetable(party: Debut, lineup: [Act]) -> List<Slot> {
-  proved require every act in lineup { act.guest.segment < party.segments.size }
-  proved require lineup.count(act => party.is_dance(act.guest.segment))
-    <= songs.count_different(party.spare_songs)
+fn timetable(party: Debut, lineup: [Act], chosen: Playlist) -> List<Slot> {
+  proved require every act in lineup {
+    act.guest.segment < party.segments.size
+      and is_song_for(party, act.guest, chosen.get(act.guest.id))
+  }
+
   claim never panics
   claim result.size == lineup.size
   claim every i in 0..result.size { is_slot_for(party, result[i], lineup[i].guest) }
   claim is_in_sequence(result, party.starts_at)
-  claim has_right_songs(party, result)
   claim keeps_breaks(party.wishes, result, party.starts_at)
-  claim if lineup.all_distinct(act => act.guest.id) {
-    every act in lineup {
-      keeps_first_pick(party.wishes, result, act.guest.id, act.guest.tribute.songs)
-    }
-  }
+  claim plays(result, chosen)
 
-  dancers = lineup.filter(act => party.is_dance(act.guest.segment))
-  first_pick = party.wishes.first_pick.map(id => dancers.find_where(act => act.guest.id == id))
-  playlist =
-    songs.assign(dancers.map(act => act.guest.tribute.songs), party.spare_songs, first_pick)
-  var slots = List<Slot>(), played = 0
+  var slots = List<Slot>()
   for at, act in lineup {
-    invariant slots.filter_map(slot => slot.song) == playlist[..played]
-    invariant played == lineup[..at].filter(it => party.is_dance(it.guest.segment)).size
     invariant slots.size == at
       and every i in 0..at { is_slot_for(party, slots[i], lineup[i].guest) }
     invariant keeps_breaks(party.wishes, slots, party.starts_at)
-    invariant every d in 0..played {
-      any slot in slots {
-        slot.guest == dancers[d].guest.id and slot.song == playlist[d]
-      }
-    }
 
     Participant { id, segment, arrives_at, tribute: Tribute { speech, .. } } = act.guest
-    var song: Song? = none
-    if party.is_dance(segment) {
-      prove dancers[played] == act
-      song = playlist[played]
-      played += 1
-    }
-
     starts_at = start_after(party, slots, segment, arrives_at)
     ends_at = starts_at + turn_length(party.segments[segment], speech)
     follows_similar = at > 0 and act.similar.has(lineup[at - 1].number)
@@ -336,42 +406,11 @@ fn timetable(party: Debut, lineup: [Act]) -> List<Slot> {
       segment,
       starts_at,
       ends_at,
-      song,
+      song: chosen.get(id),
       follows_similar,
       number: act.number,
       similar: act.similar,
     })
-  }
-
-  // What `assign` promises of the dancers' positions holds of their ids and their turns.
-  prove played == dancers.size
-  prove if lineup.all_distinct(act => act.guest.id) {
-    every d in 0..dancers.size {
-      keeps_first_pick(party.wishes, slots, dancers[d].guest.id, dancers[d].guest.tribute.songs)
-    }
-  } by {
-    prove dancers.all_distinct(act => act.guest.id)
-    prove slots.all_distinct(slot => slot.guest)
-    prove every d in 0..dancers.size {
-      keeps_first_pick(party.wishes, slots, dancers[d].guest.id, dancers[d].guest.tribute.songs)
-    } by {
-      prove every turn in 0..first_pick.size {
-        (first_pick[turn] == d) == (party.wishes.first_pick[turn] == dancers[d].guest.id)
-      }
-
-      prove first_pick.find(d) == party.wishes.first_pick.find(dancers[d].guest.id)
-      prove every slot in slots {
-        if slot.guest == dancers[d].guest.id { slot.song == playlist[d] }
-      }
-
-      prove if first_pick.find(d) is some(turn) {
-        every other in 0..dancers.size {
-          if first_pick[..turn].has(other) {
-            party.wishes.first_pick[..turn].has(dancers[other].guest.id)
-          }
-        }
-      }
-    }
   }
 
   slots

@@ -1,7 +1,7 @@
 // Proves that a swap leaves a stored program as valid as it was. Nothing here runs.
 import ./debut { Debut }
-import ./program { Participant, Slot }
-import ./songs { Song }
+import ./program { Participant, Slot, differ, songs_differ_in_pairs }
+import ./songs
 import ./state { State, as_participant, has_right_turn, is_sound, slots_in }
 import ./swaps { have_traded, traded }
 
@@ -105,16 +105,6 @@ proof fn songs_stay_different(was: [Slot], now: [Slot], one: Int, other: Int) {
       differ(was[traded(i, one, other)].song, was[traded(j, one, other)].song)
         and differ(now[i].song, now[j].song)
     }
-  }
-}
-
-spec fn differ(one: Song?, other: Song?) -> Bool {
-  if one is some(a) and other is some(b) and a.key() returns x and b.key() returns y { x != y }
-}
-
-proof fn songs_differ_in_pairs(slots: [Slot]) {
-  claim songs.are_different(slots.filter_map(slot => slot.song)) == every i in 0..slots.size {
-    every j in 0..i { differ(slots[i].song, slots[j].song) }
   }
 }
 
