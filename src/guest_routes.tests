@@ -1,5 +1,7 @@
-import server/scenarios { day, wait }
-import ./scenes { new_party, sign_up, spare_songs, with_server }
+import server/scenarios { TestClient, day, kill, start, wait }
+import ./scenes {
+  Party, new_minute_party, new_party, sign_up, spare_songs, submission, with_server,
+}
 
 with scenarios
 
@@ -71,5 +73,63 @@ test "only the host sets the spare songs, and only until there's a program" {
     party.close()
     expect party.host.put(path, spare_songs(5)).text_at("error") == "closed"
     expect party.host.get(path).int_at("songs.size") == 3
+  })
+}
+
+// The Candles are Cora, and Ana, who was invited as "ANNA" and is to close them. Returns Ana's id
+// too.
+fn misspelled_party() -> (Party, TestClient, Text) {
+  (party, story) = (new_minute_party(), submission("18:30", "We got lost in Baguio."))
+  (_, ana) = (party.confirm("cora", "Candles", story), party.confirm("anna", "Candles", story))
+  party.wish(`{"segments":[{"name":"Candles","last":[@anna]}]}`)
+  (party, ana, party.guest_ids()["anna"])
+}
+
+// Each read's reply, to the host and to this guest.
+fn all_shown(party: Party, guest: TestClient) -> List<Text> {
+  var bodies = List<Text>()
+  for path in ["", "/guests", "/wishes", "/program", "/cue-cards", "/tribute", "/notice"] {
+    for client in [party.host, guest] { bodies.push(client.get(party.path + path).body) }
+  }
+
+  bodies
+}
+
+test "the host corrects a name after closing, and nothing else changes" {
+  with_server(() => {
+    (party, ana, id) = misspelled_party()
+    party.close()
+    corrected = all_shown(party, ana).map(body => body.replace("ANNA", "Ana"))
+    expect party.send_name(id, "Ana").status() == 204
+    expect party.schedule() == "CORA 7:00, Ana 7:01"
+    expect all_shown(party, ana) == corrected
+    kill()
+    start([])
+    expect all_shown(party, ana) == corrected
+
+    wait(day * 6)
+    party.finish()
+    refused = party.send_name(id, "Anne")
+    expect refused.status() == 409 and refused.text_at("error") == "over"
+    keepsake = party.celebrant.get("{party.path}/keepsake")
+    expect keepsake.text_at("tributes.1.name") == "Ana"
+    expect keepsake.text_at("tributes.1.speech") == "We got lost in Baguio."
+  })
+}
+
+test "only the host corrects a name, and it has an invitation's limits" {
+  with_server(() => {
+    (party, ana, id) = misspelled_party()
+    before = all_shown(party, ana)
+    for name in ["", " ", "a".repeat(121)] { expect party.send_name(id, name).status() == 400 }
+    expect party.send_name("nobody", "Ana").status() == 404
+    for other in [ana, party.celebrant] {
+      refused = Party { ..party, host: other }.send_name(id, "Ana")
+      expect refused.status() == 403 and refused.text_at("error") == "not_host"
+    }
+
+    expect Party { ..party, host: sign_up("stranger") }.send_name(id, "Ana").status() == 404
+    expect all_shown(party, ana) == before
+    expect party.send_name(id, "ñ".repeat(120)).status() == 204
   })
 }

@@ -125,13 +125,17 @@ pub fn new_cast() -> Cast {
 }
 
 // Each guest's id, by the name of their account.
-fn Party.guest_ids(self) -> Map<Text, Text> {
+pub fn Party.guest_ids(self) -> Map<Text, Text> {
   guests = json.decode<GuestList>(@host.get("{@path}/guests").body).guests
   Map.of(guests, guest => (guest.name.lower_ascii(), guest.id))
 }
 
 pub fn Party.remove(self, account: Str) {
   expect @host.delete("{@path}/guests/{@guest_ids()[account]}").status() == 204
+}
+
+pub fn Party.send_name(self, guest_id: Str, name: Str) -> Reply {
+  @host.put("{@path}/guests/{guest_id}", json.object().put("name", name).finish())
 }
 
 // In the text of wishes, `@ben` stands for Ben's id, in quotes.
