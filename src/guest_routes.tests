@@ -1,6 +1,6 @@
 import server/scenarios { TestClient, day, kill, start, wait }
 import ./scenes {
-  Party, new_minute_party, new_party, sign_up, spare_songs, submission, with_server,
+  Party, new_cast, new_minute_party, new_party, sign_up, spare_songs, submission, with_server,
 }
 
 with scenarios
@@ -114,6 +114,24 @@ test "the host corrects a name after closing, and nothing else changes" {
     keepsake = party.celebrant.get("{party.path}/keepsake")
     expect keepsake.text_at("tributes.1.name") == "Ana"
     expect keepsake.text_at("tributes.1.speech") == "We got lost in Baguio."
+  })
+}
+
+test "whoever's name is corrected, and whenever, the replies differ only in that name" {
+  account = each("ben", "ana", "silent")
+
+  // It's open, closed, under way, or past its end.
+  delay = each(0s, day * 2, day * 5 + 2h, day * 6)
+  with_server(() => {
+    cast = new_cast()
+    (party, _) = (cast.party, cast.party.invite("silent", "Candles"))
+    wait(delay)
+    if delay > 0s { party.swap("ben", "carlo") }
+
+    before = all_shown(party, cast.ben) + all_shown(party, cast.ana)
+    expect party.send_name(party.guest_ids()[account], "Ninang Luz").status() == 204
+    expect all_shown(party, cast.ben) + all_shown(party, cast.ana)
+      == before.map(body => body.replace(account.upper_ascii(), "Ninang Luz"))
   })
 }
 

@@ -108,7 +108,15 @@ test "a speaker confirms a new day with only an arrival, and keeps their speech 
 type Part = left_out | empty | new
 data Sent { speech: Part, songs: Part, is_late: Bool }
 type Writer = dancer | speaker
-type Event = submit(Writer, Sent) | reword(Writer) | withdraw(Writer) | closing | reopening
+
+type Event =
+  | submit(Writer, Sent)
+  | reword(Writer)
+  | withdraw(Writer)
+  | correction(Writer)
+  | closing
+  | reopening
+
 type Events = List<Event> where it.size <= 12
 
 test "whatever happens, each guest has the speech and the songs that they last sent" (
@@ -151,6 +159,10 @@ test "whatever happens, each guest has the speech and the songs that they last s
         }
         :withdraw(writer) => {
           if guests[Int(writer)].delete(path).status() == 204 { due[Int(writer)] = none }
+        }
+        :correction(writer) => {
+          id = party.host.get("{party.path}/guests").text_at("guests.{Int(writer)}.id")
+          expect party.send_name(id, "Guest {step}").status() == 204
         }
         :closing => {
           party.close()
