@@ -18,7 +18,7 @@
 11. Only the host can see or change the wishes.
 12. A swap changes nobody's song, tribute or length of turn, and everyone else keeps their place in the order.
 13. Only the host can swap.
-14. Changing an arrival time never loses or alters a speech or a list of songs.
+14. Changing an arrival time or correcting a name never loses or alters a speech or a list of songs.
 15. A guest's delay never changes anyone's song.
 
 ## Other rules
@@ -64,6 +64,7 @@ The rest:
 - After closing, a writer may reword until the party starts, if the speech still fits their turn. That removes their notice. The program doesn't change.
 - A notice goes when its speech changes or is withdrawn, or when another closing includes its writer and replaces it.
 - The host may change the spare songs until there's a program, even past the deadline. If an upgrade makes two of them one song, and leaves too few, the debut may stay that short but get no shorter, and doesn't close until the host adds another. Closing it by hand gets 409 `too_few_spare_songs`.
+- The host may correct a guest's name until the debut is over, and it then gets 409 `over`, whatever the id. A correction doesn't stop an old program from ending by the clock.
 - Any other change after closing needs the host to reopen the debut, which discards the program and its swaps. That's possible until the debut is over, and a host may set times 60 times an hour.
 - A program that was stored before hosts could finish makes its debut over at its planned end. If the host reopens that debut or swaps two turns first, it then waits for them, so a swap that shortens the program can't end the party.
 - If the clock is set back, a finished debut stays over, but it's secret again until its planned end.

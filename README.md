@@ -54,6 +54,7 @@ as $TITA POST $D/finish     # 409, until the program's planned end
 | `PUT …/times` | host | Sets `closes_at` and `starts_at`, and reopens it if it had closed, until it's finished |
 | `GET`, `PUT …/spare-songs` | host | The songs for dancers whose choices are all taken. List one for each dancer before inviting them |
 | `GET`, `POST …/guests` | host | Shows who has confirmed and when they arrive, or invites an account |
+| `PUT …/guests/:guest_id` | host | Corrects a guest's `name`, before or after closing, until the debut is over. Nothing else changes |
 | `DELETE …/guests/:guest_id` | host | Removes a guest, with their tribute |
 | `GET`, `PUT …/wishes` | host | Who opens and closes each segment, who picks a song first, and the breaks |
 | `GET`, `PUT`, `DELETE …/tribute` | guest | Your own tribute. Submitting it confirms you, and deleting it withdraws you. `arrives_at` is always needed. A `speech` or `songs` that's left out keeps what's stored, and `""` or `[]` clears it |
@@ -126,6 +127,10 @@ The gate is `stet prove --thorough`, and then `stet test --thorough --scripts`.
 - If it succeeds, what was sent is stored, and a speech or a list of songs that was left out is as it was. So a new arrival time alone changes neither.
 - It changes nobody else's tribute, and one that's refused changes none.
 
+**Proved of correcting a name** (src/guest_routes.stet)
+- It succeeds just if the caller is the host, the id is a guest's and the debut isn't over. That guest then has the new name, and the debut's other guests, times, spares and wishes are as they were.
+- It changes no tribute, program or notice, and one that's refused changes nothing.
+
 **Proved of a swap** (src/swap_routes.stet)
 - If it succeeds, the caller is the host, the two named guests have traded places, and everyone else has kept theirs. All that's proved of the stored data above still holds.
 - It changes no tribute or notice, and one that's refused changes nothing.
@@ -154,7 +159,7 @@ The gate is `stet prove --thorough`, and then `stet test --thorough --scripts`.
 
 **Only tested**
 - Signing in, that whoever can join can be invited, that valid requests are accepted and saved as they were sent, that the deadline starts a closing, and that every writer then gets a notice.
-- That every reply that describes a debut has its host's name.
+- That every reply that describes a debut has its host's name, and that the guest list, the program and the cue cards show a corrected name, in the same order as before.
 - That bad wishes are refused, that a removed guest leaves the wishes, that notices don't depend on them, and that no turn waits longer than its breaks and its guest need.
 - That a valid swap is accepted, that two guests of different segments and the like get the right refusal, and that a swap leaves no needless wait. Its times and echo warnings are compared with a plain model on small programs.
 - That a break keeps similar speeches apart, in the order's aims and on the cue cards.

@@ -10,6 +10,7 @@ import ./state { database, State }
 pub fn add_routes(edit router: http.Router<Text>) {
   router.read("GET /debuts/:id/guests", list)
   router.write("POST /debuts/:id/guests", invite)
+  router.write("PUT /debuts/:id/guests/:guest_id", rename)
   router.write("DELETE /debuts/:id/guests/:guest_id", uninvite)
   router.read("GET /debuts/:id/spare-songs", show_spares)
   router.write("PUT /debuts/:id/spare-songs", set_spares)
@@ -78,6 +79,54 @@ fn invite(caller: SignedIn<Text>, request: Request, id: Str, new: Invitation) ->
     state.debuts.put(id, party)
     Created(view(party, guest_id, guest, none)).respond()
   })
+}
+
+data Correction is Json { name: Name }
+
+fn rename(
+  caller: SignedIn<Text>,
+  request: Request,
+  id: Str,
+  guest_id: Str,
+  new: Correction,
+) -> Response {
+  database.write(request, caller, (state, tx) => {
+    correct_name(edit state, access.writer_for(state, tx, id), guest_id, new.name)
+    http.empty(204)
+  })
+}
+
+// A program has only guests' ids, so it needn't be made again.
+pub fn correct_name(edit state: State, host: Viewer, guest_id: Str, name: Name) {
+  proved require access.is_from(state, host.debut_id, host)
+  claim succeeds
+    == (host.id == host.debut.host
+      and host.stage() is not :over
+      and host.debut.guests.has(guest_id))
+  claim if fails { identical(state, old state) }
+  claim if (old state).is_valid() { state.is_valid() }
+
+  // No tribute, program or notice changes.
+  claim identical(state.submissions, (old state).submissions)
+  claim identical(state.programs, (old state).programs)
+  claim identical(state.notices, (old state).notices)
+
+  // Nor does anything in the debut but that guest's name.
+  claim if succeeds {
+    state.debuts.row(host.debut_id) is some(now)
+      and identical(now, Debut { ..host.debut, guests: now.guests })
+      and now.guests.get(guest_id)?.name == name
+      and now.guests.get(guest_id)?.segment == host.debut.guests.get(guest_id)?.segment
+      and every other: Text {
+        if other != guest_id { now.guests.get(other) == host.debut.guests.get(other) }
+      }
+  }
+
+  host.must_be(:host)
+  host.must_not_be_over()
+  var party = host.debut
+  party.guests[guest_id] = Guest { ..error.found(party.guests.get(guest_id)), name }
+  state.debuts.put(host.debut_id, party)
 }
 
 fn uninvite(caller: SignedIn<Text>, request: Request, id: Str, guest_id: Str) -> Response {

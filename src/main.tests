@@ -6,7 +6,9 @@ import server/request_search
 import server/scenarios { anonymous, day, power_loss, start, wait }
 import server/two_worlds
 import ./debut { Stage }
-import ./scenes { log_in, new_cast, new_party, sign_up, spare_songs, submission, with_server }
+import ./scenes {
+  arrival, log_in, new_cast, new_party, sign_up, spare_songs, submission, with_server,
+}
 
 // A customer is everyone at three debuts: one that's open, one that's closed and one that's over.
 fn set_up_customer(name: Str) -> Customer {
@@ -31,6 +33,7 @@ fn set_up_customer(name: Str) -> Customer {
   expect dancer.put("{closed.path}/tribute", submission("19:10", story)).status() == 204
   closed.close()
   closed.swap("{name}-candle", "{name}-rose")
+  expect closed.send_name(closed.guest_ids()["{name}-rose"], "Rose of {name}").status() == 204
   expect speaker.get("{closed.path}/notice").status() == 200
   over = party.with_another_debut("{name}-debutante")
   over.hold_now(speaker, "{name}-candle", story)
@@ -40,7 +43,10 @@ fn set_up_customer(name: Str) -> Customer {
     refused: [party.host, dancer, speaker].map(other => (other, "GET /debuts/:id/keepsake"))
       + [dancer, speaker, party.celebrant].map(other => (other, "GET /debuts/:id/wishes"))
       + [dancer, speaker, party.celebrant].map(other => (other, "PUT /debuts/:id/wishes"))
-      + [dancer, speaker, party.celebrant].map(other => (other, "POST /debuts/:id/swap")),
+      + [dancer, speaker, party.celebrant].map(other => (other, "POST /debuts/:id/swap"))
+      + [dancer, speaker, party.celebrant].map(
+        other => (other, "PUT /debuts/:id/guests/:guest_id")
+      ),
     leavers: [
       (spare, spare.new_request("POST", "/logout", "")),
       (dropped, party.host.new_request("DELETE", "{party.path}/guests/{dropped_id}", "")),
@@ -76,6 +82,7 @@ test "every refusal has a message in words" with scenarios {
     writes: List<(Text, Text, Text)> = [
       ("POST", "/guests", `{"account":"stranger","name":"S","segment":"Candles"}`),
       ("POST", "/guests", `{"account":"maria","name":"M","segment":"Candles"}`),
+      ("PUT", "/guests/nobody", `{"name":"N"}`),
       ("DELETE", "/guests/nobody", ""),
       ("PUT", "/spare-songs", spare_songs(0)),
       ("PUT", "/wishes", `{"first_pick":["nobody"]}`),
@@ -147,6 +154,7 @@ test "neither a notice nor a cue card depends on another guest's own words" with
     swap = cast.party.swap_of(["ana", "cora"])
     for outsider in [cast.ana, cast.party.host] {
       _ = outsider.post("{cast.party.path}/swap", swap)
+      _ = outsider.put("{cast.party.path}/guests/{bea_id}", `{"name":"Bea"}`)
       _ = outsider.post("{cast.party.path}/finish", "")
     }
   })
@@ -172,6 +180,7 @@ test "even after the party, only the celebrant can tell what a guest said" with 
     times = `{"closes_at":"2027-04-01T00:00:00Z","starts_at":"2027-04-02T00:00:00Z"}`
     for outsider in [cast.ana, host, elsewhere.celebrant] {
       _ = (outsider.delete("{debut}/guests/{cora_id}"), outsider.put("{debut}/times", times))
+      _ = outsider.put("{debut}/guests/{cora_id}", `{"name":"Cora"}`)
       _ = outsider.put("{path}/speech", `{"speech":"You burned the adobo twice."}`)
       _ = (outsider.delete(path), outsider.put("{debut}/wishes", "\{}"))
       _ = outsider.post("{debut}/swap", cast.party.swap_of(["ana", "cora"]))
@@ -218,6 +227,26 @@ test "a tribute that races with closing is either in the program or refused" wit
       turn_count = dancer.get("{party.path}/program").int_at("turns.size")
       expect (statuses[i], turn_count) is (204, 1) | (409, 0)
     }
+  })
+}
+
+test "corrections that race with a new arrival and with closing lose nothing" with scenarios {
+  with_server(() => {
+    party = new_party()
+    ben = party.confirm("ben", "Roses", submission("18:00", "Hello.", ["Ikaw"]))
+    _ = party.confirm("ana", "Candles", submission("18:00", "Hello."))
+    (ids, path) = (party.guest_ids(), "{party.path}/tribute")
+    statuses = simulate(only: [], () => tasks.map_index(4, i => match i {
+      0 => party.send_name(ids["ben"], "Benjie").status()
+      1 => party.send_name(ids["ana"], "Anita").status()
+      2 => party.host.post("{party.path}/close", "").status()
+      else => ben.put(path, arrival("19:10")).status()
+    }))
+
+    expect statuses[..3] == [204, 204, 204]
+    expect (statuses[3], party.schedule()) is (204, "Benjie 7:10, Anita 7:11")
+      | (409, "Benjie 7:00, Anita 7:01")
+    expect ben.get(path).text_at("speech") == "Hello." and party.cards()[0].song?.title == "Ikaw"
   })
 }
 

@@ -75,7 +75,10 @@ pub State is saved_state.Stored {
     waits_for_host = debuts.all_changes(before.debuts, (_, was, now) => {
       party = now else return true
       not party.has_program() or match party.ending {
-        :by_clock => false
+        // An old program may stay as it was, as when a name is corrected.
+        :by_clock => was?.ending is some(:by_clock)
+          and was?.starts_at == party.starts_at
+          and was?.ends_at == party.ends_at
         :by_host => true
         :finished => party.has_reached_planned_end(tx.now) and was?.ends_at == party.ends_at
       }

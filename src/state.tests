@@ -234,6 +234,18 @@ test "a new program waits for its host" {
   ) == (ending is :by_host)
 }
 
+test "a program ends by the clock only if it already did, at the same time" {
+  (ending, start_moves, end_moves) = (each(Ending.all), each(0s, 1m), each(0s, -1m))
+  expect is_allowed(closed_state(ending), "tita", state => {
+    _ = state.debuts.update("d", party => {
+      party.guests["ana"] = Guest { name: "Anna", segment: 1 }
+      party.starts_at += start_moves
+      party.ends_at = planned_end + end_moves
+      party.ending = :by_clock
+    })
+  }) == (ending is :by_clock and start_moves == 0s and end_moves == 0s)
+}
+
 test "only its host changes a debut's wishes, and not while it has a program" {
   (user, is_closed) = (each("tita", "maria", "ana", ""), each(false, true))
   before = if is_closed { closed_state(:by_host) } else { sample_state() }

@@ -5,6 +5,7 @@ import server/saved_state
 import ./access { Viewer }
 import ./closing
 import ./debut { Debut, Guest, Segment }
+import ./guest_routes
 import ./program { Program, Slot }
 import ./program_routes
 import ./songs { Song }
@@ -141,6 +142,17 @@ test "an old program warns of an echo only between the turns that closing marked
     expect card.notes.any(note => note.contains("echo"))
       == (card.name == "carlo" and at > 0 and cards[at - 1].name == "ben")
   }
+}
+
+test "the host can correct a name in an old debut, and its program still ends by the clock" {
+  (spares, was_closed) = (each(one_song, ["Anak", "Ikaw"]), each(false, true))
+  before = if was_closed { old_program(spares) } else { old_debut(spares) }
+  var after = copy before
+  guest_routes.correct_name(edit after, viewer(before, "tita", Moment.epoch()), "ben", "Benjie")
+  expect is_allowed(before, "tita", state => { state = copy after })
+
+  late = viewer(after, "tita", ends_at)
+  expect late.debut.name_of("ben") == "Benjie" and (late.stage() is :over) == was_closed
 }
 
 table OldTitle | text: Str {
