@@ -1,8 +1,7 @@
 # Notes
 
 ## Open questions
-- **Should a swap wait for a guest who hasn't arrived, or be refused?** The ticket has each turn begin when the one before it ends, which could call a guest before they arrive. Rule 5 outranks that, so today the swap is made and the turn waits for its guest, which delays those after it. A guest who comes early can't change their arrival without a reopening.
-- **May a swap move a guest whom the wishes place `first` or `last`?** The ticket allows any two guests of a segment, and doesn't mention the wishes. Rule 9 outranks that, so today it gets 409 `placed_by_wishes`, and the host has to reopen the debut and change the wishes.
+- **Should sign-up refuse a name that looks like another account's?** A stranger can join as "tita" with a Cyrillic "і", and a guest who reads `host` by eye won't see the difference. Today any name that differs by more than its case is allowed, and README.md warns of it.
 
 ## What must always hold
 1. The celebrant can't read any tribute until the host has finished the debut and its last turn's time has passed. A program that was stored before hosts could finish needs only the second.
@@ -32,6 +31,7 @@ The owner has settled these:
 - Two recordings of one title are the same song, whoever the artist is, and so are two unrelated songs with one title. A title with its subtitle in brackets is another song than the same words without them.
 - An upgrade doesn't remake a stored program whose songs now count as one, since guests have been told their songs. Both are played, as the one exception to rule 4, unless the host reopens the debut.
 - A break keeps two similar speeches apart. None of the order's aims counts a pair with a break between them, and no cue card warns of one, even in a program that an earlier build stored. Their writers still get notices.
+- A swapped turn waits for a guest who hasn't arrived, which delays those after it. A guest whom the wishes list in `first` or `last` can't be swapped.
 - Only English and Filipino are supported.
 - A guest is in just one segment. A dancer may add a speech to their dance.
 - Anyone may sign up, 600 an hour from one address.
