@@ -1,6 +1,6 @@
 // Runs the largest debuts that the limits allow through the built server: 200 dancers, each with
 // ten songs and a speech of 4,000 characters. It prints how long closing takes, with no wishes and
-// with the longest, and how long a swap takes.
+// with the longest, and how long a swap and a correction take.
 import exec
 import json { Json }
 import settings
@@ -15,6 +15,7 @@ pub data Created is Json { id: Text }
 pub data Song is Json { title: Text, artist: Text }
 data Card is Json { name: Text, song: Song, notes: List<Text> }
 data Cards is Json { cards: List<Card> }
+data Tribute is Json { speech: Text, songs: List<Song> }
 data Notice is Json { similar_speeches: Int }
 data Guest is Json { id: Text, name: Text }
 data GuestList is Json { guests: List<Guest> }
@@ -183,6 +184,38 @@ fn swap_ends(host: web.Client, id: Str) {
   }
 }
 
+// Reopens the debut, puts the first guest off by an hour and gives them the longest name.
+fn delay_and_rename(host: web.Client, guest: web.Client, id: Str) {
+  (tribute, cards) = (
+    guest.get_json<Tribute>("/debuts/{id}/tribute"),
+    host.get_json<Cards>("/debuts/{id}/cue-cards").cards,
+  )
+  set_deadline(host, id, Clock.now() + 1h)
+  arrival = json.object().put("arrives_at", Clock.now() + 25h)
+  _ = guest.request("/debuts/{id}/tribute", web.Request {
+    method: "PUT",
+    body: :json(arrival.finish()),
+  })
+
+  _ = host.post("/debuts/{id}/close", :empty)
+
+  Guest { id: guest_id, name } = host.get_json<GuestList>("/debuts/{id}/guests").guests[0]
+  (longest, began) = ("ñ".repeat(120), Clock.monotonic())
+  _ = host.request("/debuts/{id}/guests/{guest_id}", web.Request {
+    method: "PUT",
+    body: :json(json.object().put("name", longest).finish()),
+  })
+
+  Console.print("  a correction took {Clock.monotonic() - began}")
+
+  if guest.get_json<Tribute>("/debuts/{id}/tribute") != tribute { panic("the tribute has changed") }
+  due = Map.of(cards, card => (if card.name == name { longest } else { card.name }, card.song))
+  if Map.of(host.get_json<Cards>("/debuts/{id}/cue-cards").cards, card => (card.name, card.song))
+      != due {
+    panic("a song or a name is wrong")
+  }
+}
+
 fn main() {
   var server = start()
   (host, _) = (sign_up("tita"), sign_up("maria"))
@@ -211,6 +244,7 @@ fn main() {
     if (similar > 100) != (crowd is :alike) { panic("the notice is wrong") }
     _ = (host.get("/debuts/{id}/program"), host.get("/debuts/{id}/guests"))
     swap_ends(host, id)
+    delay_and_rename(host, guests[0], id)
     for (placed, pickers) in [(1, 200), (50, 5), (100, 100)] {
       close_with_wishes(host, id, crowd, placed, pickers)
     }
