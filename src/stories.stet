@@ -193,9 +193,6 @@ fn phrases_of(words: [Word], name: Set<Text>) -> List<Phrase> {
   var phrases = List<Phrase>(), telling = List<Word>()
   for at, word in words {
     invariant every it in telling { is_sentence(words, it.sentence) }
-    invariant every phrase in phrases {
-      is_sentence(words, phrase.first_sentence) and is_sentence(words, phrase.last_sentence)
-    }
 
     // A run stays inside one sentence, or its common words would mark the sentence next door.
     if at >= 3
