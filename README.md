@@ -121,7 +121,7 @@ The gate is `stet prove --thorough`, and then `stet test --thorough --scripts`.
 **Proved of closing** (src/closing.stet)
 - Whatever the guests have submitted and the host has wished, closing makes a program that keeps the rules above, and doesn't crash or run forever. That the songs and the order are good ones is only tested.
 - It changes no tribute, and nothing that the host has planned.
-- Two programs give each dancer the same song if they're made from the same dancers, lists, spares and `first_pick`, whatever else differs (src/program.stet). That closing stores the songs of the program that it made is only tested.
+- Two programs give each dancer the same song if they're made from the same dancers, lists, spares and `first_pick`, whatever else differs (src/program.stet). That this holds from one stored closing to the next, across a reopening, is only tested.
 
 **Proved of a submission** (src/tribute_routes.stet)
 - If it succeeds, what was sent is stored, and a speech or a list of songs that was left out is as it was. So a new arrival time alone changes neither.
@@ -167,10 +167,10 @@ The gate is `stet prove --thorough`, and then `stet test --thorough --scripts`.
 - That the host can finish once the planned end has come, and that none of their other requests finishes a debut.
 - Debuts as an earlier build stored them, on rows that the tests make. The upgrade of a real data folder was tried by hand.
 - That a write's reply gives no speech away. Tests compare every route in two worlds, before and after the party.
-- Which titles are the same song, and which speeches are similar. Both are heuristics. Notices are compared with a plain model on generated speeches, and don't change with the words that only other guests used.
+- Which titles are the same song, and which speeches are similar. Both are heuristics. Notices are compared with a plain model on generated speeches, and don't change with the words that only other guests used. Everyday Filipino words are tried in each of their forms, and in generated greetings.
 - Dancers get the best songs that they can, and similar speeches are kept apart. On small cases, with wishes and without, the songs and the order's aims are compared with trying every answer. The search for an order may miss the best one.
 - The program and the cue cards show what's stored, debuts are kept apart on every route, and data survives crashes and races.
-- The largest debut closes, with no wishes or the longest. That takes 0.2 to 0.7 s, depending on the machine, and other writes wait for it. A swap in it takes under 10 ms. Speeches that were made up to be costly took 0.4 to 0.6 s and 160 MB by hand, and a closing may use 1 s and 256 MiB.
+- The largest debut closes, with no wishes or the longest. That takes 0.2 to 0.7 s, depending on the machine, and other writes wait for it. A swap in it takes under 10 ms, and correcting a name about 30 ms. Speeches that were made up to be costly took 0.4 to 0.6 s and 160 MB by hand, and a closing may use 1 s and 256 MiB.
 - The largest keepsake is sent whole, in about 15 ms. The gate tries it on a simulated clock. The real run takes four minutes, so run it by hand:
 
       stet build && PROGRAM=$PWD/tmp/main DATA=$(mktemp -d) PORT=8099 URL=http://127.0.0.1:8099 stet run slow/keepsake.stet
