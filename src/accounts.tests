@@ -63,9 +63,8 @@ test "whoever hosts a debut, every reply that describes it has the name that the
     (host, celebrant) = (as_user("host").with_login(joined), sign_up("maria"))
     created = host.post("/debuts", plan("maria"))
     party = Party { host, celebrant, path: "/debuts/{created.text_at("id")}" }
-    times = `{"closes_at":"2027-03-05T12:00:00+08:00","starts_at":"2027-03-06T19:00:00+08:00"}`
     var shown: List<Text> = [created.text_at("host")]
-    shown.push(host.put("{party.path}/times", times).text_at("host"))
+    shown.push(party.move("05T12:00", "06T19:00").text_at("host"))
 
     // The name that the host is announced by as a guest makes no difference.
     expect party.send_invitation(name, "Candles").status() == 201

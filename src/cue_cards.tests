@@ -17,12 +17,12 @@ test "the host gets a card for each turn, without any speech" with scenarios {
     expect cards.int_at("cards.size") == 5
     expect cards.text_at("cards.0.clock") == "7:00 PM" and cards.int_at("cards.0.seconds") == 90
     expect cards.text_at("cards.0.say")
-      == "To open the Roses, please welcome BEN, dancing with Maria Clara Santos to “Tadhana”."
+      == "To open the Roses, please welcome BEN, dancing with Maria Clara to “Tadhana”."
     expect cards.text_at("cards.0.up_next") == "CARLO" and cards.json_at("cards.0.notes") == "[]"
     expect cards.json_at("cards.1.notes") == `["Fill up to 4 minutes first, until CARLO arrives."]`
     expect cards.text_at("cards.3.say").starts_with("Next in the Candles")
     expect cards.text_at("cards.4.say")
-      == "To close the Candles, please welcome BEA, with a few words for Maria Clara Santos."
+      == "To close the Candles, please welcome BEA, with a few words for Maria Clara."
     expect cards.json_at("cards.3.notes") == "[]"
     expect cards.json_at("cards.4.notes")
       == `["When the party is over, finish the debut to open the keepsake."]`

@@ -1,8 +1,7 @@
-import json
 import tasks
 import server/scenarios { day, kill, start, wait }
 import ./scenes {
-  Party, arrival, new_cast, new_minute_party, plan, sign_up, spare_songs, submission, with_server,
+  Party, arrival, new_cast, new_minute_party, plan, sign_up, submission, with_server,
 }
 
 with scenarios
@@ -65,7 +64,7 @@ test "a guest can tell the real debut from a stranger's copy, by its host" {
       expect listed.text_at("debuts.0.host") == "tita"
       expect listed.text_at("debuts.1.host") == "stranger"
       for client in [tita, ana, maria] { expect client.get(party.path).text_at("host") == "tita" }
-      expect move(party, "03T12:00", "06T19:00").text_at("host") == "tita"
+      expect party.move("03T12:00", "06T19:00").text_at("host") == "tita"
       kill()
       start([])
     }
@@ -100,22 +99,14 @@ test "debuts are listed in pages" {
   })
 }
 
-// The times are in March, in Manila, as in "06T19:00".
-fn move(party: Party, closes: Str, starts: Str) -> scenarios.Reply {
-  times = json.object()
-    .put("closes_at", "2027-03-{closes}:00+08:00")
-    .put("starts_at", "2027-03-{starts}:00+08:00")
-  party.host.put("{party.path}/times", times.finish())
-}
-
 test "a host reopens a debut for a guest who drops out, and another who is delayed" {
   with_server(() => {
     cast = new_cast()
     party = cast.party
     party.close()
-    expect move(party, "05T12:00", "04T19:00").status() == 400
-    expect move(Party { ..party, host: cast.ana }, "05T12:00", "06T19:00").status() == 403
-    expect move(party, "05T12:00", "06T19:00").text_at("stage") == "open"
+    expect party.move("05T12:00", "04T19:00").status() == 400
+    expect Party { ..party, host: cast.ana }.move("05T12:00", "06T19:00").status() == 403
+    expect party.move("05T12:00", "06T19:00").text_at("stage") == "open"
     expect party.host.get("{party.path}/program").status() == 409
 
     expect cast.bea.delete("{party.path}/tribute").status() == 204
@@ -128,7 +119,7 @@ test "a host reopens a debut for a guest who drops out, and another who is delay
 
     wait(day * 2)
     party.finish()
-    expect move(party, "20T12:00", "27T19:00").contains("over")
+    expect party.move("20T12:00", "27T19:00").contains("over")
   })
 }
 
@@ -138,8 +129,7 @@ fn dances_of(party: Party) -> List<Text> {
 
 test "dancers keep their songs when the host reopens for a delay, or to place one of them" {
   with_server(() => {
-    party = new_minute_party()
-    expect party.host.put("{party.path}/spare-songs", spare_songs(2)).status() == 204
+    party = new_minute_party(spare_count: 2)
     tadhana = submission("18:30", "", ["Tadhana"])
     (ben, carlo) =
       (party.confirm("ben", "Roses", tadhana), party.confirm("carlo", "Roses", tadhana))
@@ -166,7 +156,7 @@ test "a postponed party stays a surprise, and its guests have to confirm the new
     cast = new_cast()
     party = cast.party
     party.close()
-    expect move(party, "07T12:00", "13T19:00").status() == 200
+    expect party.move("07T12:00", "13T19:00").status() == 200
     expect cast.ana.get("{party.path}/tribute").json_at("is_confirmed") == "false"
     expect cast.ben.put("{party.path}/tribute", submission("18:00").replace("03-06", "03-13"))
         .status()
@@ -181,7 +171,7 @@ test "a postponed party stays a surprise, and its guests have to confirm the new
 test "a host can't unlock the tributes early by moving the party to today" {
   with_server(() => {
     party = new_cast().party
-    expect move(party, "01T17:30", "01T17:30").status() == 200
+    expect party.move("01T17:30", "01T17:30").status() == 200
     wait(day)
     party.finish()
     expect party.celebrant.get("{party.path}/keepsake").json_at("tributes") == "[]"
@@ -191,7 +181,7 @@ test "a host can't unlock the tributes early by moving the party to today" {
 test "a host can't keep the server busy by reopening a debut" {
   with_server(() => {
     party = new_cast().party
-    for _ in 0..60 { expect move(party, "05T12:00", "06T19:00").status() == 200 }
-    expect move(party, "05T12:00", "06T19:00").status() == 429
+    for _ in 0..60 { expect party.move("05T12:00", "06T19:00").status() == 200 }
+    expect party.move("05T12:00", "06T19:00").status() == 429
   })
 }

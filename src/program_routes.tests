@@ -1,8 +1,9 @@
 import tasks
 import time
-import server/scenarios { TestClient, checkpoint, day, kill, move_clock, power_loss, start, wait }
+import server/scenarios { TestClient, day, kill, move_clock, power_loss, start, wait }
 import ./scenes {
-  Party, log_in, new_cast, new_party, sign_up, spare_songs, submission, with_server,
+  Party, log_in, new_cast, new_party, party_start, scene_time, sign_up, submission, wait_until,
+  with_server,
 }
 
 with scenarios
@@ -64,8 +65,7 @@ test "of five dancers who copy one song from different music apps, just one gets
     "Perfect ft. Beyoncé",
   ]
   with_server(() => {
-    party = new_party()
-    expect party.host.put("{party.path}/spare-songs", spare_songs(5)).status() == 204
+    party = new_party(spare_count: 5)
     guests = List.filled_by(5, i => {
       party.confirm("guest{i}", "Roses", submission("18:00", "", [titles[i]]))
     })
@@ -84,8 +84,6 @@ test "a debut that nobody has answered closes with an empty program" {
     expect party.host.get("{party.path}/program").json_at("turns") == "[]"
   })
 }
-
-fn wait_until(moment: Moment) { wait(moment - Moment.from_ms(checkpoint().at)) }
 
 test "the celebrant reads the tributes once the host has finished, and not before" {
   with_server(() => {
@@ -113,10 +111,6 @@ test "the celebrant reads the tributes once the host has finished, and not befor
   })
 }
 
-fn start_of(party: Party) -> Moment {
-  time.parse(party.host.get(party.path).text_at("starts_at")) else panic("it's a time")
-}
-
 fn stage_of(party: Party) -> Text { party.host.get(party.path).text_at("stage") }
 
 fn refusal(reply: scenarios.Reply) -> (Int, Text) { (reply.status(), reply.text_at("error")) }
@@ -127,31 +121,17 @@ fn is_too_early(party: Party) -> Bool {
 
 // A debut whose only turn is this guest's, and lasts 16 seconds.
 fn short_party() -> (Party, TestClient) {
-  (host, celebrant) = (sign_up("tita"), sign_up("maria"))
-  short_plan = """
-    \{"celebrant": "maria", "celebrant_name": "Maria",
-     "closes_at": "2027-03-03T12:00:00+08:00", "starts_at": "2027-03-06T19:00:00+08:00",
-     "segments": [\{"name": "Candles", "kind": "speech", "seconds_each": 1}]}
-    """
-  party = Party {
-    host,
-    celebrant,
-    path: "/debuts/{host.post("/debuts", short_plan).text_at("id")}",
-  }
-
+  party = new_party(segments: `{"name": "Candles", "kind": "speech", "seconds_each": 1}`)
   (party, party.confirm("ana", "Candles", submission("18:00", "A secret.")))
 }
-
-const next_week =
-  `{"closes_at":"2027-03-10T12:00:00+08:00","starts_at":"2027-03-13T19:00:00+08:00"}`
 
 test "a party that's past its planned end is still a surprise, and can be moved" {
   with_server(() => {
     (party, ana) = short_party()
-    wait_until(start_of(party) + 1h)
+    wait_until(party_start() + 1h)
     expect party.celebrant.get("{party.path}/keepsake").status() == 403
 
-    moved = party.host.put("{party.path}/times", next_week)
+    moved = party.move_to_next_week()
     expect moved.status() == 200 and moved.text_at("stage") == "open"
     expect ana.get("{party.path}/tribute").text_at("speech") == "A secret."
     expect party.celebrant.get("{party.path}/keepsake").status() == 403
@@ -165,9 +145,9 @@ test "the host can finish once the planned end has come, and that's final" {
     expect is_too_early(party)
     party.close()
     expect is_too_early(party)
-    wait_until(start_of(party) + 15s)
+    wait_until(party_start() + 15s)
     expect is_too_early(party)
-    wait_until(start_of(party) + 16s)
+    wait_until(party_start() + 16s)
     party.finish()
 
     for _ in 0..2 {
@@ -175,7 +155,7 @@ test "the host can finish once the planned end has come, and that's final" {
       expect party.celebrant.get("{party.path}/keepsake").text_at("tributes.0.speech")
         == "A secret."
       party.finish()
-      expect refusal(party.host.put("{party.path}/times", next_week)) == (409, "over")
+      expect refusal(party.move_to_next_week()) == (409, "over")
       power_loss()
       start([])
     }
@@ -185,7 +165,7 @@ test "the host can finish once the planned end has come, and that's final" {
 test "a party is under way until it's finished, which only its host can do" {
   with_server(() => {
     (planned, _) = short_party()
-    wait_until(start_of(planned) + day * 30)
+    wait_until(party_start() + day * 30)
 
     // Their sessions have ended by now.
     party = Party { ..planned, host: log_in("tita"), celebrant: log_in("maria") }
@@ -217,12 +197,12 @@ test "once an empty program has started, the host can move it or finish it" {
   is_moved = each(false, true)
   with_server(() => {
     party = new_party()
-    wait_until(start_of(party) - 1s)
+    wait_until(party_start() - 1s)
     expect is_too_early(party)
     wait(1s)
     expect stage_of(party) == "under_way"
     if is_moved {
-      expect party.host.put("{party.path}/times", next_week).text_at("stage") == "open"
+      expect party.move_to_next_week().text_at("stage") == "open"
     } else {
       party.finish()
       expect party.celebrant.get("{party.path}/keepsake").json_at("tributes") == "[]"
@@ -233,11 +213,11 @@ test "once an empty program has started, the host can move it or finish it" {
 test "if the clock is set back, a finished debut stays over, and the keepsake waits" {
   with_server(() => {
     (party, ana) = short_party()
-    wait_until(start_of(party) + 1m)
+    wait_until(party_start() + 1m)
     party.finish()
     move_clock(-1h)
     expect stage_of(party) == "over"
-    expect refusal(party.host.put("{party.path}/times", next_week)) == (409, "over")
+    expect refusal(party.move_to_next_week()) == (409, "over")
     expect refusal(ana.put("{party.path}/tribute/speech", `{"speech":"Hi"}`)) == (409, "started")
     expect refusal(party.celebrant.get("{party.path}/keepsake")) == (403, "surprise")
     move_clock(1h)
@@ -249,12 +229,12 @@ test "if the clock is set back, a finished debut stays over, and the keepsake wa
 test "of a finish and a move that race, just one succeeds" {
   with_server(() => {
     (party, _) = short_party()
-    wait_until(start_of(party) + 1m)
+    wait_until(party_start() + 1m)
     (finished, moved) = simulate(
       only: [],
       () => tasks.all(
         () => party.host.post("{party.path}/finish", "").status(),
-        () => party.host.put("{party.path}/times", next_week).status(),
+        () => party.move_to_next_week().status(),
       ),
     )
 
@@ -273,24 +253,21 @@ type Person = host | celebrant | guest
 type Event = time_passes(Span) | closing | postponement | restart | finish(Person)
 type Events = List<Event> where it.size <= 10
 
-fn postpone(party: Party) -> scenarios.Reply {
-  soon = Moment.from_ms(checkpoint().at) + 15s
-  times = json.object().put("closes_at", soon).put("starts_at", soon)
-  party.host.put("{party.path}/times", times.finish())
-}
-
 test "whatever happens, a party is a surprise and can be moved until its host finishes it" (
   events: Events,
 ) {
   with_server(() => {
     (party, ana) = short_party()
-    move_clock(start_of(party) - 15s - Moment.from_ms(checkpoint().at))
+    move_clock(party_start() - 15s - scene_time())
     var is_finished = false
     for event in events {
       match event {
         :time_passes(span) => move_clock(span.length)
         :closing => party.close()
-        :postponement => expect postpone(party).status() == if is_finished { 409 } else { 200 }
+        :postponement => {
+          soon = scene_time() + 15s
+          expect party.send_times(soon, soon).status() == if is_finished { 409 } else { 200 }
+        }
         :restart => start([])
         :finish(person) => {
           client = match person {
@@ -319,8 +296,7 @@ test "whatever happens, a party is a surprise and can be moved until its host fi
 test "the largest keepsake has every speech, whole" {
   set_time_limit(5m)
   with_server(() => {
-    party = new_party()
-    expect party.host.put("{party.path}/spare-songs", spare_songs(200)).status() == 204
+    party = new_party(spare_count: 200)
     speeches = List.filled_by(200, i => "{i}".pad_end(4_000, '\u{1}'))
     for i, speech in speeches {
       _ = party.confirm("guest{i}", "Roses", submission("18:00", speech))

@@ -1,6 +1,7 @@
 // Helpers for the tests that run the real server on a simulated network, disk and clock. A scene
 // begins on 2027-03-01, just after 09:00 UTC.
 import json
+import time
 import server/scenarios { Reply, TestClient, anonymous, as_user, checkpoint, wait }
 import ./cue_cards { CueCard }
 import ./guest_routes { GuestList }
@@ -19,13 +20,28 @@ pub fn log_in(name: Str) -> TestClient {
     .with_login(anonymous().post("/login", "name={name}&password={name}+password", :form))
 }
 
-// A debut that closes on March 3, and starts at 7 in the evening of March 6, Manila time.
-pub fn plan(celebrant: Str) -> Text {
+pub fn scene_time() -> Moment { Moment.from_ms(checkpoint().at) }
+
+pub fn wait_until(moment: Moment) { wait(moment - scene_time()) }
+
+// A day and a time in Manila, as in "06T19:00".
+pub fn in_march(day_and_time: Str) -> Moment {
+  time.parse("2027-03-{day_and_time}:00+08:00") else panic("it's a time")
+}
+
+pub fn party_start() -> Moment { in_march("06T19:00") }
+
+const roses_and_candles = """
+  \{"name": "Roses", "kind": "dance", "seconds_each": 90},
+  \{"name": "Candles", "kind": "speech", "seconds_each": 30}
   """
-    \{"celebrant": "{celebrant}", "celebrant_name": "Maria Clara Santos",
+
+// A debut that closes on March 3, and starts at 7 in the evening of March 6, Manila time.
+pub fn plan(celebrant: Str, segments: Str = roses_and_candles) -> Text {
+  """
+    \{"celebrant": "{celebrant}", "celebrant_name": "Maria Clara",
      "closes_at": "2027-03-03T12:00:00+08:00", "starts_at": "2027-03-06T19:00:00+08:00",
-     "segments": [\{"name": "Roses", "kind": "dance", "seconds_each": 90},
-                  \{"name": "Candles", "kind": "speech", "seconds_each": 30}]}
+     "segments": [{segments}]}
     """
 }
 
@@ -35,12 +51,28 @@ pub fn spare_songs(count: Size) -> Text {
 
 pub data Party { host: TestClient, celebrant: TestClient, path: Text }
 
-// Plans a debut that has three spare songs, and no guests yet.
-pub fn new_party(host_name: Str = "tita", celebrant_name: Str = "maria") -> Party {
+// Plans a debut that has spare songs, and no guests yet.
+pub fn new_party(
+  host_name: Str = "tita",
+  celebrant_name: Str = "maria",
+  segments: Str = roses_and_candles,
+  spare_count: Size = 3,
+) -> Party {
   (host, celebrant) = (sign_up(host_name), sign_up(celebrant_name))
-  path = "/debuts/{host.post("/debuts", plan(celebrant_name)).text_at("id")}"
-  expect host.put("{path}/spare-songs", spare_songs(3)).status() == 204
+  path = "/debuts/{host.post("/debuts", plan(celebrant_name, segments)).text_at("id")}"
+  expect host.put("{path}/spare-songs", spare_songs(spare_count)).status() == 204
   Party { host, celebrant, path }
+}
+
+// A party at which a dance or a short speech takes one minute.
+pub fn new_minute_party(spare_count: Size = 5) -> Party {
+  segments = """
+    \{"name": "Roses", "kind": "dance", "seconds_each": 60},
+    \{"name": "Candles", "kind": "speech", "seconds_each": 45},
+    \{"name": "Treasures", "kind": "speech", "seconds_each": 45},
+    \{"name": "Shots", "kind": "speech", "seconds_each": 45}
+    """
+  new_party(segments: segments, spare_count: spare_count)
 }
 
 pub fn Party.with_another_debut(self, celebrant_name: Str) -> Party {
@@ -61,17 +93,17 @@ pub fn Party.invite(self, account: Str, segment: Str) -> TestClient {
 }
 
 // The body of a tribute, for a guest who arrives at this time on the day of the party.
-pub fn submission(time: Str, speech: Str = "", titles: [Str] = []) -> Text {
+pub fn submission(clock: Str, speech: Str = "", titles: [Str] = []) -> Text {
   json.object()
-    .put("arrives_at", "2027-03-06T{time}:00+08:00")
+    .put("arrives_at", "2027-03-06T{clock}:00+08:00")
     .put("speech", speech)
     .put("songs", titles.map(title => Song { title }))
     .finish()
 }
 
 // The body of a tribute that has nothing but its arrival.
-pub fn arrival(time: Str) -> Text {
-  json.object().put("arrives_at", "2027-03-06T{time}:00+08:00").finish()
+pub fn arrival(clock: Str) -> Text {
+  json.object().put("arrives_at", "2027-03-06T{clock}:00+08:00").finish()
 }
 
 // Invites a guest, who then submits this tribute.
@@ -83,20 +115,28 @@ pub fn Party.confirm(self, account: Str, segment: Str, body: Str) -> TestClient 
 
 pub fn Party.close(self) { expect @host.post("{@path}/close", "").status() == 204 }
 
-// Puts the deadline off, and leaves the party's start as it is.
-pub fn Party.reopen(self) {
-  times = `{"closes_at":"2027-03-05T12:00:00+08:00","starts_at":"2027-03-06T19:00:00+08:00"}`
-  expect @host.put("{@path}/times", times).status() == 200
+pub fn Party.send_times(self, closes_at: Moment, starts_at: Moment) -> Reply {
+  times = json.object().put("closes_at", closes_at).put("starts_at", starts_at)
+  @host.put("{@path}/times", times.finish())
 }
+
+// The times are written as for `in_march`.
+pub fn Party.move(self, closes: Str, starts: Str) -> Reply {
+  @send_times(in_march(closes), in_march(starts))
+}
+
+pub fn Party.move_to_next_week(self) -> Reply { @move("10T12:00", "13T19:00") }
+
+// Puts the deadline off, and leaves the party's start as it is.
+pub fn Party.reopen(self) { expect @move("05T12:00", "06T19:00").status() == 200 }
 
 pub fn Party.finish(self) { expect @host.post("{@path}/finish", "").status() == 204 }
 
 // Moves a debut that has no guests yet to a few seconds from now. This guest is its only speaker,
 // and the host has finished it when this returns.
 pub fn Party.hold_now(self, guest: TestClient, account: Str, speech: Str) {
-  soon = Moment.from_ms(checkpoint().at) + 10s
-  times = json.object().put("closes_at", soon).put("starts_at", soon)
-  expect @host.put("{@path}/times", times.finish()).status() == 200
+  soon = scene_time() + 10s
+  expect @send_times(soon, soon).status() == 200
   expect @send_invitation(account, "Candles").status() == 201
   tribute = json.object().put("arrives_at", soon).put("speech", speech)
   expect guest.put("{@path}/tribute", tribute.finish()).status() == 204
@@ -172,22 +212,6 @@ pub fn Party.send_swap(self, accounts: [Text]) -> Reply {
 }
 
 pub fn Party.swap(self, one: Str, other: Str) { expect @send_swap([one, other]).status() == 204 }
-
-// A debut with no guests yet, at which a dance or a short speech takes one minute.
-pub fn new_minute_party() -> Party {
-  (host, celebrant) = (sign_up("tita"), sign_up("maria"))
-  minute_plan = """
-    \{"celebrant": "maria", "celebrant_name": "Maria",
-     "closes_at": "2027-03-03T12:00:00+08:00", "starts_at": "2027-03-06T19:00:00+08:00",
-     "segments": [\{"name": "Roses", "kind": "dance", "seconds_each": 60},
-                  \{"name": "Candles", "kind": "speech", "seconds_each": 45},
-                  \{"name": "Treasures", "kind": "speech", "seconds_each": 45},
-                  \{"name": "Shots", "kind": "speech", "seconds_each": 45}]}
-    """
-  path = "/debuts/{host.post("/debuts", minute_plan).text_at("id")}"
-  expect host.put("{path}/spare-songs", spare_songs(5)).status() == 204
-  Party { host, celebrant, path }
-}
 
 // Five Roses, of whom Lolo is to open, and Kuya and then Papa to close. They arrive at 6:30, but
 // the one who's `late` comes at 7:30, and the one who's `silent` never submits.

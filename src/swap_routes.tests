@@ -1,9 +1,11 @@
 import json
 import tasks
-import time
-import server/scenarios { checkpoint, power_loss, start, wait }
+import server/scenarios { power_loss, start }
 import ./program_routes { Keepsake }
-import ./scenes { Party, log_in, new_minute_party, new_roses, sign_up, submission, with_server }
+import ./scenes {
+  Party, log_in, new_minute_party, new_roses, party_start, sign_up, submission, wait_until,
+  with_server,
+}
 
 with scenarios
 
@@ -37,12 +39,6 @@ fn dinner_party() -> Party {
 fn program_of(party: Party) -> Text { party.host.get("{party.path}/program").body }
 
 fn refusal(reply: scenarios.Reply) -> (Int, Text) { (reply.status(), reply.text_at("error")) }
-
-// Waits until this many minutes after the party's start.
-fn wait_into_party(minutes: Int) {
-  starts_at = time.parse("2027-03-06T19:00:00+08:00") else panic("it's a time")
-  wait(starts_at + 1m * minutes - Moment.from_ms(checkpoint().at))
-}
 
 test "two dancers trade places with their songs, and can trade back" {
   with_server(() => {
@@ -112,7 +108,7 @@ test "a swap calls nobody before they arrive, and the finish waits for the new e
     expect party.schedule() == "DINA 7:30, ANA 7:31, ELSA 7:32"
     expect party.cards()[0].notes == ["Fill up to 30 minutes first, until DINA arrives."]
 
-    wait_into_party(32)
+    wait_until(party_start() + 32m)
     expect refusal(party.host.post("{party.path}/finish", "")) == (409, "too_early")
     party.swap("ana", "dina")
     expect party.schedule() == "ANA 7:00, DINA 7:30, ELSA 7:31"
@@ -168,7 +164,7 @@ test "a swap that joins similar speeches of two segments warns, unless a break i
 test "the host can swap turns whose time has passed, until the debut is over" {
   with_server(() => {
     party = four_roses()
-    wait_into_party(10)
+    wait_until(party_start() + 10m)
     party.swap("al", "carlo")
     expect party.celebrant.get("{party.path}/keepsake").status() == 403
     party.finish()
@@ -263,7 +259,7 @@ test "a swap that races with the finish is either in the keepsake or refused" {
   with_server(() => {
     party = four_roses()
     body = party.swap_of(["al", "carlo"])
-    wait_into_party(10)
+    wait_until(party_start() + 10m)
     (swapped, finished) = simulate(
       only: [],
       () => tasks.all(

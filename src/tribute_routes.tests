@@ -89,8 +89,7 @@ test "a speaker confirms a new day with only an arrival, and keeps their speech 
     (ana, _) = (party.confirm("ana", "Candles", story), party.confirm("cora", "Candles", story))
     (dina, path) = (party.invite("dina", "Candles"), "{party.path}/tribute")
     party.close()
-    next_week = `{"closes_at":"2027-03-10T12:00:00+08:00","starts_at":"2027-03-13T19:00:00+08:00"}`
-    expect party.host.put("{party.path}/times", next_week).status() == 200
+    expect party.move_to_next_week().status() == 200
 
     new_day = arrival("18:30").replace("03-06", "03-13")
     expect ana.put(path, new_day).status() == 204

@@ -1,8 +1,7 @@
 // Tests that a closed debut's program and cue cards keep the host's wishes.
 import tasks
-import time
-import server/scenarios { checkpoint, day, kill, start, wait }
-import ./scenes { new_minute_party, new_roses, submission, with_server }
+import server/scenarios { day, kill, start, wait }
+import ./scenes { in_march, new_minute_party, new_roses, submission, wait_until, with_server }
 
 with scenarios
 
@@ -160,8 +159,7 @@ test "a segment with no turns keeps its break, unless no turn follows" {
       reminder,
     ]
 
-    just_before = time.parse("2027-03-06T20:11:59+08:00") else panic("it's a time")
-    wait(just_before - Moment.from_ms(checkpoint().at))
+    wait_until(in_march("06T20:12") - 1s)
     refusal = party.host.post("{party.path}/finish", "")
     expect refusal.status() == 409 and refusal.text_at("error") == "too_early"
     wait(1s)
