@@ -1,5 +1,5 @@
 import server/scenarios
-import ./scenes { Party, new_cast, new_party, plan, submission, with_server }
+import ./scenes { Party, new_cast, new_party, plan, reminder, submission, with_server }
 
 test "the clock is read as a host would say it" {
   (minutes, said) = each((0, "12:00 AM"), (65, "1:05 AM"), (720, "12:00 PM"), (1_439, "11:59 PM"))
@@ -24,8 +24,7 @@ test "the host gets a card for each turn, without any speech" with scenarios {
     expect cards.text_at("cards.4.say")
       == "To close the Candles, please welcome BEA, with a few words for Maria Clara."
     expect cards.json_at("cards.3.notes") == "[]"
-    expect cards.json_at("cards.4.notes")
-      == `["When the party is over, finish the debut to open the keepsake."]`
+    expect cards.json_at("cards.4.notes") == "[\"{reminder}\"]"
     expect not cards.contains("Baguio") and not cards.contains("adobo")
     expect party.celebrant.get(path).status() == 403 and cast.ben.get(path).status() == 403
   })

@@ -1,7 +1,7 @@
 import tasks
 import server/scenarios { day, kill, start, wait }
 import ./scenes {
-  Party, arrival, new_cast, new_minute_party, plan, sign_up, submission, with_server,
+  Party, arrival, in_any_order, new_cast, new_minute_party, plan, sign_up, submission, with_server,
 }
 
 with scenarios
@@ -71,16 +71,14 @@ test "a guest can tell the real debut from a stranger's copy, by its host" {
   })
 }
 
-// `simulate(only: [], …)` tries many orders of the server's tasks, with no faults.
 test "a debut is listed with its host, even one who has only just joined" {
   with_server(() => {
     maria = sign_up("maria")
-    (_, listed) = simulate(
-      only: [],
+    (_, listed) = in_any_order(
       () => tasks.all(
         () => sign_up("tita").post("/debuts", plan("maria")),
         () => tasks.map_index(4, _ => maria.get("/debuts")),
-      ),
+      )
     )
 
     for reply in listed {

@@ -1,6 +1,7 @@
 import server/scenarios { TestClient, day, kill, start, wait }
 import ./scenes {
-  Party, new_cast, new_minute_party, new_party, sign_up, spare_songs, submission, with_server,
+  Party, new_cast, new_minute_party, new_party, refusal, sign_up, spare_songs, submission,
+  with_server,
 }
 
 with scenarios
@@ -109,8 +110,7 @@ test "the host corrects a name after closing, and nothing else changes" {
 
     wait(day * 6)
     party.finish()
-    refused = party.send_name(id, "Anne")
-    expect refused.status() == 409 and refused.text_at("error") == "over"
+    expect refusal(party.send_name(id, "Anne")) == (409, "over")
     keepsake = party.celebrant.get("{party.path}/keepsake")
     expect keepsake.text_at("tributes.1.name") == "Ana"
     expect keepsake.text_at("tributes.1.speech") == "We got lost in Baguio."
@@ -142,8 +142,7 @@ test "only the host corrects a name, and it has an invitation's limits" {
     for name in ["", " ", "a".repeat(121)] { expect party.send_name(id, name).status() == 400 }
     expect party.send_name("nobody", "Ana").status() == 404
     for other in [ana, party.celebrant] {
-      refused = Party { ..party, host: other }.send_name(id, "Ana")
-      expect refused.status() == 403 and refused.text_at("error") == "not_host"
+      expect refusal(Party { ..party, host: other }.send_name(id, "Ana")) == (403, "not_host")
     }
 
     expect Party { ..party, host: sign_up("stranger") }.send_name(id, "Ana").status() == 404

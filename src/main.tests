@@ -7,7 +7,7 @@ import server/scenarios { anonymous, day, power_loss, start, wait }
 import server/two_worlds
 import ./debut { Stage }
 import ./scenes {
-  arrival, log_in, new_cast, new_party, sign_up, spare_songs, submission, with_server,
+  arrival, in_any_order, log_in, new_cast, new_party, sign_up, spare_songs, submission, with_server,
 }
 
 // A customer is everyone at three debuts: one that's open, one that's closed and one that's over.
@@ -212,12 +212,11 @@ test "nobody but the host can tell what the wishes are, or that there are any" w
   })
 }
 
-// `simulate(only: [], …)` tries many orders of the server's tasks, with no faults.
 test "a tribute that races with closing is either in the program or refused" with scenarios {
   with_server(() => {
     party = new_party()
     dancers = ["ben", "carlo"].map(name => party.invite(name, "Roses"))
-    statuses = simulate(only: [], () => tasks.map_index(4, i => {
+    statuses = in_any_order(() => tasks.map_index(4, i => {
       if i >= 2 { return party.host.post("{party.path}/close", "").status() }
       dancers[i].put("{party.path}/tribute", submission("18:00", "", ["Ikaw"])).status()
     }))
@@ -236,7 +235,7 @@ test "corrections that race with a new arrival and with closing lose nothing" wi
     ben = party.confirm("ben", "Roses", submission("18:00", "Hello.", ["Ikaw"]))
     _ = party.confirm("ana", "Candles", submission("18:00", "Hello."))
     (ids, path) = (party.guest_ids(), "{party.path}/tribute")
-    statuses = simulate(only: [], () => tasks.map_index(4, i => match i {
+    statuses = in_any_order(() => tasks.map_index(4, i => match i {
       0 => party.send_name(ids["ben"], "Benjie").status()
       1 => party.send_name(ids["ana"], "Anita").status()
       2 => party.host.post("{party.path}/close", "").status()
@@ -255,10 +254,8 @@ test "two dancers who are invited at once can't share the last spare song" with 
     (party, names) = (new_party(), ["ben", "carlo"])
     for name in names { _ = sign_up(name) }
     expect party.host.put("{party.path}/spare-songs", spare_songs(1)).status() == 204
-    statuses = simulate(
-      only: [],
-      () => tasks.map_index(2, i => party.send_invitation(names[i], "Roses").status()),
-    )
+    statuses =
+      in_any_order(() => tasks.map_index(2, i => party.send_invitation(names[i], "Roses").status()))
     expect statuses.sorted() == [201, 409]
   })
 }

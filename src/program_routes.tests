@@ -2,8 +2,8 @@ import tasks
 import time
 import server/scenarios { TestClient, day, kill, move_clock, power_loss, start, wait }
 import ./scenes {
-  Party, log_in, new_cast, new_party, party_start, scene_time, sign_up, submission, wait_until,
-  with_server,
+  Party, in_any_order, log_in, new_cast, new_party, party_start, refusal, scene_time, sign_up,
+  submission, wait_until, with_server,
 }
 
 with scenarios
@@ -112,8 +112,6 @@ test "the celebrant reads the tributes once the host has finished, and not befor
 }
 
 fn stage_of(party: Party) -> Text { party.host.get(party.path).text_at("stage") }
-
-fn refusal(reply: scenarios.Reply) -> (Int, Text) { (reply.status(), reply.text_at("error")) }
 
 fn is_too_early(party: Party) -> Bool {
   refusal(party.host.post("{party.path}/finish", "")) == (409, "too_early")
@@ -225,17 +223,15 @@ test "if the clock is set back, a finished debut stays over, and the keepsake wa
   })
 }
 
-// `simulate(only: [], …)` tries many orders of the server's tasks, with no faults.
 test "of a finish and a move that race, just one succeeds" {
   with_server(() => {
     (party, _) = short_party()
     wait_until(party_start() + 1m)
-    (finished, moved) = simulate(
-      only: [],
+    (finished, moved) = in_any_order(
       () => tasks.all(
         () => party.host.post("{party.path}/finish", "").status(),
         () => party.move_to_next_week().status(),
-      ),
+      )
     )
 
     keepsake = party.celebrant.get("{party.path}/keepsake").status()

@@ -11,6 +11,11 @@ import ./songs { Song }
 
 pub fn with_server(scene: fn()) { scenarios.run(main.main, scene) }
 
+// Tries this work with many orders of the server's tasks, and no faults.
+pub fn in_any_order<T>(work: fn() -> T) -> T { simulate(only: [], work) }
+
+pub fn refusal(reply: Reply) -> (Int, Text) { (reply.status(), reply.text_at("error")) }
+
 pub fn sign_up(name: Str) -> TestClient {
   as_user(name).with_login(anonymous().post("/join", "name={name}&password={name}+password", :form))
 }
@@ -192,6 +197,9 @@ pub fn Party.wishes(self) -> Text {
   for account, id in @guest_ids() { body = body.replace(json.quote(id), "@{account}") }
   body
 }
+
+// The last cue card's last note.
+pub const reminder = "When the party is over, finish the debut to open the keepsake."
 
 pub fn Party.cards(self) -> List<CueCard> {
   json.decode<CueCards>(@host.get("{@path}/cue-cards").body).cards

@@ -1,6 +1,7 @@
 // These tests break each rule in `State.rules` on purpose. The routes never do, so nothing else
 // would notice if a rule were weakened or removed.
 import server/private_rows { Private }
+import ./changes { is_allowed, is_allowed_at }
 import ./debut { Ending, Guest, Segment }
 import ./songs { Song }
 import ./tribute { Tribute }
@@ -28,18 +29,6 @@ fn sample_state() -> State {
   state.debuts.put("d", sample_debut())
   state.submissions.put(("d", "ana"), submission_by("ana"))
   state
-}
-
-// Returns whether the rules let `user_id` make this edit.
-fn is_allowed(before: State, user_id: Str, make_edit: fn(edit State)) -> Bool {
-  is_allowed_at(Moment.epoch(), before, user_id, make_edit)
-}
-
-fn is_allowed_at(now: Moment, before: State, user_id: Str, make_edit: fn(edit State)) -> Bool {
-  var after = copy before, tx = saved_state.fake_tx(user_id, now)
-  make_edit(edit after)
-  saved_state.run_rules(before, after, edit tx)
-  tx.broken_rule is none
 }
 
 test "only its host can change a debut" {

@@ -3,13 +3,12 @@ import tasks
 import server/scenarios { power_loss, start }
 import ./program_routes { Keepsake }
 import ./scenes {
-  Party, log_in, new_minute_party, new_roses, party_start, sign_up, submission, wait_until,
-  with_server,
+  Party, in_any_order, log_in, new_minute_party, new_roses, party_start, refusal, reminder, sign_up,
+  submission, wait_until, with_server,
 }
 
 with scenarios
 
-const reminder = "When the party is over, finish the debut to open the keepsake."
 const dinner = `{"segments":[{"name":"Candles","break_before":{"name":"Dinner","minutes":45}}]}`
 
 // Closing keeps them in the order Al, Ben, Carlo and Dan.
@@ -37,8 +36,6 @@ fn dinner_party() -> Party {
 }
 
 fn program_of(party: Party) -> Text { party.host.get("{party.path}/program").body }
-
-fn refusal(reply: scenarios.Reply) -> (Int, Text) { (reply.status(), reply.text_at("error")) }
 
 test "two dancers trade places with their songs, and can trade back" {
   with_server(() => {
@@ -240,14 +237,12 @@ test "reopening discards the swaps" {
   })
 }
 
-// `simulate(only: [], …)` tries many orders of the server's tasks, with no faults.
 test "two swaps that race are both made, one after the other" {
   with_server(() => {
     party = four_roses()
     bodies = [party.swap_of(["al", "ben"]), party.swap_of(["ben", "carlo"])]
-    statuses = simulate(
-      only: [],
-      () => tasks.map_index(2, i => party.host.post("{party.path}/swap", bodies[i]).status()),
+    statuses = in_any_order(
+      () => tasks.map_index(2, i => party.host.post("{party.path}/swap", bodies[i]).status())
     )
 
     expect statuses == [204, 204]
@@ -260,12 +255,11 @@ test "a swap that races with the finish is either in the keepsake or refused" {
     party = four_roses()
     body = party.swap_of(["al", "carlo"])
     wait_until(party_start() + 10m)
-    (swapped, finished) = simulate(
-      only: [],
+    (swapped, finished) = in_any_order(
       () => tasks.all(
         () => party.host.post("{party.path}/swap", body).status(),
         () => party.host.post("{party.path}/finish", "").status(),
-      ),
+      )
     )
 
     opener = party.celebrant.get("{party.path}/keepsake").text_at("tributes.0.name")

@@ -3,6 +3,7 @@ import error
 import server/private_rows { Private }
 import server/saved_state
 import ./access { Viewer }
+import ./changes { is_allowed }
 import ./closing
 import ./debut { Debut, Guest, Segment }
 import ./guest_routes
@@ -78,13 +79,6 @@ test "an old debut that closes now waits for its host" {
 
 // The earlier build took these for two songs.
 const one_song: [Str; 2] = ["Anak", "Anak - Remastered"]
-
-fn is_allowed(before: State, user_id: Str, make_edit: fn(edit State)) -> Bool {
-  var after = copy before, tx = saved_state.fake_tx(user_id, Moment.epoch())
-  make_edit(edit after)
-  saved_state.run_rules(before, after, edit tx)
-  tx.broken_rule is none
-}
 
 test "a host can reopen a debut whose spares have become one song" {
   expect is_allowed(old_program(one_song), "tita", state => {

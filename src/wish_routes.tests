@@ -1,7 +1,7 @@
 import json
 import tasks
 import server/scenarios { day, power_loss, start, wait }
-import ./scenes { new_party, new_roses, sign_up, submission, with_server }
+import ./scenes { in_any_order, new_party, new_roses, refusal, sign_up, submission, with_server }
 
 with scenarios
 
@@ -57,8 +57,8 @@ test "wishes that make no sense are refused with the reason, and change nothing"
     _ = party.invite("ana", "Candles")
     saved = party.wishes()
     for (body, reason) in cases {
-      refusal = party.send_wishes(body)
-      expect refusal.status() == 400 and refusal.text_at("message").contains(reason)
+      reply = party.send_wishes(body)
+      expect reply.status() == 400 and reply.text_at("message").contains(reason)
       expect party.wishes() == saved
     }
 
@@ -72,7 +72,7 @@ test "only the host sees or sets the wishes" {
     (path, saved, stranger) = ("{party.path}/wishes", party.wishes(), sign_up("stranger"))
     for other in [party.invite("ana", "Candles"), party.celebrant] {
       for reply in [other.get(path), other.put(path, "\{}")] {
-        expect reply.status() == 403 and reply.text_at("error") == "not_host"
+        expect refusal(reply) == (403, "not_host")
       }
     }
 
@@ -87,8 +87,7 @@ test "after closing, the wishes can be read but not set, and they outlast a reop
     party = new_roses()
     saved = party.wishes()
     if is_by_deadline { wait(day * 2) } else { party.close() }
-    refusal = party.send_wishes("\{}")
-    expect refusal.status() == 409 and refusal.text_at("error") == "closed"
+    expect refusal(party.send_wishes("\{}")) == (409, "closed")
     expect party.wishes() == saved
 
     party.reopen()
@@ -118,19 +117,17 @@ test "a guest who's removed leaves the wishes for good, but one who withdraws st
   })
 }
 
-// `simulate(only: [], …)` tries many orders of the server's tasks, with no faults.
 test "wishes that race with a guest's removal never name that guest afterward" {
   with_server(() => {
     party = new_party()
     _ = party.invite("ben", "Roses")
     ben_id = party.host.get("{party.path}/guests").text_at("guests.0.id")
     body = json.object().put("first_pick", [ben_id]).finish()
-    statuses = simulate(
-      only: [],
+    statuses = in_any_order(
       () => tasks.all(
         () => party.host.put("{party.path}/wishes", body).status(),
         () => party.host.delete("{party.path}/guests/{ben_id}").status(),
-      ),
+      )
     )
 
     expect statuses is (204 | 400, 204) and party.wishes() == `{"segments":[],"first_pick":[]}`

@@ -1,7 +1,10 @@
 // Tests that a closed debut's program and cue cards keep the host's wishes.
 import tasks
 import server/scenarios { day, kill, start, wait }
-import ./scenes { in_march, new_minute_party, new_roses, submission, wait_until, with_server }
+import ./scenes {
+  in_any_order, in_march, new_minute_party, new_roses, refusal, reminder, submission, wait_until,
+  with_server,
+}
 
 with scenarios
 
@@ -116,8 +119,6 @@ fn breaks_of(breaks: [(Str, Str, Int)]) -> Text {
   `{"segments":[` + segments.join(",") + "]}"
 }
 
-const reminder = "When the party is over, finish the debut to open the keepsake."
-
 test "dinner comes before the Candles, and only a wait after it needs filling" {
   is_late = each(false, true)
   with_server(() => {
@@ -160,8 +161,7 @@ test "a segment with no turns keeps its break, unless no turn follows" {
     ]
 
     wait_until(in_march("06T20:12") - 1s)
-    refusal = party.host.post("{party.path}/finish", "")
-    expect refusal.status() == 409 and refusal.text_at("error") == "too_early"
+    expect refusal(party.host.post("{party.path}/finish", "")) == (409, "too_early")
     wait(1s)
     party.finish()
   })
@@ -214,18 +214,16 @@ test "a program with no turns has no breaks either" {
   })
 }
 
-// `simulate(only: [], …)` tries many orders of the server's tasks, with no faults.
 test "wishes that race with closing are either kept or refused" {
   with_server(() => {
     party = new_minute_party()
     _ = party.confirm("papa", "Roses", submission("18:30"))
-    (wished, closed) = simulate(
-      only: [],
+    (wished, closed) = in_any_order(
       () => tasks.all(
         () => party.host.put("{party.path}/wishes", breaks_of([("Roses", "Entrance", 10)]))
           .status(),
         () => party.host.post("{party.path}/close", "").status(),
-      ),
+      )
     )
 
     expect closed == 204 and party.wishes().contains("Entrance") == (wished == 204)
