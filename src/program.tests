@@ -1,4 +1,5 @@
 import random
+import ./program_model { aims_of, opens_and_closes_as_wished, orders_of, starts_of }
 import ./swaps
 import ./wishes { Break, SegmentWishes, Wishes }
 
@@ -83,7 +84,7 @@ test "whatever guests answer, each has one turn after they come, and no song rep
     == answers.count(it => it.segment != 1)
 }
 
-// ## A plain model of the wishes, from the ticket's words
+// ## Random debuts, for wishes, songs and swaps
 
 // Up to seven guests have confirmed, and the wishes may also name some who haven't.
 fn random_debut(edit rng: random.Rng) -> (Debut, List<Participant>) {
@@ -117,55 +118,8 @@ fn random_debut(edit rng: random.Rng) -> (Debut, List<Participant>) {
   (Debut { ..sample_debut(), wishes: wished }, confirmed)
 }
 
-fn opens_and_closes_as_wished(party: Debut, order: [Participant]) -> Bool {
-  party.wishes.segments.all((segment, wished) => {
-    ids = order.filter(it => it.segment == segment).map(it => it.id)
-    (first, last) = (wished.first.filter(id => ids.has(id)), wished.last.filter(id => ids.has(id)))
-    ids.first_items(first.size) == first and ids.last_items(last.size) == last
-  })
-}
-
-fn starts_of(party: Debut, order: [Participant]) -> List<Moment> {
-  var starts = List<Moment>(), now = party.starts_at
-  for segment, planned in party.segments {
-    if party.wishes.segments[segment].break_before is some(pause) { now += 1m * pause.minutes }
-    for person in order.filter(it => it.segment == segment) {
-      now = max(now, person.arrives_at)
-      starts.push(now)
-      now += 1s * planned.seconds_each + 15s
-    }
-  }
-
-  starts
-}
-
-fn has_break_between(party: Debut, earlier: Participant, later: Participant) -> Bool {
-  party.wishes.segments.any((segment, wished) => {
-    wished.break_before is not none and earlier.segment < segment <= later.segment
-  })
-}
-
-// The similar neighbors, then when the last turn ends, and then the similar speeches one apart.
-fn aims_of(party: Debut, order: [Participant]) -> (Int, Moment, Int) {
-  last = order.last() else return (0, party.starts_at, 0)
-  [side_by_side, one_apart] = [1, 2].map(distance => {
-    List.filled_by(order.size, i => i).count(i => {
-      i >= distance
-        and order[i].tribute.speech == order[i - distance].tribute.speech
-        and not has_break_between(party, order[i - distance], order[i])
-    })
-  }) else panic("there are two")
-
-  length = 1s * party.segments[last.segment].seconds_each + 15s
-  (side_by_side, starts_of(party, order)[order.size - 1] + length, one_apart)
-}
-
-// Every order that begins with `done`, and keeps the segments in theirs.
-fn orders_of(done: List<Participant>, left: List<Participant>) -> List<List<Participant>> {
-  segment = left.map(it => it.segment).min() else return [done]
-  left
-    .filter(next => next.segment == segment)
-    .flat_map(next => orders_of(done + [next], left.filter(it => it.id != next.id)))
+fn in_order_of(slots: [Slot], confirmed: [Participant]) -> List<Participant> {
+  slots.map(slot => confirmed.first_where(it => it.id == slot.guest) else panic("no such guest"))
 }
 
 test "a small program keeps its wishes, and is the best of the orders that do" {
@@ -173,9 +127,7 @@ test "a small program keeps its wishes, and is the best of the orders that do" {
   var rng = random.new(u64(each(0..300)))
   (party, confirmed) = random_debut(edit rng)
   made = arrange(party, confirmed)
-  order = made.slots.map(
-    slot => confirmed.first_where(it => it.id == slot.guest) else panic("no such guest")
-  )
+  order = in_order_of(made.slots, confirmed)
   allowed = orders_of([], confirmed).filter(other => opens_and_closes_as_wished(party, other))
   expect allowed.has(order)
   expect aims_of(party, order) == allowed.map(other => aims_of(party, other)).min()
@@ -225,9 +177,7 @@ test "after any swaps, a small program has the model's times and echoes, and the
   var rng = random.new(u64(each(0..200)))
   (party, confirmed) = random_debut(edit rng)
   made = arrange(party, confirmed).slots
-  var slots = copy made
-  var order =
-    made.map(slot => confirmed.first_where(it => it.id == slot.guest) else panic("no such guest"))
+  var slots = copy made, order = in_order_of(made, confirmed)
   for _ in 0..4 * order.size {
     (one, other) = (rng.below(order.size), rng.below(order.size))
     if one == other or order[one].segment != order[other].segment { continue }
