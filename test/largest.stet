@@ -3,16 +3,10 @@
 // with the longest, and how long a swap and a correction take.
 import exec
 import json { Json }
-import settings
 import tasks
-import time
 import web
+import ./driver { Song, Submission, guest_count, put, sign_up, song, ten_hits }
 
-pub const guest_count = 200
-
-data Joined is Json { token: Text }
-pub data Created is Json { id: Text }
-pub data Song is Json { title: Text, artist: Text }
 data Card is Json { name: Text, song: Song, notes: List<Text> }
 data Cards is Json { cards: List<Card> }
 data Tribute is Json { speech: Text, songs: List<Song> }
@@ -26,27 +20,6 @@ data Wishes is Json { segments: List<SegmentWishes>, first_pick: List<Text> }
 // With `:alike`, everyone wants the same songs, and nearly every two speeches share a passage, so
 // the search for an order never ends early. With `:unique`, no song or phrase is repeated.
 type Crowd = alike | unique
-
-pub fn start() -> exec.Child {
-  program = settings.program("PROGRAM") else panic("PROGRAM isn't set")
-  options = exec.Start { output: :pipe, overrides: exec.any_environment() }
-  :started(server) = exec.start(program, options) else panic("the server didn't start")
-  if Exec.stream(server, :output)?.next() is none { panic("the server didn't start") }
-  server
-}
-
-pub fn sign_up(name: Str) -> web.Client {
-  url = settings.url("URL") else panic("URL isn't set")
-  var api = web.Client { site: web.site(url) }
-  login = json.object().put("name", name).put("password", "a long password").finish()
-  api.auth = web.bearer_from_secret(api.post_json<Joined>("/join", login).token, url)
-  api
-}
-
-// The title is padded with a character that folds to several.
-pub fn song(name: Str) -> Song {
-  Song { title: name + "\u{d4db}".repeat(120 - name.size), artist: "ñ".repeat(120) }
-}
 
 // Four passages of 500 one-letter words. In a crowd that's alike, half of the guests have each.
 fn speech(crowd: Crowd, guest: Int) -> Text {
@@ -63,43 +36,19 @@ fn speech(crowd: Crowd, guest: Int) -> Text {
   text
 }
 
-// Plans a debut at which every guest has confirmed, and returns its id.
-fn fill_debut(host: web.Client, guests: [web.Client], crowd: Crowd) -> Text {
+// The guests arrive at scattered times, in the 12 hours after the start.
+fn fill_with_crowd(host: web.Client, guests: [web.Client], crowd: Crowd) -> Text {
   starts_at = Clock.now() + 24h
-  plan = """
-    \{"celebrant": "maria", "celebrant_name": "Maria", "closes_at": "{starts_at}",
-     "starts_at": "{starts_at}", "segments": [\{"name": "Roses", "kind": "dance"}]}
-    """
-  id = host.post_json<Created>("/debuts", json.parse(plan).root().json()).id
-  spares = json.object().put("songs", List.filled_by(guest_count, i => song("Waltz {i}")))
-  _ = host.request("/debuts/{id}/spare-songs", web.Request {
-    method: "PUT",
-    body: :json(spares.finish()),
+  driver.fill_debut(host, guests, starts_at, seconds_each: 60, guest => Submission {
+    arrives_at: starts_at + 1m * (guest * 37 % 700),
+    speech: speech(crowd, guest),
+    songs: ten_hits(if crowd is :alike { 0 } else { guest }),
   })
-
-  for i, guest in guests {
-    invitation =
-      json.object().put("account", "guest{i}").put("name", "Guest {i}").put("segment", "Roses")
-    _ = host.post("/debuts/{id}/guests", :json(invitation.finish()))
-    tribute = json.object()
-      .put("arrives_at", time.format(starts_at + 1m * (i * 37 % 700)))
-      .put("speech", speech(crowd, i))
-      .put(
-        "songs",
-        List.filled_by(10, rank => song("Hit {if crowd is :alike { 0 } else { i }} {rank}")),
-      )
-    _ = guest.request("/debuts/{id}/tribute", web.Request {
-      method: "PUT",
-      body: :json(tribute.finish()),
-    })
-  }
-
-  id
 }
 
 fn set_deadline(host: web.Client, id: Str, closes_at: Moment) {
   times = json.object().put("closes_at", closes_at).put("starts_at", Clock.now() + 24h)
-  _ = host.request("/debuts/{id}/times", web.Request { method: "PUT", body: :json(times.finish()) })
+  put(host, "/debuts/{id}/times", times.finish())
 }
 
 fn close_by_deadline(host: web.Client, id: Str) {
@@ -126,11 +75,7 @@ fn close_with_wishes(host: web.Client, id: Str, crowd: Crowd, placed: Size, pick
 
   wishes = Wishes { segments: [roses], first_pick: ids.first_items(pickers) }
   set_deadline(host, id, Clock.now() + 1h)
-  _ = host.request("/debuts/{id}/wishes", web.Request {
-    method: "PUT",
-    body: :json(json.encode(wishes)),
-  })
-
+  put(host, "/debuts/{id}/wishes", json.encode(wishes))
   if host.get_json<Wishes>("/debuts/{id}/wishes") != wishes { panic("the wishes have changed") }
 
   began = Clock.monotonic()
@@ -192,20 +137,12 @@ fn delay_and_rename(host: web.Client, guest: web.Client, id: Str) {
   )
   set_deadline(host, id, Clock.now() + 1h)
   arrival = json.object().put("arrives_at", Clock.now() + 25h)
-  _ = guest.request("/debuts/{id}/tribute", web.Request {
-    method: "PUT",
-    body: :json(arrival.finish()),
-  })
-
+  put(guest, "/debuts/{id}/tribute", arrival.finish())
   _ = host.post("/debuts/{id}/close", :empty)
 
   Guest { id: guest_id, name } = host.get_json<GuestList>("/debuts/{id}/guests").guests[0]
   (longest, began) = ("ñ".repeat(120), Clock.monotonic())
-  _ = host.request("/debuts/{id}/guests/{guest_id}", web.Request {
-    method: "PUT",
-    body: :json(json.object().put("name", longest).finish()),
-  })
-
+  put(host, "/debuts/{id}/guests/{guest_id}", json.object().put("name", longest).finish())
   Console.print("  a correction took {Clock.monotonic() - began}")
 
   if guest.get_json<Tribute>("/debuts/{id}/tribute") != tribute { panic("the tribute has changed") }
@@ -217,13 +154,12 @@ fn delay_and_rename(host: web.Client, guest: web.Client, id: Str) {
 }
 
 fn main() {
-  var server = start()
+  var server = driver.start()
   (host, _) = (sign_up("tita"), sign_up("maria"))
-  var guests = List<web.Client>()
-  for i in 0..guest_count { guests.push(sign_up("guest{i}")) }
+  guests = driver.sign_up_guests()
 
   for crowd in Crowd.all {
-    id = fill_debut(host, guests, crowd)
+    id = fill_with_crowd(host, guests, crowd)
     close_by_deadline(host, id)
     set_deadline(host, id, Clock.now() + 1h)
     began = Clock.monotonic()
@@ -232,7 +168,7 @@ fn main() {
 
     // The program is really on the disk.
     _ = exec.stop(server, :kill, 0s)
-    server = start()
+    server = driver.start()
     cards = host.get_json<Cards>("/debuts/{id}/cue-cards").cards
     if cards.size != guest_count { panic("a card is missing") }
     if Set.of(cards.map(card => card.name)).size != guest_count { panic("a guest is repeated") }
@@ -250,5 +186,5 @@ fn main() {
     }
   }
 
-  if exec.stop(server, :term, 10s) is not :exited(0) { panic("the server didn't stop cleanly") }
+  driver.stop(server)
 }
