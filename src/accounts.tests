@@ -1,6 +1,6 @@
 import json
 import server/scenarios { Reply, anonymous, as_user }
-import ./scenes { Party, new_party, plan, sign_up, with_server }
+import ./scenes { Party, new_party, plan, refusal, sign_up, with_server }
 
 with scenarios
 
@@ -17,6 +17,18 @@ test "someone who tries to join by their email address is asked for another name
         .post("/login", "name=ben@example.com&password=a+long+password", :form)
         .status()
       == 401
+  })
+}
+
+test "a name is taken whatever its case, but one that only looks the same isn't" {
+  lookalike = "t\u{456}ta"
+  with_server(() => {
+    real = new_party()
+    expect refusal(try_to_join("TITA")) == (409, "taken")
+
+    stranger = as_user("stranger").with_login(try_to_join(lookalike))
+    fake = Party { ..real, host: stranger }.with_another_debut("maria")
+    expect fake.invite("ana", "Candles").get(fake.path).text_at("host") == lookalike
   })
 }
 

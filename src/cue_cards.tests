@@ -30,6 +30,19 @@ test "the host gets a card for each turn, without any speech" with scenarios {
   })
 }
 
+test "a segment's only guest opens it, and their song is announced with its artist" with scenarios {
+  with_server(() => {
+    party = new_party(spare_count: 2)
+    song = `{"title":"Tadhana","artist":"Up Dharma Down"}`
+    tribute = `{"arrives_at":"2027-03-06T18:30:00+08:00","songs":[` + song + "]}"
+    _ = party.confirm("ben", "Roses", tribute)
+    expect party.send_name(party.guest_ids()["ben"], "Ben").status() == 204
+    party.close()
+    expect party.cards()[0].say
+      == "To open the Roses, please welcome Ben, dancing with Maria Clara to “Tadhana” by Up Dharma Down."
+  })
+}
+
 test "a card warns of a dancer's speech, and of an echo that couldn't be avoided" with scenarios {
   with_server(() => {
     party = new_party()

@@ -1,7 +1,8 @@
 import tasks
 import server/scenarios { day, kill, start, wait }
 import ./scenes {
-  Party, arrival, in_any_order, new_cast, new_minute_party, plan, sign_up, submission, with_server,
+  Party, arrival, in_any_order, log_in, new_candles, new_cast, new_minute_party, new_party, plan,
+  refusal, sign_up, submission, with_server,
 }
 
 with scenarios
@@ -149,6 +150,39 @@ test "dancers keep their songs when the host reopens for a delay, or to place on
   })
 }
 
+test "dancers keep their songs when one is removed and invited again" {
+  with_server(() => {
+    (party, tadhana) = (new_minute_party(spare_count: 2), submission("18:30", "", ["Tadhana"]))
+    for account in ["ben", "carlo"] { _ = party.confirm(account, "Roses", tadhana) }
+    party.close()
+    first_songs = Map.of(party.cards(), card => (card.name, card.song))
+    for account in ["ben", "carlo"] {
+      party.reopen()
+      party.remove(account)
+      expect party.send_invitation(account, "Roses").status() == 201
+      expect log_in(account).put("{party.path}/tribute", tadhana).status() == 204
+      party.close()
+      expect Map.of(party.cards(), card => (card.name, card.song)) == first_songs
+    }
+  })
+}
+
+test "after a postponement, closing leaves out those who arrive over 12 hours from the start" {
+  with_server(() => {
+    party = new_candles()
+    expect party.move("05T12:00", "07T06:30").status() == 200
+    party.close()
+    expect party.schedule() == "ANA 6:30 AM, CORA 6:31 AM"
+
+    expect party.move("05T12:00", "07T06:31").status() == 200
+    guests = party.host.get("{party.path}/guests")
+    for i in 0..2 { expect guests.json_at("guests.{i}.is_confirmed") == "false" }
+    party.close()
+    expect party.host.get("{party.path}/program").json_at("turns") == "[]"
+    expect log_in("ana").get("{party.path}/tribute").text_at("speech") == "Hello."
+  })
+}
+
 test "a postponed party stays a surprise, and its guests have to confirm the new day" {
   with_server(() => {
     cast = new_cast()
@@ -173,6 +207,21 @@ test "a host can't unlock the tributes early by moving the party to today" {
     wait(day)
     party.finish()
     expect party.celebrant.get("{party.path}/keepsake").json_at("tributes") == "[]"
+  })
+}
+
+test "a finished debut can only be deleted, which takes its keepsake and its tributes" {
+  with_server(() => {
+    party = new_party(spare_count: 2)
+    ben = party.confirm("ben", "Roses", submission("18:30"))
+    wait(day * 6)
+    party.finish()
+    expect refusal(party.send_name("nobody", "Benjie")) == (409, "over")
+    expect party.celebrant.get("{party.path}/keepsake").text_at("tributes.0.name") == "BEN"
+
+    expect party.host.delete(party.path).status() == 204
+    expect party.celebrant.get("{party.path}/keepsake").status() == 404
+    expect ben.get("{party.path}/tribute").status() == 404
   })
 }
 

@@ -58,6 +58,19 @@ test "there's always a different spare song for each dancer" {
   })
 }
 
+test "a debut has at most 200 guests, and removing one makes room for another" {
+  set_time_limit(120s)
+  with_server(() => {
+    (party, _) = (new_party(spare_count: 2), sign_up("ana"))
+    for i in 0..200 { _ = party.invite("guest{i}", "Candles") }
+    expect refusal(party.send_invitation("ana", "Candles")) == (409, "too_many_guests")
+    expect party.guest_ids().size == 200
+
+    party.remove("guest0")
+    expect party.send_invitation("ana", "Candles").status() == 201
+  })
+}
+
 test "the guest list is fixed at closing" {
   with_server(() => {
     (party, _) = (new_party(), sign_up("ana"))

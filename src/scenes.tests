@@ -236,3 +236,14 @@ pub fn new_roses(late: Str = "", silent: Str = "") -> Party {
   party.wish(`{"segments":[{"name":"Roses","first":[@lolo],"last":[@kuya,@papa]}]}`)
   party
 }
+
+// The Candles are Ana and Cora, who both arrive at 6:30 and say "Hello.". It has closed.
+pub fn new_candles() -> Party {
+  party = new_minute_party(spare_count: 2)
+  for account in ["ana", "cora"] {
+    _ = party.confirm(account, "Candles", submission("18:30", "Hello."))
+  }
+
+  party.close()
+  party
+}

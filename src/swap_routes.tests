@@ -3,8 +3,8 @@ import tasks
 import server/scenarios { power_loss, start }
 import ./program_routes { Keepsake }
 import ./scenes {
-  Party, in_any_order, log_in, new_minute_party, new_roses, party_start, refusal, reminder, sign_up,
-  submission, wait_until, with_server,
+  Party, in_any_order, log_in, new_candles, new_minute_party, new_roses, party_start, refusal,
+  reminder, sign_up, submission, wait_until, with_server,
 }
 
 with scenarios
@@ -56,6 +56,18 @@ test "two dancers trade places with their songs, and can trade back" {
 
     party.swap("carlo", "al")
     expect program_of(party) == first_program
+  })
+}
+
+test "a swap that's sent twice undoes itself, unless both have the same idempotency key" {
+  with_server(() => {
+    party = new_candles()
+    for _ in 0..2 { party.swap("ana", "cora") }
+    expect party.schedule() == "ANA 7:00, CORA 7:01"
+
+    keyed = Party { ..party, host: party.host.with_header("Idempotency-Key", "swap-0001-abcdefgh") }
+    for _ in 0..2 { keyed.swap("ana", "cora") }
+    expect party.schedule() == "CORA 7:00, ANA 7:01"
   })
 }
 
