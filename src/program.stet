@@ -182,7 +182,7 @@ spec fn is_playlist_for(party: Debut, confirmed: [Participant], chosen: Playlist
     })
     and every guest in confirmed {
       is_song_for(party, guest, chosen.get(guest.id))
-        and playlist.keeps_first_pick(
+        and playlist.has_picked(
           chosen,
           Dancer { id: guest.id, choices: guest.tribute.songs },
           party.wishes.first_pick,
