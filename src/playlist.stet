@@ -110,7 +110,8 @@ fn unused_spare(spares: Spares, used: Set<Text>) -> Song {
 
 // ## What's proved of a playlist
 //
-// These are steps. The promises about songs are made of a program's turns, in program.stet.
+// These are steps. The promises about songs are made of a program's turns, in
+// program_promises.stet.
 
 pub spec fn can_choose(dancers: [Dancer], spares: Spares) -> Bool {
   dancers.all_distinct(dancer => dancer.id)
@@ -133,7 +134,7 @@ spec fn is_draft(chosen: Playlist, dancers: [Dancer], spares: [Song]) -> Bool {
   }
 }
 
-pub spec fn has_no_repeat(chosen: Playlist) -> Bool {
+spec fn has_no_repeat(chosen: Playlist) -> Bool {
   every one, a in chosen {
     every other, b in chosen {
       if one != other and a.key() returns x and b.key() returns y { x != y }
@@ -143,7 +144,7 @@ pub spec fn has_no_repeat(chosen: Playlist) -> Bool {
 
 // If this dancer picks first, each song that they rank above any that they have went to an earlier
 // picker.
-pub spec fn has_picked(chosen: Playlist, dancer: Dancer, first_pick: [Text]) -> Bool {
+spec fn has_picked(chosen: Playlist, dancer: Dancer, first_pick: [Text]) -> Bool {
   turn = first_pick.find(dancer.id) else return true
   every rank in 0..dancer.choices.size {
     (chosen.get(dancer.id) is some(own) and dancer.choices[..rank + 1].has(own))

@@ -62,16 +62,10 @@ spec fn State.has_sound_programs(self) -> Bool {
   }
 }
 
-// No guest or song comes twice, segments and turns are in order, and the wished places and breaks
-// are kept. The debut's stored end, which the host's finish waits for, is the last turn's, and no
-// earlier than any other's.
+// The debut's stored end, which the host's finish waits for, is the last turn's, and no earlier
+// than any other's.
 pub spec fn is_sound(party: Debut, slots: [Slot]) -> Bool {
-  slots.all_distinct(slot => slot.guest)
-    and program.has_right_songs(party, slots)
-    and (every i in 1..slots.size { slots[i - 1].segment <= slots[i].segment })
-    and program.is_in_sequence(slots, party.starts_at)
-    and program.keeps_places(party.wishes, slots)
-    and program.keeps_breaks(party.wishes, slots, party.starts_at)
+  program.is_sound(party, slots)
     and party.ends_at is some(ends_at)
     and ends_at == (slots.last()?.ends_at else party.starts_at)
     and every slot in slots { slot.ends_at <= ends_at }
@@ -101,11 +95,7 @@ pub spec fn has_right_turn(
   confirmed: Participant?,
 ) -> Bool {
   guest = confirmed else return every slot in slots { slot.guest != guest_id }
-  program.keeps_first_pick(party.wishes, slots, guest_id, guest.tribute.songs)
-    and (any slot in slots { slot.guest == guest_id })
-    and every slot in slots {
-      if slot.guest == guest_id { program.is_slot_for(party, slot, guest) }
-    }
+  guest.id == guest_id and program.has_right_turn(party, slots, guest)
 }
 
 // A guest is confirmed while they have a tribute whose arrival is within 12 hours of the start.
