@@ -5,8 +5,8 @@ import server/jobs
 import server/private_rows { Private }
 import server/store
 import ./debut { Debut }
-import ./program { Participant, Program, Slot }
-import ./state { State, as_participant, database, has_right_turn, is_sound, notice_in, slots_in }
+import ./program { Participant }
+import ./state { State, database, notice_in }
 import ./stories { Notice }
 
 pub fn add_deadlines(edit router: http.Router<Text>) {
@@ -52,26 +52,12 @@ pub fn close(edit state: State, id: Str) fails nothing {
     identical(plan_in(state.debuts.row(other)), plan_in((old state).debuts.row(other)))
   }
 
-  planned = state.debuts.get(id) else never
-  confirmed = confirmed_guests(state, id, planned)
-  arranged = program.arrange(planned, confirmed)
+  party = state.debuts.get(id) else never
+  confirmed = confirmed_guests(state, id, party)
+  arranged = program.arrange(party, confirmed)
   save_notices(edit state.notices, id, confirmed, arranged.notices)
-
-  party = Debut { ..planned, ends_at: end_of(arranged.slots, planned.starts_at), ending: :by_host }
-  prove is_sound(party, arranged.slots)
-  prove every guest_id: Text {
-    has_right_turn(
-      party,
-      arranged.slots,
-      guest_id,
-      as_participant(party, guest_id, state.submissions.row((id, guest_id))),
-    )
-  }
-
-  spec slots = arranged.slots
-  state.programs.insert(id, Private(id, Program { slots: arranged.slots }))
-  state.debuts.put(id, party)
-  prove identical(slots_in(state.programs.row(id)), some(slots))
+  prove state.can_store(id, party, arranged.slots)
+  state.save_program(id, party, arranged.slots)
 }
 
 spec fn plan_in(row: Debut?) -> Debut? { Debut { ..(try row), ends_at: none, ending: :by_host } }
@@ -105,21 +91,11 @@ fn save_notices(edit table: Notices, id: Str, writers: [Participant], notices: [
   }
 }
 
-pub fn end_of(slots: [Slot], starts_at: Moment) -> Moment {
-  proved require program.is_in_sequence(slots, starts_at)
-  claim every slot in slots { slot.ends_at <= result }
-  claim if slots.last() is some(last) { result == last.ends_at } else { result == starts_at }
-
-  slots.last()?.ends_at else starts_at
-}
-
 fn confirmed_guests(state: State, id: Str, party: Debut) -> List<Participant> {
-  claim every guest in result {
-    as_participant(party, guest.id, state.submissions.row((id, guest.id))) == guest
-  }
+  claim every guest in result { state.participant(id, party, guest.id) == guest }
 
   claim every guest_id: Text {
-    if as_participant(party, guest_id, state.submissions.row((id, guest_id))) is not none {
+    if state.participant(id, party, guest_id) is not none {
       any guest in result { guest.id == guest_id }
     }
   }

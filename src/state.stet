@@ -36,6 +36,29 @@ pub State is store.Tables
 
 pub const database = saved_state.Database<State>.new()
 
+// Closing and a swap both store their program this way. The debut then waits for its host, even if
+// it had an older program that ended by the clock, or a swap that shortened that could end the
+// party.
+pub fn State.save_program(edit self, id: Str, party: Debut, take slots: List<Slot>) {
+  proved require identical(@debuts.row(id), some(party))
+  proved require if @is_valid() { @can_store(id, party, slots) }
+  claim if (old self).is_valid() { @is_valid() }
+  claim if program.is_in_sequence(slots, party.starts_at) {
+    @debuts.row(id) is some(stored) and ends_with_last_turn(stored, slots)
+  }
+
+  spec kept = slots
+  ends_at = slots.last()?.ends_at else party.starts_at
+  timed = Debut { ..party, ends_at, ending: :by_host }
+  prove if @is_valid() {
+    @can_store(id, timed, slots) and ends_with_last_turn(timed, slots)
+  }
+
+  @debuts.put(id, timed)
+  @programs.put(id, Private(id, Program { slots }))
+  prove identical(slots_in(@programs.row(id)), some(kept))
+}
+
 pub fn State.remove_submission(edit self, debut_id: Str, guest_id: Str) {
   @submissions.remove((debut_id, guest_id))
   @notices.remove((debut_id, guest_id))
@@ -220,16 +243,8 @@ fn State.program_fits(self, id: Str) -> Bool {
   party = @debuts.get(id) else return not @programs.has(id)
   ends_at = party.ends_at else return not @programs.has(id)
   slots = @programs.get(id)?.read(private_rows.read_as(id))?.slots else return false
-  prove if @is_valid() { is_sound(party, slots) }
   prove if @is_valid() {
-    every guest_id: Text {
-      has_right_turn(
-        party,
-        slots,
-        guest_id,
-        as_participant(party, guest_id, @submissions.row((id, guest_id))),
-      )
-    }
+    @can_store(id, party, slots) and ends_with_last_turn(party, slots)
   }
 
   prove if @is_valid() {

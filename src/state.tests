@@ -80,7 +80,7 @@ test "only its guest or the host removes a tribute" {
 
 const planned_end = Moment.epoch() + 50h
 
-fn save_program(edit state: State, take slots: List<Slot>, ending: Ending = :by_host) {
+fn put_program(edit state: State, take slots: List<Slot>, ending: Ending = :by_host) {
   state.debuts.put("d", Debut { ..sample_debut(), ends_at: planned_end, ending })
   state.programs.put("d", Private("d", Program { slots }))
 }
@@ -99,7 +99,7 @@ fn turn_for_ana() -> Slot {
 
 test "a program has each confirmed guest once, after they arrive" {
   good = turn_for_ana()
-  expect is_allowed(sample_state(), "tita", state => save_program(edit state, [good]))
+  expect is_allowed(sample_state(), "tita", state => put_program(edit state, [good]))
 
   wrong: List<List<Slot>> = [
     [],
@@ -111,7 +111,7 @@ test "a program has each confirmed guest once, after they arrive" {
     [Slot { ..good, ends_at: good.ends_at + 1h }],
   ]
   for slots in wrong {
-    expect not is_allowed(sample_state(), "tita", state => save_program(edit state, slots))
+    expect not is_allowed(sample_state(), "tita", state => put_program(edit state, slots))
   }
 }
 
@@ -195,7 +195,7 @@ test "everyone in a stored program keeps their song and length of turn" {
 
 test "a later change can't leave a program out of date" {
   var closed = sample_state()
-  save_program(edit closed, [turn_for_ana()])
+  put_program(edit closed, [turn_for_ana()])
   expect not is_allowed(closed, "ana", state => state.remove_submission("d", "ana"))
   expect not is_allowed(
     closed,
@@ -209,7 +209,7 @@ test "a later change can't leave a program out of date" {
 
 fn closed_state(ending: Ending) -> State {
   var state = sample_state()
-  save_program(edit state, [turn_for_ana()], ending)
+  put_program(edit state, [turn_for_ana()], ending)
   state
 }
 
@@ -219,7 +219,7 @@ test "a new program waits for its host" {
     planned_end,
     sample_state(),
     "tita",
-    state => save_program(edit state, [turn_for_ana()], ending),
+    state => put_program(edit state, [turn_for_ana()], ending),
   ) == (ending is :by_host)
 }
 

@@ -2,7 +2,7 @@
 import ./debut { Debut }
 import ./program { Participant, Slot, differ, songs_differ_in_pairs }
 import ./songs
-import ./state { State, as_participant, has_right_turn, is_sound, slots_in }
+import ./state { State, slots_in }
 import ./swaps { have_traded, traded }
 
 // The two turns are in one segment, and the wishes place neither.
@@ -12,23 +12,6 @@ pub spec fn may_trade(party: Debut, slots: [Slot], one: Int, other: Int) -> Bool
     and a.segment == b.segment
     and party.wishes.place_of(a.segment, a.guest) == 0
     and party.wishes.place_of(b.segment, b.guest) == 0
-}
-
-// All that a valid state asks of this debut's program, but for its stored end.
-pub spec fn can_be_stored(state: State, id: Text, party: Debut, slots: [Slot]) -> Bool {
-  slots.all_distinct(slot => slot.guest)
-    and program.has_right_songs(party, slots)
-    and (every i in 1..slots.size { slots[i - 1].segment <= slots[i].segment })
-    and program.keeps_places(party.wishes, slots)
-    and program.keeps_breaks(party.wishes, slots, party.starts_at)
-    and every guest_id: Text {
-      has_right_turn(
-        party,
-        slots,
-        guest_id,
-        as_participant(party, guest_id, state.submissions.row((id, guest_id))),
-      )
-    }
 }
 
 pub proof fn swap_can_be_stored(
@@ -51,38 +34,27 @@ pub proof fn swap_can_be_stored(
     program.keeps_breaks(party.wishes, now, party.starts_at)
   }
 
-  claim can_be_stored(state, id, party, now)
+  require program.is_in_sequence(now, party.starts_at)
+  claim state.can_store(id, party, now)
 
   prove every slot in was { slot.segment < party.segments.size } by {
-    prove has_right_turn(
-      party,
-      was,
-      slot.guest,
-      as_participant(party, slot.guest, state.submissions.row((id, slot.guest))),
-    )
+    prove state.is_right_for(id, party, was, slot.guest)
   }
 
   order_stays_sound(party, was, now, one, other)
-  prove every guest_id: Text {
-    has_right_turn(
-      party,
-      now,
-      guest_id,
-      as_participant(party, guest_id, state.submissions.row((id, guest_id))),
-    )
-  } by {
-    confirmed = as_participant(party, guest_id, state.submissions.row((id, guest_id)))
-    turn_stays_right(party, was, now, one, other, guest_id, confirmed)
+  prove every guest_id: Text { state.is_right_for(id, party, now, guest_id) } by {
+    prove state.is_right_for(id, party, was, guest_id)
+    if state.participant(id, party, guest_id) is some(guest) {
+      turn_stays_right(party, was, now, one, other, guest)
+    }
   }
 }
 
 proof fn order_stays_sound(party: Debut, was: [Slot], now: [Slot], one: Int, other: Int) {
   require have_traded(was, now, one, other) and may_trade(party, was, one, other)
-  require is_sound(party, was)
-  claim now.all_distinct(slot => slot.guest)
-  claim every i in 1..now.size { now[i - 1].segment <= now[i].segment }
-  claim program.has_right_songs(party, now)
-  claim program.keeps_places(party.wishes, now)
+  require program.is_sound(party, was) and program.is_in_sequence(now, party.starts_at)
+  require program.keeps_breaks(party.wishes, now, party.starts_at)
+  claim program.is_sound(party, now)
 
   songs_stay_different(was, now, one, other)
   places_stay(party, was, now, one, other)
@@ -114,15 +86,14 @@ proof fn turn_stays_right(
   now: [Slot],
   one: Int,
   other: Int,
-  guest_id: Text,
-  confirmed: Participant?,
+  guest: Participant,
 ) {
-  require have_traded(was, now, one, other) and has_right_turn(party, was, guest_id, confirmed)
+  require have_traded(was, now, one, other) and program.has_right_turn(party, was, guest)
   require every slot in now {
-    if slot.guest == guest_id and confirmed is some(guest) { guest.arrives_at <= slot.starts_at }
+    if slot.guest == guest.id { guest.arrives_at <= slot.starts_at }
   }
 
-  claim has_right_turn(party, now, guest_id, confirmed)
+  claim program.has_right_turn(party, now, guest)
 
   prove every at in 0..was.size { swaps.is_moved(was[at], now[traded(at, one, other)]) }
 }

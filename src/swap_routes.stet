@@ -2,14 +2,12 @@
 import error
 import json { Json }
 import server/http { Request, Response, SignedIn }
-import server/private_rows { Private }
 import server/verbs { Verbs }
 import ./access { Viewer }
-import ./closing
 import ./debut { Debut }
-import ./program { Program, Slot }
+import ./program { Slot }
 import ./program_routes
-import ./state { State, as_participant, database, has_right_turn, is_sound, slots_in }
+import ./state { State, database, slots_in }
 import ./swap_proofs
 import ./swaps
 
@@ -51,11 +49,11 @@ pub fn swap_turns(edit state: State, host: Viewer, guest_ids: [Text]) {
   (one, other) = find_pair(party, slots, guest_ids)
   swapped = swaps.trade_places(party, slots, arrivals_for(state, id, slots), one, other)
   prove identical(slots_in(state.programs.row(id)), some(slots))
-  prove if state.is_valid() { swap_proofs.can_be_stored(state, id, party, swapped) } by {
+  prove if state.is_valid() { state.can_store(id, party, swapped) } by {
     swap_proofs.swap_can_be_stored(state, id, party, slots, swapped, one, other)
   }
 
-  save(edit state, id, party, swapped)
+  state.save_program(id, party, swapped)
 }
 
 fn arrivals_for(state: State, id: Str, slots: [Slot]) -> List<Moment> {
@@ -68,31 +66,6 @@ fn arrivals_for(state: State, id: Str, slots: [Slot]) -> List<Moment> {
     state.submissions.get((id, slot.guest))?.arrives_at
       else panic("everyone in the program has a tribute")
   })
-}
-
-fn save(edit state: State, id: Str, party: Debut, slots: [Slot]) {
-  proved require identical(state.debuts.row(id), some(party))
-  proved require program.is_in_sequence(slots, party.starts_at)
-  proved require if state.is_valid() { swap_proofs.can_be_stored(state, id, party, slots) }
-  claim if (old state).is_valid() { state.is_valid() }
-
-  // An older program stops ending by the clock, or a swap that shortened it could end the party.
-  retimed = Debut { ..party, ends_at: closing.end_of(slots, party.starts_at), ending: :by_host }
-  prove if state.is_valid() { is_sound(retimed, slots) }
-  prove every guest_id: Text {
-    if state.is_valid() {
-      has_right_turn(
-        retimed,
-        slots,
-        guest_id,
-        as_participant(retimed, guest_id, state.submissions.row((id, guest_id))),
-      )
-    }
-  }
-
-  state.debuts.put(id, retimed)
-  state.programs.put(id, Private(id, Program { slots }))
-  prove slots_in(state.programs.row(id)) is some(stored) and identical(stored, slots)
 }
 
 // Returns the positions of the two guests' turns.

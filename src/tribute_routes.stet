@@ -7,7 +7,7 @@ import server/verbs { Verbs }
 import ./access { Viewer }
 import ./program
 import ./songs { Choices }
-import ./state { State, as_participant, database, has_right_turn, notice_in, slots_in, tribute_in }
+import ./state { State, database, notice_in, slots_in, tribute_in }
 import ./stories
 import ./tribute { Speech, Submission, Tribute }
 
@@ -173,8 +173,7 @@ fn replace_speech(edit state: State, writer: Viewer, speech: Speech) {
 
   // Only the speech changes, so the writer's turn still suits them. Saying so speeds up the proof.
   spec kept = draft
-  spec key = (writer.debut_id, writer.id)
-  spec was = as_participant(writer.debut, writer.id, state.submissions.row(key))
+  spec was = state.participant(writer.debut_id, writer.debut, writer.id)
   spec stored = slots_in(state.programs.row(writer.debut_id))
   spec was_valid = state.is_valid()
 
@@ -183,7 +182,7 @@ fn replace_speech(edit state: State, writer: Viewer, speech: Speech) {
   }
 
   save(edit state, writer, arrives_at, draft)
-  spec now = as_participant(writer.debut, writer.id, state.submissions.row(key))
+  spec now = state.participant(writer.debut_id, writer.debut, writer.id)
   prove (was is none) == (now is none)
   prove if was is some(a) and now is some(b) {
     b.id == a.id
@@ -194,7 +193,7 @@ fn replace_speech(edit state: State, writer: Viewer, speech: Speech) {
   }
 
   prove if was_valid and stored is some(slots) {
-    has_right_turn(writer.debut, slots, writer.id, now)
+    state.is_right_for(writer.debut_id, writer.debut, slots, writer.id)
   }
 }
 

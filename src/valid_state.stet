@@ -57,16 +57,15 @@ spec fn State.has_no_program_that_ends_by_clock(self) -> Bool {
 spec fn State.has_sound_programs(self) -> Bool {
   every id: Text {
     if @debuts.row(id) is some(party) and slots_in(@programs.row(id)) is some(slots) {
-      is_sound(party, slots)
+      program.is_sound(party, slots) and ends_with_last_turn(party, slots)
     }
   }
 }
 
 // The debut's stored end, which the host's finish waits for, is the last turn's, and no earlier
 // than any other's.
-pub spec fn is_sound(party: Debut, slots: [Slot]) -> Bool {
-  program.is_sound(party, slots)
-    and party.ends_at is some(ends_at)
+spec fn ends_with_last_turn(party: Debut, slots: [Slot]) -> Bool {
+  party.ends_at is some(ends_at)
     and ends_at == (slots.last()?.ends_at else party.starts_at)
     and every slot in slots { slot.ends_at <= ends_at }
 }
@@ -74,7 +73,7 @@ pub spec fn is_sound(party: Debut, slots: [Slot]) -> Bool {
 spec fn State.has_right_turns(self) -> Bool {
   every key: (Text, Text) {
     if @debuts.row(key.0) is some(party) and slots_in(@programs.row(key.0)) is some(slots) {
-      has_right_turn(party, slots, key.1, as_participant(party, key.1, @submissions.row(key)))
+      @is_right_for(key.0, party, slots, key.1)
     }
   }
 }
@@ -87,19 +86,28 @@ spec fn State.has_notices_about_own_speeches(self) -> Bool {
   }
 }
 
-// A confirmed guest has a turn that suits them, and anyone else has none.
-pub spec fn has_right_turn(
+// All that a valid state asks of a debut's program, but for the debut's stored end.
+pub spec fn State.can_store(self, id: Text, party: Debut, slots: [Slot]) -> Bool {
+  program.is_sound(party, slots)
+    and every guest_id: Text { @is_right_for(id, party, slots, guest_id) }
+}
+
+// A confirmed guest has the right turn, and anyone else has none.
+pub spec fn State.is_right_for(
+  self,
+  id: Text,
   party: Debut,
   slots: [Slot],
   guest_id: Text,
-  confirmed: Participant?,
 ) -> Bool {
-  guest = confirmed else return every slot in slots { slot.guest != guest_id }
-  guest.id == guest_id and program.has_right_turn(party, slots, guest)
+  guest = @participant(id, party, guest_id)
+    else return every slot in slots { slot.guest != guest_id }
+  program.has_right_turn(party, slots, guest)
 }
 
 // A guest is confirmed while they have a tribute whose arrival is within 12 hours of the start.
-pub spec fn as_participant(party: Debut, guest_id: Text, submission: Submission?) -> Participant? {
+pub spec fn State.participant(self, id: Text, party: Debut, guest_id: Text) -> Participant? {
+  submission = @submissions.row((id, guest_id))
   segment = (try party.guests.get(guest_id)).segment
   arrives_at = (try submission).arrives_at
   if arrives_at < party.starts_at - 12h or arrives_at > party.starts_at + 12h { return none }
