@@ -1,4 +1,4 @@
-// What's true of the stored rows between changes. `State.rules` ends with the lines that prove that
+// What's true of the stored rows between changes. `State.rules` has the lines that prove that
 // every route and job keeps it true. Nothing here runs.
 part of state
 
