@@ -1,7 +1,7 @@
 # Notes
 
 ## What must always hold
-1. The celebrant can't read any tribute until the host has finished the debut and its last turn's time has passed. A program that was stored before hosts could finish needs only the second.
+1. The celebrant can't read any tribute until the host has finished the debut and its last turn's time has passed. A clock-ended program (below) needs only the second.
 2. Only its writer can write a tribute, and no other guest can read it. An overlap notice never quotes another guest's words.
 3. Every confirmed participant appears exactly once, in their segment.
 4. Every dancer has a song, which is their own or a spare, and no song is used twice.
@@ -61,10 +61,10 @@ These are the ones that neither SPEC.md nor README.md gives. "Settled" marks wha
 - If the clock is set back, a finished debut stays over, but it's secret again until its planned end.
 
 ### Old data
-- A program that was stored before hosts could finish makes its debut over at its planned end. Only a reopening or a swap before then makes it wait for its host.
-- A program from before swaps only knows which of its neighbors were similar. There a card loses its echo warning when a swap changes the turn before it, and none gains one.
-- If an upgrade makes two of a stored program's songs one, both are played unless the host reopens the debut, since guests have been told their songs. That's the one exception to rule 4 (settled).
-- If it leaves too few different spares, the debut may stay that short but get no shorter, and doesn't close until the host adds another. Closing it by hand gets 409 `too_few_spare_songs`.
+src/old_data.stet explains these three kinds.
+- A *clock-ended program*, from before hosts could finish, makes its debut over at its planned end. Only a reopening or a swap before then makes it wait for its host.
+- In an *unnumbered program*, from before swaps, a card loses its echo warning when a swap changes the turn before it, and none gains one.
+- *Merged titles* are those that an upgrade has made one song. A stored program plays both unless the host reopens the debut, which is the one exception to rule 4 (settled). If they leave too few spares, the debut may stay that short but get no shorter, and doesn't close until the host adds another. Closing it by hand gets 409 `too_few_spare_songs`.
 
 ### Limits
 - A host has at most 50 debuts, each within ten years, and may set times 60 times an hour. One account may have 16 requests open at once.

@@ -107,8 +107,8 @@ pub fn Viewer.must_not_peek(self) {
   }
 }
 
-// Whether the host has finished the debut, and its last turn's time has passed. A program that an
-// earlier build stored only needs the second. The code asks `is_surprise_over`, and claims ask
+// Whether the host has finished the debut, and its last turn's time has passed. A clock-ended
+// program (old_data.stet) only needs the second. The code asks `is_surprise_over`, and claims ask
 // this.
 pub spec fn is_after_party(viewer: Viewer) -> Bool {
   viewer.debut.ending is :finished | :by_clock

@@ -27,7 +27,7 @@ pub type Spares = List<Song> where it.size <= max_guests, "must have at most 200
 pub data Guest { name: Name, segment: Size }
 
 // What a debut's program is waiting for. Closing sets `by_host`, and the host then sets `finished`.
-// Only the programs that an earlier build stored end `by_clock`, at their planned end.
+// Only a clock-ended program (old_data.stet) has `by_clock`.
 pub type Ending = by_clock | by_host | finished
 
 // `host`, `celebrant` and the keys of `guests` are members' ids. Guests are in the order that they

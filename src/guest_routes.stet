@@ -157,8 +157,8 @@ fn set_spares(caller: SignedIn<Text>, request: Request, id: Str, new: SpareSongs
     host = access.writer_for(state, tx, id)
     host.must_be(:host)
 
-    // The deadline alone doesn't stop this. If a new build takes two stored spares for one song,
-    // closing can't succeed until the host has added another.
+    // The deadline alone doesn't stop this. If merged titles (old_data.stet) have left too few
+    // spares, closing is waiting for another.
     if host.debut.has_program() { host.must_be_in_time() }
     party = Debut { ..host.debut, spare_songs: new.songs }
     check_spares(party)

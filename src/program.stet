@@ -14,9 +14,9 @@ import ./wishes { Break, Wishes }
 // A confirmed guest.
 pub data Participant { id: Text, segment: Size, arrives_at: Moment, tribute: Tribute }
 
-// One guest's turn. `follows_similar` means that its speech is similar to the previous turn's, even
-// if there's a break between them. `similar` has the `number` of each turn whose speech closing
-// found similar, and is empty in a program from before swaps.
+// One guest's turn. `similar` has the `number` of each turn whose speech closing found similar.
+// `follows_similar` means that the previous turn is one of those, even if there's a break between
+// them. It's stored too because an unnumbered program (old_data.stet) has nothing else.
 pub data Slot {
   guest: Text,
   segment: Size,

@@ -32,7 +32,7 @@ pub fn close_now(edit state: State, host: Viewer) {
   host.must_be(:host)
   if host.debut.has_program() { return }
 
-  // There are too few only if this build takes two that an earlier one stored for one song.
+  // Only merged titles (old_data.stet) can have left too few.
   guest_routes.check_spares(host.debut)
 
   // allow(slow-guard): one pass over the guests and spares is little beside closing.

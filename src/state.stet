@@ -5,6 +5,7 @@ import server/private_rows { Private }
 import server/saved_state { Tx }
 import server/store
 import ./debut { Debut }
+import ./old_data
 import ./program { Participant, Program, Slot }
 import ./songs
 import ./stories { Notice }
@@ -34,9 +35,8 @@ pub State is store.Tables
 
 pub const database = saved_state.Database<State>.new()
 
-// Closing and a swap both store their program this way. The debut then waits for its host, even if
-// it had an older program that ended by the clock, or a swap that shortened that could end the
-// party.
+// Closing and a swap both store their program this way. Even one that was clock-ended
+// (old_data.stet) then waits for its host, or a swap that shortened it could end the party.
 pub fn State.save_program(edit self, id: Str, party: Debut, take slots: List<Slot>) {
   proved require identical(@debuts.row(id), some(party))
   proved require if @is_valid() { @can_store(id, party, slots) }

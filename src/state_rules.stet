@@ -75,10 +75,7 @@ fn program_waits_for_host(before: State, after: State, time: Moment) -> Bool {
   after.debuts.all_changes(before.debuts, (_, was, now) => {
     party = now else return true
     not party.has_program() or match party.ending {
-      // An old program may stay as it was, as when a name is corrected.
-      :by_clock => was?.ending is some(:by_clock)
-        and was?.starts_at == party.starts_at
-        and was?.ends_at == party.ends_at
+      :by_clock => old_data.stays_clock_ended(was, party)
       :by_host => true
       :finished => party.has_reached_planned_end(time) and was?.ends_at == party.ends_at
     }
@@ -107,12 +104,10 @@ fn State.is_over(self, id: Str, now: Moment) -> Bool { @debuts.get(id)?.stage(no
 
 // ## What a valid state implies
 
-// A new build may take two stored spares for one song. The host has to be able to reopen that
-// debut, in order to add another, so it may stay as short as it is.
 fn spares_suffice(before: State, after: State) -> Bool {
   after.debuts.all_changes(before.debuts, (_, was, now) => {
     missing = now?.missing_spares() else return true
-    missing == 0 or (was is some(earlier) and missing <= earlier.missing_spares())
+    missing == 0 or old_data.is_no_shorter_of_spares(was, missing)
   })
 }
 
@@ -178,8 +173,8 @@ fn follow_each_other(slots: [Slot], starts_at: Moment) -> Bool {
     and every i in 1..slots.size { slots[i - 1].ends_at <= slots[i].starts_at }
 }
 
-// This is only asked of a program as it's first stored, since a later build may take two of its
-// songs for one, and that shouldn't stop a rewording or a swap. Its songs can't change after that.
+// This is only asked of a program as it's first stored, so that merged titles (old_data.stet) don't
+// stop a rewording or a swap. Its songs can't change after that.
 fn State.repeats_a_song(self, id: Str) -> Bool {
   claim if @is_valid() { not result }
 

@@ -1,5 +1,6 @@
 // Trades the places of two turns in a program, and sets its times again.
 import ./debut { Debut }
+import ./old_data
 import ./program { Slot }
 
 // `one` and `other` are positions in `slots`, and `arrivals` has a time for each of those.
@@ -50,11 +51,11 @@ fn moved_to(slot: Slot, starts_at: Moment) -> Slot {
   Slot { ..slot, starts_at, ends_at: starts_at + slot.length() }
 }
 
-// Whether closing found these two turns' speeches similar. A program from before swaps only knows
-// that of its neighbors.
+// Whether closing found these two turns' speeches similar. The second test is for an unnumbered
+// program.
 fn echoes(slots: [Slot], earlier: Size, later: Size) -> Bool {
   slots[later].similar.has(slots[earlier].number)
-    or (earlier + 1 == later and slots[later].follows_similar)
+    or old_data.are_marked_similar(slots, earlier, later)
 }
 
 // Those two turns have traded places, and every other has kept its own.

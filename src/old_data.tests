@@ -1,13 +1,13 @@
-// Tests of rows that an earlier build stored. No route can store them now, so there are no scenes.
+// No route can store old data now, so these tests make the rows themselves, and have no scenes.
 import error
 import server/private_rows { Private }
 import server/saved_state
 import ./access { Viewer }
 import ./changes { is_allowed }
 import ./closing
-import ./debut { Debut, Guest, Segment }
+import ./debut { Guest, Segment }
 import ./guest_routes
-import ./program { Program, Slot }
+import ./program { Program }
 import ./program_routes
 import ./songs { Song }
 import ./state { State }
@@ -17,6 +17,8 @@ import ./tribute { Submission, Tribute }
 const starts_at = Moment.epoch() + 48h
 const ends_at = starts_at + 2m  // with two dancers
 const dancers: List<Text> = ["ben", "carlo", "dan", "eli"]
+
+const merged_titles: [Str; 2] = ["Anak", "Anak - Remastered"]
 
 // A dancer for each spare has confirmed, and chosen no songs. It has no `ending`, which is newer.
 fn old_debut(spares: [Str]) -> State {
@@ -40,7 +42,7 @@ fn old_debut(spares: [Str]) -> State {
   state
 }
 
-// The same debut, once the earlier build has closed it.
+// The same debut, with a program that's both clock-ended and unnumbered.
 fn old_program(spares: [Str]) -> State {
   var state = old_debut(spares)
   slots = List.filled_by(spares.size, i => Slot {
@@ -61,7 +63,9 @@ fn viewer(state: State, id: Str, now: Moment) -> Viewer {
   access.writer_for(state, saved_state.fake_tx(id, now), "d")
 }
 
-test "an old program ends by the clock, so a debut that was over stays over" {
+// ## Clock-ended programs
+
+test "a clock-ended program is over at its planned end" {
   state = old_program(["Anak", "Ikaw"])
   early = viewer(state, "maria", ends_at - 1s)
   expect early.stage() is :under_way
@@ -77,11 +81,48 @@ test "an old debut that closes now waits for its host" {
   expect viewer(state, "maria", ends_at + 24h).stage() is :under_way
 }
 
-// The earlier build took these for two songs.
-const one_song: [Str; 2] = ["Anak", "Anak - Remastered"]
+test "a clock-ended program takes swaps until its planned end, and then waits for its host" {
+  var state = old_program(["Anak", "Ikaw"])
+  (early, late) = (viewer(state, "tita", ends_at - 1s), viewer(state, "tita", ends_at))
+  expect swap_routes.swap_turns(edit state, late, ["ben", "carlo"]) fails e and e.code == "over"
+  swap_routes.swap_turns(edit state, early, ["ben", "carlo"])
+  expect viewer(state, "maria", ends_at + 24h).stage() is :under_way
+}
+
+test "the host can correct a name in an old debut, and its program still ends by the clock" {
+  (spares, was_closed) = (each(merged_titles, ["Anak", "Ikaw"]), each(false, true))
+  before = if was_closed { old_program(spares) } else { old_debut(spares) }
+  var after = copy before
+  guest_routes.correct_name(edit after, viewer(before, "tita", Moment.epoch()), "ben", "Benjie")
+  expect is_allowed(before, "tita", state => { state = copy after })
+
+  late = viewer(after, "tita", ends_at)
+  expect late.debut.name_of("ben") == "Benjie" and (late.stage() is :over) == was_closed
+}
+
+// ## Unnumbered programs
+
+test "an unnumbered program warns of an echo only between the turns that closing marked" {
+  (one, other) = (each(0..4), each(0..4))
+  if one == other { return }
+  var state = old_program(["Anak", "Ikaw", "Perfect", "Tadhana"])
+  host = viewer(state, "tita", starts_at)
+  var slots = access.read_slots(state, host)
+  slots[1].follows_similar = true
+  state.programs.put("d", Private("d", Program { slots }))
+
+  swap_routes.swap_turns(edit state, host, [dancers[one], dancers[other]])
+  cards = program_routes.cue_cards_for(state, viewer(state, "tita", starts_at)).cards
+  for at, card in cards {
+    expect card.notes.any(note => note.contains("echo"))
+      == (card.name == "carlo" and at > 0 and cards[at - 1].name == "ben")
+  }
+}
+
+// ## Merged titles
 
 test "a host can reopen a debut whose spares have become one song" {
-  expect is_allowed(old_program(one_song), "tita", state => {
+  expect is_allowed(old_program(merged_titles), "tita", state => {
     state.programs.remove("d")
     _ = state.debuts.update("d", party => { party.ends_at = none })
   })
@@ -100,53 +141,17 @@ test "a debut that's short of spares may stay as short, but not get shorter" {
 
 test "a guest can reword, though two songs in the program have become one" {
   tribute = Private("ben", Tribute { speech: "!", songs: [] })
-  expect is_allowed(old_program(one_song), "ben", state => {
+  expect is_allowed(old_program(merged_titles), "ben", state => {
     state.submissions.put(("d", "ben"), Submission { arrives_at: starts_at, tribute })
   })
 }
 
 test "the host can swap in an old program, even if two of its songs have become one" {
-  before = old_program(each(one_song, ["Anak", "Ikaw"]))
+  before = old_program(each(merged_titles, ["Anak", "Ikaw"]))
   host = viewer(before, "tita", Moment.epoch())
   expect is_allowed(before, "tita", state => {
     swap_routes.swap_turns(edit state, host, ["ben", "carlo"]) catch _ { panic("it's refused") }
   })
-}
-
-test "an old program takes swaps until its planned end, and then waits for its host" {
-  var state = old_program(["Anak", "Ikaw"])
-  (early, late) = (viewer(state, "tita", ends_at - 1s), viewer(state, "tita", ends_at))
-  expect swap_routes.swap_turns(edit state, late, ["ben", "carlo"]) fails e and e.code == "over"
-  swap_routes.swap_turns(edit state, early, ["ben", "carlo"])
-  expect viewer(state, "maria", ends_at + 24h).stage() is :under_way
-}
-
-test "an old program warns of an echo only between the turns that closing marked" {
-  (one, other) = (each(0..4), each(0..4))
-  if one == other { return }
-  var state = old_program(["Anak", "Ikaw", "Perfect", "Tadhana"])
-  host = viewer(state, "tita", starts_at)
-  var slots = access.read_slots(state, host)
-  slots[1].follows_similar = true
-  state.programs.put("d", Private("d", Program { slots }))
-
-  swap_routes.swap_turns(edit state, host, [dancers[one], dancers[other]])
-  cards = program_routes.cue_cards_for(state, viewer(state, "tita", starts_at)).cards
-  for at, card in cards {
-    expect card.notes.any(note => note.contains("echo"))
-      == (card.name == "carlo" and at > 0 and cards[at - 1].name == "ben")
-  }
-}
-
-test "the host can correct a name in an old debut, and its program still ends by the clock" {
-  (spares, was_closed) = (each(one_song, ["Anak", "Ikaw"]), each(false, true))
-  before = if was_closed { old_program(spares) } else { old_debut(spares) }
-  var after = copy before
-  guest_routes.correct_name(edit after, viewer(before, "tita", Moment.epoch()), "ben", "Benjie")
-  expect is_allowed(before, "tita", state => { state = copy after })
-
-  late = viewer(after, "tita", ends_at)
-  expect late.debut.name_of("ben") == "Benjie" and (late.stage() is :over) == was_closed
 }
 
 table OldTitle | text: Str {
@@ -182,7 +187,7 @@ test "whichever stored titles are now one song, the rules allow a change that ad
 }
 
 test "if its spares have become one song, a debut closes once the host has added another" {
-  var state = old_debut(one_song)
+  var state = old_debut(merged_titles)
   expect program_routes.close_now(edit state, viewer(state, "tita", starts_at)) fails e
     and e.status == 409
     and e.code == "too_few_spare_songs"
