@@ -3,7 +3,7 @@
 import error
 import json { Json }
 import server/http
-import server/private_rows { Private }
+import server/private_rows
 import server/saved_state { Tx }
 import ./debut { Debut, Stage }
 import ./program { Slot }
@@ -82,10 +82,22 @@ pub fn Viewer.must_be(self, role: Role) {
   }
 }
 
+fn closed_error() -> error.Error { error.conflict("This debut has closed.", code: "closed") }
+
 pub fn Viewer.must_be_in_time(self) {
-  if @stage() is not :open {
-    fail error.conflict("This debut has closed.", code: "closed")
-  }
+  if @stage() is not :open { fail closed_error() }
+}
+
+// Unlike `must_be_in_time`, this allows a debut that's past its deadline but hasn't yet closed.
+pub fn Viewer.must_have_no_program(self) {
+  if @debut.has_program() { fail closed_error() }
+}
+
+// The debut, for its host to change while it's open.
+pub fn Viewer.debut_to_edit(self) -> Debut {
+  @must_be(:host)
+  @must_be_in_time()
+  @debut
 }
 
 pub fn Viewer.must_not_be_over(self) {
@@ -140,6 +152,15 @@ pub fn read_slots(state: State, viewer: Viewer) -> List<Slot> {
   whole = stored.read(private_rows.read_as(viewer.debut_id)) else panic("it belongs to its debut")
   sees_all = viewer.is_a(:host) or viewer.is_surprise_over()
   whole.slots.filter(slot => sees_all or slot.guest == viewer.id)
+}
+
+// The same turns, for a route that has to be refused until there's a program.
+pub fn visible_slots(state: State, viewer: Viewer) -> List<Slot> {
+  if not viewer.debut.has_program() {
+    fail error.conflict("The program is made at closing.", code: "not_closed")
+  }
+
+  read_slots(state, viewer)
 }
 
 // One guest's tribute, if there is one and the viewer may read it.

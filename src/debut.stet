@@ -1,4 +1,5 @@
 // A debut, as its host plans it.
+import error
 import json { Json }
 import time
 import unicode
@@ -94,7 +95,16 @@ pub fn Debut.find_segment(self, name: Str) -> Size? {
 pub fn Debut.is_dance(self, segment: Size) -> Bool { @segments.get(segment)?.kind is some(:dance) }
 
 // With a spare for each, every dancer gets a song whatever they all choose.
-pub fn Debut.has_enough_spares(self) -> Bool { @missing_spares() == 0 }
+fn Debut.has_enough_spares(self) -> Bool { @missing_spares() == 0 }
+
+pub fn Debut.must_have_enough_spares(self) {
+  if not @has_enough_spares() {
+    fail error.conflict(
+      "List a different spare song for each dancer, in case their own choices are taken.",
+      code: "too_few_spare_songs",
+    )
+  }
+}
 
 pub fn Debut.missing_spares(self) -> Int {
   dancers = @guests.count((_, guest) => @is_dance(guest.segment))

@@ -5,7 +5,7 @@ import server/http { Created, Reply, Request, Response, SignedIn }
 import server/verbs { Verbs }
 import ./access { Viewer }
 import ./debut { Debut, Guest, Name, Spares, max_guests }
-import ./state { database, State }
+import ./state { State, database }
 
 pub fn add_routes(edit router: http.Router<Text>) {
   router.read("GET /debuts/:id/guests", list)
@@ -61,7 +61,7 @@ data Invitation is Json { account: Name, name: Name, segment: Name }
 
 fn invite(caller: SignedIn<Text>, request: Request, id: Str, new: Invitation) -> Response {
   database.write(request, caller, (state, tx) => {
-    var party = debut_to_edit(access.writer_for(state, tx, id))
+    var party = access.writer_for(state, tx, id).debut_to_edit()
     guest_id = error.check_field("account", tx.members.by_name(new.account), "has no account").id
     segment = error.check_field("segment", party.find_segment(new.segment), "isn't in this debut")
     if guest_id == party.celebrant { fail error.bad_request("The celebrant can't be a guest.") }
@@ -75,7 +75,7 @@ fn invite(caller: SignedIn<Text>, request: Request, id: Str, new: Invitation) ->
 
     guest = Guest { name: new.name, segment }
     party.guests[guest_id] = guest
-    check_spares(party)
+    party.must_have_enough_spares()
     state.debuts.put(id, party)
     Created(view(party, guest_id, guest, none)).respond()
   })
@@ -131,7 +131,7 @@ pub fn correct_name(edit state: State, host: Viewer, guest_id: Str, name: Name) 
 
 fn uninvite(caller: SignedIn<Text>, request: Request, id: Str, guest_id: Str) -> Response {
   database.write(request, caller, (state, tx) => {
-    var party = debut_to_edit(access.writer_for(state, tx, id))
+    var party = access.writer_for(state, tx, id).debut_to_edit()
     if not party.guests.has(guest_id) { fail error.not_found() }
     party.guests.retain((other, _) => other != guest_id)
     party.wishes = party.wishes.without(guest_id)
@@ -159,25 +159,10 @@ fn set_spares(caller: SignedIn<Text>, request: Request, id: Str, new: SpareSongs
 
     // The deadline alone doesn't stop this. If merged titles (old_data.stet) have left too few
     // spares, closing is waiting for another.
-    if host.debut.has_program() { host.must_be_in_time() }
+    host.must_have_no_program()
     party = Debut { ..host.debut, spare_songs: new.songs }
-    check_spares(party)
+    party.must_have_enough_spares()
     state.debuts.put(id, party)
     http.empty(204)
   })
-}
-
-pub fn debut_to_edit(host: Viewer) -> Debut {
-  host.must_be(:host)
-  host.must_be_in_time()
-  host.debut
-}
-
-pub fn check_spares(party: Debut) {
-  if not party.has_enough_spares() {
-    fail error.conflict(
-      "List a different spare song for each dancer, in case their own choices are taken.",
-      code: "too_few_spare_songs",
-    )
-  }
 }

@@ -7,7 +7,6 @@ import ./access { Viewer }
 import ./closing
 import ./cue_cards { CueCard }
 import ./debut { Debut }
-import ./guest_routes
 import ./program { Slot }
 import ./songs { Song }
 import ./state { State, database, slots_in, tribute_in }
@@ -33,7 +32,7 @@ pub fn close_now(edit state: State, host: Viewer) {
   if host.debut.has_program() { return }
 
   // Only merged titles (old_data.stet) can have left too few.
-  guest_routes.check_spares(host.debut)
+  host.debut.must_have_enough_spares()
 
   // allow(slow-guard): one pass over the guests and spares is little beside closing.
   closing.close(edit state, host.debut_id)
@@ -55,14 +54,6 @@ fn view(party: Debut, slot: Slot) -> TurnView {
   TurnView { segment: party.segments[slot.segment].name, name, starts_at, ends_at, song }
 }
 
-pub fn visible_slots(state: State, viewer: Viewer) -> List<Slot> {
-  if not viewer.debut.has_program() {
-    fail error.conflict("The program is made at closing.", code: "not_closed")
-  }
-
-  access.read_slots(state, viewer)
-}
-
 fn show(caller: SignedIn<Text>, request: Request, id: Str) -> ProgramView {
   now = Clock.now()
   database.read(request, state => program_for(state, access.viewer_for(state, caller, id, now)))
@@ -70,7 +61,7 @@ fn show(caller: SignedIn<Text>, request: Request, id: Str) -> ProgramView {
 
 pub fn program_for(state: State, viewer: Viewer) -> ProgramView {
   viewer.must_not_peek()
-  ProgramView { turns: visible_slots(state, viewer).map(slot => view(viewer.debut, slot)) }
+  ProgramView { turns: access.visible_slots(state, viewer).map(slot => view(viewer.debut, slot)) }
 }
 
 pub data CueCards is Json { cards: List<CueCard> }
@@ -82,7 +73,7 @@ fn show_cue_cards(caller: SignedIn<Text>, request: Request, id: Str) -> CueCards
 
 pub fn cue_cards_for(state: State, host: Viewer) -> CueCards {
   host.must_be(:host)
-  CueCards { cards: cue_cards.write(host.debut, visible_slots(state, host)) }
+  CueCards { cards: cue_cards.write(host.debut, access.visible_slots(state, host)) }
 }
 
 fn finish(caller: SignedIn<Text>, request: Request, id: Str) -> Response {
@@ -127,7 +118,7 @@ pub fn keepsake_for(state: State, celebrant: Viewer) -> Keepsake {
 
   celebrant.must_be(:celebrant)
   celebrant.must_not_peek()
-  tributes = visible_slots(state, celebrant).map(slot => {
+  tributes = access.visible_slots(state, celebrant).map(slot => {
     TurnView { segment, name, song, .. } = view(celebrant.debut, slot)
     speech = access.read_tribute(state, celebrant, slot.guest)?.speech
       else panic("everyone in the program has a tribute")

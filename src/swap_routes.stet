@@ -6,7 +6,6 @@ import server/verbs { Verbs }
 import ./access { Viewer }
 import ./debut { Debut }
 import ./program { Slot }
-import ./program_routes
 import ./state { State, database, slots_in }
 import ./swap_proofs
 import ./swaps
@@ -45,7 +44,7 @@ pub fn swap_turns(edit state: State, host: Viewer, guest_ids: [Text]) {
   host.must_be(:host)
   host.must_not_be_over()
   (id, party) = (host.debut_id, host.debut)
-  slots = program_routes.visible_slots(state, host)
+  slots = access.visible_slots(state, host)
   (one, other) = find_pair(party, slots, guest_ids)
   swapped = swaps.trade_places(party, slots, arrivals_for(state, id, slots), one, other)
   prove identical(slots_in(state.programs.row(id)), some(slots))

@@ -5,7 +5,6 @@ import server/http { Request, Response, SignedIn }
 import server/verbs { Verbs }
 import ./access { Viewer }
 import ./debut { Debut, Guest, Name }
-import ./guest_routes
 import ./state { database }
 import ./wishes { Break, SegmentWishes, Wishes }
 
@@ -44,7 +43,7 @@ pub fn wishes_for(host: Viewer) -> WishForm {
 
 fn set_wishes(caller: SignedIn<Text>, request: Request, id: Str, form: WishForm) -> Response {
   database.write(request, caller, (state, tx) => {
-    party = guest_routes.debut_to_edit(access.writer_for(state, tx, id))
+    party = access.writer_for(state, tx, id).debut_to_edit()
     state.debuts.put(id, Debut { ..party, wishes: checked_wishes(party, form) })
     http.empty(204)
   })
