@@ -56,25 +56,31 @@ fn accept_tribute(edit state: State, writer: Viewer, new: NewTribute) {
     fail error.bad_request("arrives_at has to be within 12 hours of the party's start.")
   }
 
-  stored = access.read_tribute(state, writer, writer.id) else Tribute { speech: "", songs: [] }
-  draft = Tribute { speech: new.speech else stored.speech, songs: new.songs else stored.songs }
-  save(edit state, writer, new.arrives_at, draft)
+  earlier = access.read_tribute(state, writer, writer.id)
+  draft = Tribute {
+    speech: new.speech else earlier?.speech else "",
+    songs: new.songs else earlier?.songs else [],
+  }
+
+  check_suits_segment(writer, draft)
+  save(edit state, writer, new.arrives_at, draft, is_new_speech: earlier?.speech != draft.speech)
 }
 
-fn save(edit state: State, writer: Viewer, arrives_at: Moment, draft: Tribute) {
-  if writer.debut.segment_of(writer.id)?.kind is some(:speech) {
-    if stories.count_words(draft.speech) == 0 {
-      fail error.bad_request("Your turn needs a speech.")
-    }
+fn check_suits_segment(writer: Viewer, draft: Tribute) {
+  if writer.debut.segment_of(writer.id)?.kind is not some(:speech) { return }
+  if stories.count_words(draft.speech) == 0 { fail error.bad_request("Your turn needs a speech.") }
+  if not draft.songs.is_empty() { fail error.bad_request("Only dancers choose songs.") }
+}
 
-    if not draft.songs.is_empty() { fail error.bad_request("Only dancers choose songs.") }
-  }
-
+fn save(
+  edit state: State,
+  writer: Viewer,
+  arrives_at: Moment,
+  draft: Tribute,
+  is_new_speech: Bool,
+) {
   // A notice points into the speech that was compared, so it goes when that does.
-  if access.read_tribute(state, writer, writer.id)?.speech != draft.speech {
-    state.notices.remove(writer.key())
-  }
-
+  if is_new_speech { state.notices.remove(writer.key()) }
   state.submissions.put(writer.key(), Submission { arrives_at, tribute: Private(writer.id, draft) })
 }
 
@@ -170,6 +176,7 @@ fn replace_speech(edit state: State, writer: Viewer, speech: Speech) {
 
   draft = Tribute { ..earlier, speech }
   check_length(state, writer, draft)
+  check_suits_segment(writer, draft)
 
   // Only the speech changes, so the writer's turn still suits them. Saying so speeds up the proof.
   spec kept = draft
@@ -181,7 +188,7 @@ fn replace_speech(edit state: State, writer: Viewer, speech: Speech) {
     identical(guest.tribute.songs, draft.songs) and guest.arrives_at == arrives_at
   }
 
-  save(edit state, writer, arrives_at, draft)
+  save(edit state, writer, arrives_at, draft, is_new_speech: speech != earlier.speech)
   spec now = state.participant(writer.debut_id, writer.debut, writer.id)
   prove (was is none) == (now is none)
   prove if was is some(a) and now is some(b) {
