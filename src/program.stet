@@ -7,6 +7,7 @@ import ./debut { Debut, Segment, max_guests }
 import ./playlist { Dancer, Playlist }
 import ./running_order { Turn }
 import ./songs { Song }
+import ./speech_words
 import ./stories { Notice, Overlap }
 import ./tribute { Tribute }
 import ./wishes { Break, Wishes }
@@ -43,12 +44,12 @@ pub fn turn_length(segment: Segment, speech: Str) -> Duration {
 
   // There's time for the dance or the candle, and half a second for each word, with less than 15
   // seconds to spare. The limit only keeps the total inside a Duration's range.
-  spec words = stories.count_words(speech)
+  spec words = speech_words.count_words(speech)
   claim if words < 1_000_000_000 {
     0 <= result.micros() - 1_000_000 * segment.seconds_each - 500_000 * words < 15_000_000
   }
 
-  1s * segment.seconds_each + 15s * stories.count_words(speech).ceil_div(30)
+  1s * segment.seconds_each + 15s * speech_words.count_words(speech).ceil_div(30)
 }
 
 // Whether each participant's segment exists, and there's a spare song for each one who dances.

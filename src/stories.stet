@@ -3,9 +3,8 @@
 // A *telling* word is one that isn't common and isn't part of the celebrant's name. A *phrase* is
 // three telling words with only common ones between them, or four words in a row of which at least
 // two are telling. The first kind survives a retelling, and the second catches a short story.
-import text_search
-import unicode
 import ./common_words
+import ./speech_words { Word, count_words, words_of }
 
 // What a writer is told. It has no text, so it can't quote anyone. `sentences` are those of their
 // own speech that have a shared phrase, counted from 1.
@@ -112,53 +111,14 @@ fn is_stock_phrase(writer_count: Size, spoken_count: Int) -> Bool {
   writer_count >= 6 and writer_count * 2 > spoken_count
 }
 
-// `is_contracted` means that it ended in 'y or 't, which tells "sana'y" from "sanay".
-data Word { text: Text, sentence: Int, is_contracted: Bool, precedes_hyphen: Bool }
-
-// Splits a speech into words, without their case, accents or apostrophes. A sentence ends at the
-// first space after a full stop, a question mark or an exclamation mark.
-fn words_of(speech: Str) -> List<Word> {
-  var words = List<Word>(), sentence = 1
-  for chunk in unicode.words(text_search.fold(speech)) {
-    var text = "", ends_sentence = false, is_contracted = false, previous = ' '
-    for c in (chunk + " ").chars {
-      if unicode.is_letter(c) or unicode.is_digit(c) {
-        text.push_char(c)
-        ends_sentence = false
-        is_contracted = previous is '\'' | '’' and c is 'y' | 't'
-      } else if c is not '\'' | '’' {
-        if not text.is_empty() {
-          precedes_hyphen = c == '-'
-          words.push(Word {
-            text: replace(edit text, ""),
-            sentence,
-            is_contracted,
-            precedes_hyphen,
-          })
-        }
-
-        if c is '.' | '?' | '!' | '…' { ends_sentence = true }
-      }
-
-      previous = c
-    }
-
-    if ends_sentence and words.last()?.sentence == some(sentence) { sentence += 1 }
-  }
-
-  words
-}
-
-pub fn count_words(speech: Str) -> Size { words_of(speech).size }
-
 // `previous` is the word before it in its sentence, or "" if there's none.
-fn Word.is_telling(self, previous: Str, name: Set<Text>) -> Bool {
-  if is_everyday(@text, previous, name) { return false }
-  if @precedes_hyphen and common_words.is_prefix(@text) { return false }
-  if not @is_contracted { return true }
+fn is_telling_word(word: Word, previous: Str, name: Set<Text>) -> Bool {
+  if is_everyday(word.text, previous, name) { return false }
+  if word.precedes_hyphen and common_words.is_prefix(word.text) { return false }
+  if not word.is_contracted { return true }
 
   // 'y and 't take the place of a final n, as in "ngayo'y", and some people put a space first.
-  stem = @text.first_bytes(@text.size - 1)
+  stem = word.text.first_bytes(word.text.size - 1)
   not (stem.is_empty()
     or is_everyday(stem, previous, name)
     or is_everyday("{stem}n", previous, name))
@@ -187,7 +147,7 @@ fn phrases_of(words: [Word], name: Set<Text>) -> List<Phrase> {
 
   is_telling = List.filled_by(words.size, at => {
     has_previous = at > 0 and words[at - 1].sentence == words[at].sentence
-    words[at].is_telling(if has_previous { words[at - 1].text } else { "" }, name)
+    is_telling_word(words[at], if has_previous { words[at - 1].text } else { "" }, name)
   })
 
   var phrases = List<Phrase>(), telling = List<Word>()

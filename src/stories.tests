@@ -149,10 +149,6 @@ test "whatever everyday words two speeches open with, only their stories are com
   }
 }
 
-test "a prefix or a contraction adds no word to a turn's length, and takes none away" {
-  expect count_words("Sana'y mag-ingat ka sa ika-labing walong taon.") == 9
-}
-
 // ## Generated speeches
 
 type Token = the | mango | tree | fell | stop

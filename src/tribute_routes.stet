@@ -7,8 +7,8 @@ import server/verbs { Verbs }
 import ./access { Viewer }
 import ./program
 import ./songs { Choices }
+import ./speech_words
 import ./state { State, database, notice_in, slots_in, tribute_in }
-import ./stories
 import ./tribute { Speech, Submission, Tribute }
 
 pub fn add_routes(edit router: http.Router<Text>) {
@@ -68,7 +68,10 @@ fn accept_tribute(edit state: State, writer: Viewer, new: NewTribute) {
 
 fn check_suits_segment(writer: Viewer, draft: Tribute) {
   if writer.debut.segment_of(writer.id)?.kind is not some(:speech) { return }
-  if stories.count_words(draft.speech) == 0 { fail error.bad_request("Your turn needs a speech.") }
+  if speech_words.count_words(draft.speech) == 0 {
+    fail error.bad_request("Your turn needs a speech.")
+  }
+
   if not draft.songs.is_empty() { fail error.bad_request("Only dancers choose songs.") }
 }
 
