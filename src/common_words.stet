@@ -1,5 +1,5 @@
-// The words that say nothing about which story a speech tells. They're in lower case, without
-// accents or apostrophes.
+// Lists of the words that say nothing about which story a speech tells. They're in lower case,
+// without accents or apostrophes. telling_words.stet has the rule that uses them.
 
 const english = """
   a about after again ago all almost already also always am an and another any anyone anything are
@@ -25,8 +25,7 @@ const filipino = """
   uli ulit upang wag wala walang
   """
 
-// Pronouns, particles and times of day, which are also common with a linker, as in "inyong".
-const linkable = """
+const filipino_pronouns_and_particles = """
   ako ko akin ika ka mo iyo siya sya niya nya kaniya kanya kita kami namin amin tayo natin atin
   kayo ninyo niyo nyo inyo sila nila kanila sakin sayo sakanya samin satin sainyo sakanila sarili
   ito nito dito rito heto eto narito nandito andito ganito iyan yan niyan nyan diyan dyan riyan
@@ -35,25 +34,39 @@ const linkable = """
   sino nino kanino ano alin ilan saan nasaan kailan kelan paano gaano sinuman sinoman ninuman
   kaninuman anuman anoman alinman saanman kailanman iba isa kapwa mismo
   ba din rin ho po kasi kaya man muna na naman nawa nga pa pala sana yata ata
-  umaga tanghali hapon gabi hatinggabi
   """
 
-// What's said at every debut.
-const greetings = """
-  18 18th achieve adult afternoon ahead amazing baby beautiful best big birthday bless blessed
-  blessing blessings bright candle candles caring celebrant celebrate chapter cheers child
-  congratulations continue dance daughter day days dear dearest debut debutante deserve dream dreams
-  eighteen eighteenth enjoy evening family fine follow forever forget friend friends future
-  gentlemen gift girl glad god good grateful great grow growing grown guide happiness happy health
-  heart hello hi high honor hope inside journey joy kind ladies lady life light lord love loved
-  loving luck lucky moment morning night old parents person pray princess proud remember rose roses
-  school smart smile special stay strong success support sweet thank thankful thanks today tonight
-  treasure treasures true turn turning welcome wish wishes wishing woman wonderful world year years
-  yesterday young
-  anak apo araw ate buhay dalaga diyos gandang ingat kaarawan kaibigan kuya lola lolo mabait mabuti
-  madaling maganda magandang magulang mahal maligayang mama maraming masaya matupad nanay ninang
-  ninong pagpalain pamilya pangarap panginoon papa puso salamat tandaan tatay tita tito
-  bata kid maliit naaalala naalala small
+const english_days_and_times = "afternoon day days evening morning night today tonight yesterday"
+const filipino_days_and_times = "araw gabi hapon hatinggabi madaling tanghali umaga"
+
+// The next four lists have what's said at every debut, in English and then in Filipino.
+const greetings_and_wishes = """
+  achieve ahead amazing beautiful best bless blessed blessing blessings bright caring cheers
+  congratulations continue dear dearest deserve dream dreams enjoy fine follow forever future glad
+  god good grateful great guide happiness happy health heart hello hi high honor hope inside journey
+  joy kind life light lord love loved loving luck lucky pray proud smart smile special stay strong
+  success support sweet thank thankful thanks true welcome wish wishes wishing wonderful world
+  buhay diyos gandang ingat mabait mabuti maganda magandang mahal maligayang maraming masaya matupad
+  pagpalain pangarap panginoon puso salamat
+  """
+
+const the_party = """
+  18 18th birthday candle candles celebrant celebrate dance debut debutante eighteen eighteenth gift
+  rose roses treasure treasures
+  kaarawan
+  """
+
+const family_and_friends = """
+  adult baby child daughter family friend friends gentlemen girl kid ladies lady parents person
+  princess woman
+  anak apo ate bata dalaga kaibigan kuya lola lolo magulang mama nanay ninang ninong pamilya papa
+  tatay tita tito
+  """
+
+const growing_up = """
+  big chapter forget grow growing grown moment old remember school small turn turning year years
+  young
+  maliit naaalala naalala tandaan
   """
 
 // These are common only before a hyphen, since "nag" or "tag" alone may tell a story.
@@ -65,34 +78,49 @@ const prefix_list = """
   """
 
 // Common Filipino words that are taken for English after a common English one, as in "your ring".
-const lookalikes = word_set("bang ding hong nina nino nun raw ring satin")
+pub const lookalikes = word_set("bang ding hong nina nino nun raw ring satin")
 
 // Eighteen is one of `tens` and then one of `eights`, which may be written as one word or two.
 const ordinal_prefixes = ["", "ika", "pan", "pang"]
-const tens = with_ordinals("labing labin disi dise desi diyesi dyesi dieci")
-const eights = word_set("walo walong otso otsong ocho")
+pub const tens = with_ordinals("labing labin disi dise desi diyesi dyesi dieci")
+pub const eights = word_set("walo walong otso otsong ocho")
 
-const english_words = word_set(english)
-const prefixes = word_set(prefix_list)
-const common_words = all_words()
-
-// `previous` is the word before it in its sentence, or "" if there's none.
-pub fn is_common(word: Str, previous: Str) -> Bool {
-  if common_words.has(word) {
-    not (lookalikes.has(word) and english_words.has(previous))
-  } else {
-    eights.has(word) and tens.has(previous)
-  }
-}
-
-pub fn is_prefix(word: Str) -> Bool { prefixes.has(word) }
+pub const english_words = word_set(english)
+pub const prefixes = word_set(prefix_list)
+pub const listed = all_words()
 
 fn all_words() -> Set<Text> {
   var words = with_ordinals("18").union(tens)
-  for list in [english, filipino, linkable, greetings] { words.add_all(word_set(list)) }
-  for word in linkable.words() { words.add("{word.trim_suffix("n")}ng") }
+  for list in [
+    english,
+    filipino,
+    english_days_and_times,
+    greetings_and_wishes,
+    the_party,
+    family_and_friends,
+    growing_up,
+  ] {
+    words.add_all(word_set(list))
+  }
+
+  for list in [filipino_pronouns_and_particles, filipino_days_and_times] {
+    words.add_all(with_linkers(list))
+  }
+
   for ten in tens {
     for eight in eights { words.add(ten + eight) }
+  }
+
+  words
+}
+
+// Each word, and its form with the linker that follows a vowel or an n, as in "inyong".
+fn with_linkers(list: Str) -> Set<Text> {
+  var words = word_set(list)
+  for word in list.words() {
+    if ["a", "e", "i", "o", "u", "n"].any(letter => word.ends_with(letter)) {
+      words.add("{word.trim_suffix("n")}ng")
+    }
   }
 
   words

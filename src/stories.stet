@@ -1,10 +1,10 @@
 // Finds the speeches that share a distinctive phrase, and so probably tell the same story.
 //
-// A *telling* word is one that isn't common and isn't part of the celebrant's name. A *phrase* is
-// three telling words with only common ones between them, or four words in a row of which at least
-// two are telling. The first kind survives a retelling, and the second catches a short story.
-import ./common_words
+// A *phrase* is three telling words with only common ones between them, or four words in a row of
+// which at least two are telling. The first kind survives a retelling, and the second catches a
+// short story. telling_words.stet says which words are telling.
 import ./speech_words { Word, count_words, words_of }
+import ./telling_words
 
 // What a writer is told. It has no text, so it can't quote anyone. `sentences` are those of their
 // own speech that have a shared phrase, counted from 1.
@@ -28,7 +28,7 @@ pub fn find_overlaps(speeches: [Text], celebrant_name: Str) -> List<Overlap> {
 
   claim every i in 0..result.size { is_about(result[i].sentences, speeches[i]) }
 
-  name = Set.of(words_of(celebrant_name).flat_map(word => [word.text, word.text + "s"]))
+  name = telling_words.words_of_name(celebrant_name)
   phrase_lists = speeches.map(speech => phrases_of(words_of(speech), name))
   writers = writers_by_phrase(phrase_lists)
   spoken_count = speeches.count(speech => count_words(speech) > 0)
@@ -111,23 +111,6 @@ fn is_stock_phrase(writer_count: Size, spoken_count: Int) -> Bool {
   writer_count >= 6 and writer_count * 2 > spoken_count
 }
 
-// `previous` is the word before it in its sentence, or "" if there's none.
-fn is_telling_word(word: Word, previous: Str, name: Set<Text>) -> Bool {
-  if is_everyday(word.text, previous, name) { return false }
-  if word.precedes_hyphen and common_words.is_prefix(word.text) { return false }
-  if not word.is_contracted { return true }
-
-  // 'y and 't take the place of a final n, as in "ngayo'y", and some people put a space first.
-  stem = word.text.first_bytes(word.text.size - 1)
-  not (stem.is_empty()
-    or is_everyday(stem, previous, name)
-    or is_everyday("{stem}n", previous, name))
-}
-
-fn is_everyday(word: Str, previous: Str, name: Set<Text>) -> Bool {
-  common_words.is_common(word, previous) or name.has(word)
-}
-
 data Phrase { text: Text, first_sentence: Int, last_sentence: Int }
 
 fn Phrase.new(words: [Word]) -> Phrase {
@@ -145,11 +128,7 @@ fn phrases_of(words: [Word], name: Set<Text>) -> List<Phrase> {
     is_sentence(words, phrase.first_sentence) and is_sentence(words, phrase.last_sentence)
   }
 
-  is_telling = List.filled_by(words.size, at => {
-    has_previous = at > 0 and words[at - 1].sentence == words[at].sentence
-    is_telling_word(words[at], if has_previous { words[at - 1].text } else { "" }, name)
-  })
-
+  is_telling = telling_words.mark(words, name)
   var phrases = List<Phrase>(), telling = List<Word>()
   for at, word in words {
     invariant every it in telling { is_sentence(words, it.sentence) }
