@@ -76,8 +76,6 @@ fn hand_out(dancers: [Dancer], spares: Spares, reserved: Playlist, picks: [Song?
   var chosen = copy reserved, used = Set.of(reserved.values().map(song => song.key()))
   for at, dancer in dancers {
     invariant is_draft(chosen, dancers, spares) and are_keys_of(used, chosen)
-    invariant every i in 0..at { chosen.has(dancers[i].id) }
-    invariant every id, song in reserved { chosen.get(id) == song }
 
     if chosen.has(dancer.id) { continue }
     proof has_room(chosen, dancers, dancer)

@@ -94,6 +94,8 @@ proof fn playlist_keeps_promises(
   }
 
   songs_differ_in_pairs(slots)
+
+  // Each song in the playlist is played, so one that an earlier picker took is in the program.
   prove every id, song in chosen {
     any slot in slots { slot.guest == id and slot.song == song }
   }

@@ -43,7 +43,6 @@ pub proof fn swap_can_be_stored(
 
   order_stays_sound(party, was, now, one, other)
   prove every guest_id: Text { state.is_right_for(id, party, now, guest_id) } by {
-    prove state.is_right_for(id, party, was, guest_id)
     if state.participant(id, party, guest_id) is some(guest) {
       turn_stays_right(party, was, now, one, other, guest)
     }

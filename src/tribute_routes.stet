@@ -181,27 +181,11 @@ fn replace_speech(edit state: State, writer: Viewer, speech: Speech) {
   check_length(state, writer, draft)
   check_suits_segment(writer, draft)
 
-  // Only the speech changes, so the writer's turn still suits them. Saying so speeds up the proof.
-  spec kept = draft
-  spec was = state.participant(writer.debut_id, writer.debut, writer.id)
   spec stored = slots_in(state.programs.row(writer.debut_id))
   spec was_valid = state.is_valid()
-
-  prove if was is some(guest) {
-    identical(guest.tribute.songs, draft.songs) and guest.arrives_at == arrives_at
-  }
-
   save(edit state, writer, arrives_at, draft, is_new_speech: speech != earlier.speech)
-  spec now = state.participant(writer.debut_id, writer.debut, writer.id)
-  prove (was is none) == (now is none)
-  prove if was is some(a) and now is some(b) {
-    b.id == a.id
-      and b.segment == a.segment
-      and b.arrives_at == a.arrives_at
-      and identical(b.tribute, kept)
-      and identical(b.tribute.songs, a.tribute.songs)
-  }
 
+  // Only the speech has changed, so the writer's turn still suits them.
   prove if was_valid and stored is some(slots) {
     state.is_right_for(writer.debut_id, writer.debut, slots, writer.id)
   }
