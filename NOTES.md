@@ -17,23 +17,24 @@
 These are the ones that neither SPEC.md nor README.md gives. "Settled" marks what the owner has decided.
 
 ### Accounts and guests
-- One address may sign up 600 accounts an hour, and any name that differs from the others by more than its case is allowed (settled). A name can't have an @ after its first character, since nothing checks whose address it is.
+- One address may sign up 600 accounts an hour, and any name that differs from the others by more than its case is allowed (settled). A name can't be an email address, or have an @ after its first character, since nothing checks whose address it is.
 - The celebrant and each guest need an account before the host names them. The host may be a guest, but the celebrant can be neither. She and the segments can't be changed later.
 - The host is trusted to name the right account as the celebrant, to give the real start, and not to fish for phrases by taking a guest's seat and reopening (settled).
 - No route shows the host a speech, and cue cards have only names, times and songs (settled).
 - A guest is in just one segment, and a dancer may add a speech to their dance (settled). A segment needn't have exactly 18 guests.
 - A guest is confirmed while they have a tribute whose arrival is within 12 hours of the start, even if a move has put it on another day.
 - A speaker needs a speech and can't choose songs. A dancer may choose none.
-- In a first submission, or the first after a withdrawal, a `speech` or `songs` that's left out is empty. A null for either gets 400.
-- Correcting a name in a debut that's over gets 409 `over`, whatever the id.
+- In a submission, `""` or `[]` clears the `speech` or the `songs`, and a null gets 400. In the first, or the first after a withdrawal, one that's left out is empty.
+- The host may correct a name until the debut is over, and then gets 409 `over`, whatever the id.
 
 ### Songs
 - A dancer whose songs all go to others, or who chose none, gets a spare. The spares have to be different songs (settled), and the host may change them until there's a program, even past the deadline.
-- Each dancer in `first_pick` gets their highest-ranked song that no earlier one has taken. One with no such song gets a spare, which is chosen with everyone else's, so it costs nobody a song of their own.
+- The dancers in `first_pick` choose first, in the order listed. Each gets their highest-ranked song that no earlier one has taken. One with no such song gets a spare, which is chosen with everyone else's, so it costs nobody a song of their own.
 - Of the other dancers, as many as possible get a song of their own, and the sum of those songs' ranks is as low as it can be. A song keeps its rank though one above it was picked first.
 - Where several playlists are equally good, the order in which the dancers' accounts were made decides, and not that of their invitations or submissions.
 - Two recordings of one title are the same song, whoever the artist is, and so are two unrelated songs with one title. A title with its subtitle in brackets is another song than the same words without them (settled).
-- In finding where a title stops, accents are ignored, any kind of space counts, and so do lookalikes of "-" such as the minus sign. A word ends at anything but a letter or digit. A bracket that's never closed doesn't count as one.
+- For comparing, a title stops at the first dash (-, – or —) with a space on each side, or the first whole word "feat", "ft" or "featuring". That has to be outside brackets, and have a letter or digit somewhere before it. It's still shown as it was typed.
+- In finding that place, accents are ignored, any kind of space counts, and so do lookalikes of "-" such as the minus sign. A word ends at anything but a letter or digit. A bracket that's never closed doesn't count as one.
 - What's left of a title is compared without case, accents, spaces, punctuation or notes in brackets that no word follows, and "&" is "and". A title with no letters or digits is compared by its symbols.
 
 ### Speeches and notices
@@ -50,15 +51,16 @@ These are the ones that neither SPEC.md nor README.md gives. "Settled" marks wha
 - Counting the wished places and the breaks' time, the order aims first for the fewest similar speeches side by side, even if the party then waits for a late guest. Then it aims for the earliest end, and then for two turns between similar speeches. A cue card warns of a wait, and of a pair that's still side by side.
 - A break begins when the previous turn or break ends, or else at the party's start. A segment with no turns keeps its break, unless no turn follows.
 - None of the order's aims counts a pair with a break between them, and no cue card warns of one, though their writers get notices (settled).
-- A cue card begins its notes with one for each break before its turn, and its "Fill up to" counts only the wait after them. No other reply but the wishes names a break.
+- A cue card begins its notes with one for each break before its turn, and its "Fill up to" counts only the wait after them. No other reply but the wishes names a break. The last card reminds the host to finish.
 
 ### Wishes, swaps and reopening
-- Wishes can always be read, in the order sent, with each segment's name as the debut spells it. They outlast a reopening, and apply at the deadline too. A guest who's removed leaves them, even if they're invited again.
+- A segment's `first` guests open it and its `last` guests close it, in the order listed, and everyone else goes between them. A listed guest who isn't confirmed at closing is skipped.
+- Wishes can be set whenever guests can be invited. They can always be read, in the order sent, with each segment's name as the debut spells it. They outlast a reopening, and apply at the deadline too. A guest who's removed leaves them, even if they're invited again.
 - Wishes get 400, and nothing changes, for an unknown or repeated segment, an id that's no guest's, a guest placed outside their segment or twice, a speaker or a repeat in `first_pick`, a break that isn't 1 to 240 whole minutes, or a break's name that's blank or too long.
-- The host may swap as often as they like, even turns whose time has passed. The planned end may move either way, and echo warnings go by what closing found.
+- The host may swap as often as they like, even turns whose time has passed. Every turn is timed again from the party's start, so the planned end may move either way. The program, the cue cards and the keepsake follow the new order, and so do echo warnings, by what closing found.
 - A swap gets 409 `not_closed` with no program, 409 `over` once the debut is over, 400 for anything but two different guests with turns in one segment, and 409 `placed_by_wishes` if either is listed in `first` or `last` (settled), in that order. A refusal changes nothing.
-- After closing, any change but a rewording, a swap or a corrected name needs the host to reopen the debut, which discards the program.
-- If the clock is set back, a finished debut stays over, but it's secret again until its planned end.
+- After closing, any change but a rewording, a swap or a corrected name needs the host to reopen the debut, which discards the program. That's possible until the debut is over.
+- A debut's `stage` stays `under_way` until its host finishes it. If the clock is set back, a finished debut stays over, but it's secret again until its planned end.
 
 ### Old data
 src/old_data.stet explains these three kinds.

@@ -1,6 +1,6 @@
 // Reads the largest keepsake from the built server: 200 speeches of 4,000 characters, each of which
 // takes six bytes in JSON. The shortest party for 200 dancers lasts 200 seconds, so the gate leaves
-// this out. README.md says how to run it.
+// this out. AGENTS.md says how to run it.
 import json { Json }
 import tasks
 import web
