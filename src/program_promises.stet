@@ -95,6 +95,8 @@ pub proof fn songs_depend_on_nothing_else(
     }
   }
 
+  dancers_come_again(party, confirmed, reopened, reconfirmed)
+  dancers_come_again(reopened, reconfirmed, party, confirmed)
   playlist.order_is_ignored(
     dancers_of(party, confirmed),
     dancers_of(reopened, reconfirmed),

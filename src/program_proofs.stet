@@ -127,6 +127,18 @@ proof fn dancer_has_right_song(
   claim keeps_first_pick(party.wishes, slots, dancer.id, dancer.choices)
 }
 
+// This makes the proof of `songs_depend_on_nothing_else` quicker and steadier.
+proof fn dancers_come_again(
+  party: Debut,
+  guests: [Participant],
+  again: Debut,
+  others: [Participant],
+) {
+  require guests.size <= max_guests and others.size <= max_guests
+  require all_dance_again(party, guests, again, others)
+  claim every dancer in dancers_of(party, guests) { dancers_of(again, others).has(dancer) }
+}
+
 pub spec fn differ(one: Song?, other: Song?) -> Bool {
   if one is some(a) and other is some(b) and a.key() returns x and b.key() returns y { x != y }
 }
