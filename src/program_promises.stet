@@ -95,6 +95,7 @@ pub proof fn songs_depend_on_nothing_else(
     }
   }
 
+  // The two closings have the same dancers, though perhaps in another order.
   dancers_come_again(party, confirmed, reopened, reconfirmed)
   dancers_come_again(reopened, reconfirmed, party, confirmed)
   playlist.order_is_ignored(
@@ -104,8 +105,6 @@ pub proof fn songs_depend_on_nothing_else(
     party.wishes.first_pick,
   )
   prove identical(playlist_for(party, confirmed), playlist_for(reopened, reconfirmed))
-  prove plays(arrange(party, confirmed).slots, playlist_for(party, confirmed))
-  prove plays(arrange(reopened, reconfirmed).slots, playlist_for(party, confirmed))
 }
 
 // Each dancer among `guests` is one among `others` too, with the same list of songs.
